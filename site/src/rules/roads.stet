@@ -1,0 +1,68 @@
+// The shape of the intersection. It has four arms that are alike, and traffic keeps to the right.
+//
+// A place on an arm is given by `along`, which is negative on the way in and 0 at the center, and
+// by `offset`, which is how far it is to the right of the middle of the road.
+import math { pi }
+import ./grid
+import ./vector { Vector }
+
+pub const center = Vector(F64(grid.width) / 2.0, F64(grid.height) / 2.0)
+pub const half_width = 112.0
+pub const corner_radius = 28.0
+
+// Where traffic waits for a green light.
+pub const signal_line = -188.0
+
+// `heading` is the way that traffic goes as it comes in by that arm.
+pub table Arm | label: Str | heading: Vector {
+  west        | "West"     | Vector(1.0, 0.0)
+  north       | "North"    | Vector(0.0, 1.0)
+  east        | "East"     | Vector(-1.0, 0.0)
+  south       | "South"    | Vector(0.0, -1.0)
+}
+
+// The avenue runs from west to east, and the street crosses it.
+pub fn Arm.is_avenue(self) -> Bool { self is :west | :east }
+
+// How far it is from the center to the edge of the map.
+pub fn Arm.length(self) -> F64 {
+  if @is_avenue() { center.x } else { center.y }
+}
+
+pub fn Arm.point(self, along: F64, offset: F64) -> Vector {
+  center + @heading * along + @heading.right() * offset
+}
+
+pub fn is_on_road(point: Vector) -> Bool {
+  (x, y) = ((point.x - center.x).abs(), (point.y - center.y).abs())
+  corner = half_width + corner_radius
+  is_in_corner = max(x, y) < corner and Vector(corner - x, corner - y).length() >= corner_radius
+  grid.is_on_map(point) and (min(x, y) <= half_width or is_in_corner)
+}
+
+pub type Turn = straight | left | right
+
+// A way through the intersection. It follows the curbs, and knows nothing about lanes.
+pub data Route { arm: Arm, turn: Turn = :straight }
+
+// The offset of the point that a turn goes round.
+fn Route.pivot(self) -> F64 {
+  if @turn == :right { half_width + corner_radius } else { -half_width }
+}
+
+// Here `along` is measured on the middle of the road, as that bends with the route.
+pub fn Route.point(self, along: F64, offset: F64) -> Vector {
+  radius = @pivot().abs()
+  if @turn == :straight or along <= -radius { return @arm.point(along, offset) }
+  angle = min((along + radius) / radius, pi / 2.0)
+  heading = @arm.heading.turned(angle.copysign(@pivot()))
+  beyond_bend = along + radius - angle * radius
+  @arm.point(-radius, @pivot()) + heading.right() * (offset - @pivot()) + heading * beyond_bend
+}
+
+// How much `along` grows for each pixel that's driven here. It's more on the inside of a bend.
+pub fn Route.pace(self, along: F64, offset: F64) -> F64 {
+  radius = @pivot().abs()
+  is_in_bend = @turn != :straight and 0.0 < along + radius < radius * pi / 2.0
+  if is_in_bend { radius / (offset - @pivot()).abs() } else { 1.0 }
+}

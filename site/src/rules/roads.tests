@@ -1,0 +1,29 @@
+test "each route from the west leaves on the right-hand side of its arm" {
+  expect Route { arm: :west }.point(300.0, 20.0) == Vector(840.0, 380.0)
+  southward = Route { arm: :west, turn: :right }.point(300.0, 20.0)
+  expect southward.x.is_near(520.0, 0.001) and southward.y > 600.0
+  northward = Route { arm: :west, turn: :left }.point(300.0, 20.0)
+  expect northward.x.is_near(560.0, 0.001) and northward.y < 100.0
+}
+
+test "a route has no jumps, and its pace keeps a driver's speed even" {
+  route = Route { arm: each(Arm.all), turn: each(Turn.all) }
+  offset = each(15.0, 100.0)
+  var along = -300.0, uneven = 0
+  while along < 300.0 {
+    next = along + route.pace(along, offset)
+    stride = route.point(along, offset).distance_to(route.point(next, offset))
+    expect stride < 4.0
+    if not stride.is_near(1.0, 0.01) { uneven += 1 }
+    along = next
+  }
+
+  // Only the strides into and out of the bend can be off.
+  expect uneven <= 2
+}
+
+test "the road has rounded corners, and ends with the map" {
+  expect is_on_road(Vector(10.0, 470.0)) and is_on_road(Vector(656.0, 476.0))
+  expect not is_on_road(Vector(10.0, 475.0)) and not is_on_road(Vector(665.0, 485.0))
+  expect not is_on_road(Vector(-1.0, 360.0))
+}
