@@ -1,0 +1,106 @@
+// The cones and the vehicles, which are kept apart. Drivers and the player only propose moves, and
+// this file decides whether they happen.
+import ./body { Body }
+import ./cones { Cones }
+import ./pavement { Pavement, pigment_count }
+import ./roads
+import ./tire { Tire }
+import ./vector { Vector }
+import ./vehicle { Pose, Vehicle }
+
+// No part of a vehicle goes further than this in one move.
+const longest_stride = 8.0
+
+// The extra half stride keeps a vehicle off a cone partway through a move too.
+pub const clearance = cones.radius + longest_stride / 2.0
+
+pub type Refusal = truck_is_empty | off_the_road | under_a_vehicle | on_a_cone
+
+pub fn is_clear(body: Body, cone: Vector) -> Bool { body.gap_to(cone) >= clearance }
+
+pub type Street { pub readonly cones: Cones, pub readonly vehicles: List<Vehicle> }
+  claim every vehicle in @vehicles {
+    every cone in @cones.on_road { is_clear(vehicle.pose.body, cone) }
+  }
+
+pub fn Street.new() -> Street { Street { cones: Cones(), vehicles: [] } }
+
+// Why a cone can't go here, if it can't. `moved` is its index, or none if it's from the truck.
+pub fn Street.refusal(self, spot: Vector, moved: Int?) -> Refusal? {
+  if not roads.is_on_road(spot) { return :off_the_road }
+  if moved is none and @cones.on_truck == 0 { return :truck_is_empty }
+  if @vehicles.any(vehicle => not is_clear(vehicle.pose.body, spot)) { return :under_a_vehicle }
+  for index, cone in @cones.on_road {
+    if moved != index and cone.distance_to(spot) < 2.0 * cones.radius { return :on_a_cone }
+  }
+
+  none
+}
+
+pub fn Street.put_cone(edit self, spot: Vector, moved: Int?) {
+  claim fails == (old @refusal(spot, moved) is not none)
+  claim if fails {
+    identical(self, old self)
+  } else {
+    any cone in @cones.on_road { identical(cone, spot) }
+  }
+
+  if @refusal(spot, moved) is some(refusal) { fail refusal }
+  if moved is some(index) { @cones.move(index, spot) } else { _ = @cones.set_out(spot) }
+}
+
+pub fn Street.put_back_cone(edit self, index: Int) { @cones.put_back(index) }
+
+fn Street.has_room_for(self, body: Body) -> Bool {
+  @cones.on_road.all(cone => is_clear(body, cone))
+}
+
+// A vehicle that would appear on a cone stays away.
+pub fn Street.admit(edit self, take arrival: Vehicle) -> Bool {
+  if not @has_room_for(arrival.pose.body) { return false }
+  @vehicles.push(arrival)
+  true
+}
+
+pub fn Street.dismiss(edit self, index: Int) { _ = @vehicles.remove(index) }
+
+// Moves a vehicle and rolls its tires. It stays put if it would come too near a cone, or if the
+// move is so long that it could hop over one.
+pub fn Street.drive(edit self, index: Int, next: Pose, edit road: Pavement, now: u32) -> Bool {
+  require 0 <= index < @vehicles.size
+  spec start = old @vehicles[index].pose
+  claim result
+    == (start.body.stride_to(next.body) <= longest_stride and old @has_room_for(next.body))
+  claim identical(@vehicles[index].pose, if result { next } else { start })
+  claim identical(@cones, old @cones)
+
+  // Driving makes no paint. Whatever the road gains, this vehicle's tires had picked up.
+  claim every pigment in 0..pigment_count {
+    road.layers[pigment].total() + carried(@vehicles[index].tires, pigment)
+      == (old road).layers[pigment].total() + carried(old @vehicles[index].tires, pigment)
+  }
+
+  here = @vehicles[index].pose.body
+  is_allowed = here.stride_to(next.body) <= longest_stride and @has_room_for(next.body)
+  edit moving = @vehicles[index]
+  moving.last_body = here
+  if is_allowed {
+    moving.pose = next
+    roll_all(edit moving.tires, moving.kind.wheel_spots(next.body), edit road, now)
+  }
+
+  is_allowed
+}
+
+spec fn carried(tires: [Tire], pigment: Int) -> Int {
+  tires.sum(one => one.picked_up(pigment) - one.printed(pigment))
+}
+
+fn roll_all(edit tires: List<Tire>, goals: [Vector], edit road: Pavement, now: u32) {
+  claim every pigment in 0..pigment_count {
+    road.layers[pigment].total() + carried(tires, pigment)
+      == (old road).layers[pigment].total() + carried(old tires, pigment)
+  }
+
+  for i in 0..tires.size { tires[i].roll(goals[i], edit road, now) }
+}

@@ -1,0 +1,66 @@
+import ./roads { Route }
+import ./vehicle { Kind, Steering }
+
+// Its front axle is at (200, 400), and it faces east.
+fn street_with(kind: Kind) -> Street {
+  var street = Street()
+  _ = street.admit(Vehicle(0, kind, Pose(kind, Route { arm: :west }, -340.0, 40.0)))
+  street
+}
+
+// The true distance to the vehicle's outline, worked out from its edges and not from `gap_to`.
+fn distance_to_outline(outline: Body, point: Vector) -> F64 {
+  corners = outline.corners()
+  var least = F64.infinity()
+  for i, from in corners {
+    edge = corners[(i + 1) % 4] - from
+    share = ((point - from).dot(edge) / edge.dot(edge)).clamp(0.0, 1.0)
+    least = min(least, point.distance_to(from + edge * share))
+  }
+
+  least
+}
+
+test "a cone is refused off the road, under a car, on a cone and from an empty truck" {
+  var street = street_with(:car)
+  expect street.put_cone(Vector(100.0, 100.0), none) fails :off_the_road
+  expect street.put_cone(Vector(190.0, 420.0), none) fails :under_a_vehicle
+  for i in 0..10 { street.put_cone(Vector(400.0 + 20.0 * F64(i), 400.0), none) }
+  expect street.put_cone(Vector(800.0, 400.0), none) fails :truck_is_empty
+  expect street.put_cone(Vector(425.0, 400.0), 0) fails :on_a_cone
+  street.put_cone(Vector(398.0, 400.0), 0)
+  expect street.cones.on_road[0].x == 398.0 and street.cones.on_road.size == 10
+}
+
+test "a car can't leap over a cone" {
+  var street = street_with(:car), road = Pavement()
+  street.put_cone(Vector(240.0, 400.0), none)
+  expect not street.drive(0, Pose(:car, Route { arm: :west }, -200.0, 40.0), edit road, 0)
+}
+
+test "a blind driver never touches a cone, even between ticks" (
+  kind: Kind,
+  x: u8,
+  y: u8,
+  aim: u8,
+  is_sharp: Bool,
+) {
+  var street = street_with(kind), road = Pavement()
+  cone = Vector(230.0 + F64(x % 64), 370.0 + F64(y % 64))
+  street.put_cone(cone, none)
+  steering = Steering { aim: F64(aim % 100), is_sharp }
+  for _ in 0..60 {
+    _ = street.drive(0, street.vehicles[0].pose.advanced(kind, steering, 4.0), edit road, 0)
+    moved = street.vehicles[0]
+    for share in [0.25, 0.5, 0.75, 1.0] {
+      expect distance_to_outline(moved.last_body.blend(moved.pose.body, share), cone) >= 7.0
+    }
+  }
+}
+
+test "bodies overlap when they cross, and not when they only pass" {
+  car = Body { center: Vector {}, heading: Vector(1.0, 0.0), half_length: 25.0, half_width: 13.0 }
+  expect car.overlaps(Body { ..car, center: Vector(37.0, 0.0), heading: Vector(0.0, 1.0) })
+  expect not car.overlaps(Body { ..car, center: Vector(39.0, 0.0), heading: Vector(0.0, 1.0) })
+  expect not car.overlaps(Body { ..car, center: Vector(5.0, 27.0) })
+}
