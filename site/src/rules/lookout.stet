@@ -1,0 +1,71 @@
+// A driver tries a way of steering in their head, to find what they'd run into.
+import ./body { Body }
+import ./street { Street }
+import ./vector { Vector }
+import ./vehicle { Steering, Vehicle }
+
+const stride = 4.0
+const cone_range = 148.0
+const vehicle_range = 60.0
+
+// Drivers give a cone more room than they have to, so that they seldom need an emergency stop.
+const cone_berth = street.clearance + 1.5
+
+pub type Obstacle = cone(Vector) | vehicle(id: Int) | signal
+
+// `distance` is how far the driver can go before reaching it, and `along` is where that gets them.
+pub data Sighting { obstacle: Obstacle, distance: F64, along: F64 }
+
+// The first thing that `find` reports as the vehicle goes on.
+fn first_on_path(
+  own: Vehicle,
+  steering: Steering,
+  range: F64,
+  find: fn(Body) -> Obstacle?,
+) -> Sighting? {
+  var pose = own.pose, distance = 0.0
+
+  // A sharp swerve uses up distance, and mustn't seem clear just because it stops short.
+  while distance < range or pose.along < own.pose.along + range {
+    pose = pose.advanced(own.kind, steering, stride)
+    if find(pose.body) is some(obstacle) {
+      return Sighting { obstacle, distance, along: pose.along }
+    }
+
+    distance += stride
+  }
+
+  none
+}
+
+pub fn cone_ahead(own: Vehicle, steering: Steering, around: Street) -> Sighting? {
+  here = own.pose.body
+  near = around.cones.on_road.filter(cone => here.gap_to(cone) < cone_range + cone_berth)
+  if near.is_empty() { return none }
+  first_on_path(own, steering, cone_range, there => {
+    // A cone that's already close only counts if the vehicle would get closer.
+    hit = try near.first_where(
+      cone => there.gap_to(cone) < min(cone_berth, here.gap_to(cone) - 0.01)
+    )
+    Obstacle.cone(hit)
+  })
+}
+
+pub fn vehicle_ahead(own: Vehicle, steering: Steering, around: Street, ignored: Int?) -> Sighting? {
+  here = own.pose.body
+  var near = List<(Int, Body)>()
+  for other in around.vehicles {
+    theirs = other.pose.body
+    is_near = here.gap_to(theirs.center) < vehicle_range + theirs.half_length
+    is_behind = here.ahead(theirs.point(theirs.half_length, 0.0)) < -here.half_length / 2.0
+    if other.id != own.id and ignored != other.id and is_near and not is_behind {
+      near.push((other.id, theirs))
+    }
+  }
+
+  if near.is_empty() { return none }
+  first_on_path(own, steering, vehicle_range, there => {
+    (id, _) = try near.first_where(((_, theirs)) => there.overlaps(theirs))
+    Obstacle.vehicle(id)
+  })
+}
