@@ -1,5 +1,5 @@
-// The traffic lights. The avenue and the street take turns, and one arm of each keeps its green a
-// little longer, which is when it can turn left.
+// The traffic lights. The avenue and the street take turns, and one arm of each gets its green a
+// little sooner, which is when it can turn left.
 import ./roads { Arm }
 import ./ticks
 
@@ -8,12 +8,11 @@ pub type Light = red | amber | green | green_with_left_turn
 const turn_seconds = 12
 
 table light_during(second: Int, is_favored: Bool) -> Light {
-  0..=5 | _     => :green
-  6     | false => :amber
-  6     | true  => :green
-  7..=9 | true  => :green_with_left_turn
-  10    | true  => :amber
-  _     | _     => :red
+  0..=2 | true => :green_with_left_turn
+  3     | true => :green
+  4..=9 | _    => :green
+  10    | _    => :amber
+  _     | _    => :red
 }
 
 pub fn light(arm: Arm, now: u32) -> Light {
@@ -31,5 +30,5 @@ pub proof fn lights_never_conflict(arm: Arm, other: Arm, now: u32) {
   claim if light(arm, now) == :green_with_left_turn and other != arm { light(other, now) == :red }
 }
 
-expect Arm.all.map(arm => light(arm, 0)) == [:green, :red, :green, :red]
-expect Arm.all.map(arm => light(arm, 20 * 30)) == [:red, :green_with_left_turn, :red, :red]
+expect Arm.all.map(arm => light(arm, 5 * 30)) == [:green, :red, :green, :red]
+expect Arm.all.map(arm => light(arm, 13 * 30)) == [:red, :green_with_left_turn, :red, :red]

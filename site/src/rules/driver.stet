@@ -1,0 +1,107 @@
+// One driver's decisions: where to steer, when to turn and how fast to go.
+import ./helm { Course }
+import ./lookout { Obstacle }
+import ./pavement { Pavement }
+import ./roads { Turn }
+import ./sight
+import ./signals { Light }
+import ./street { Street }
+import ./vehicle { Pose, Steering, Vehicle }
+
+// These are in pixels and ticks.
+const acceleration = 0.12
+const braking = 0.22
+const creeping_speed = 1.2
+const swerving_speed = 2.8
+
+pub data Driver {
+  course: Course,
+  speed: F64,
+  wants_to_turn: Bool = false,
+  // Some drivers change lanes for no good reason, when they've come this far along.
+  restless_at: F64? = none,
+  // What has brought the driver to a stop, and for how many ticks.
+  held_by: Obstacle? = none,
+  waited: Int = 0,
+  // When vehicles all wait for each other, one of them is waved past this one.
+  waved_past: Int? = none,
+}
+
+pub fn Driver.steer(edit self, own: Vehicle, road: Pavement, around: Street) {
+  claim @course.follows_paint_on(road)
+
+  var wish = @course.steering.aim
+  if own.kind == :bicycle and @course.lane is none { wish = helm.rightmost(:bicycle) - 2.0 }
+  if @restless_at is some(along) and own.pose.along >= along {
+    @restless_at = none
+    wish += if wish < 48.0 { 44.0 } else { -34.0 }
+  }
+
+  @course = helm.choose_course(own, wish, road, around)
+}
+
+fn distance_to_signal(own: Vehicle) -> F64 {
+  roads.signal_line - own.pose.along - (own.kind.length - own.kind.wheelbase) / 2.0
+}
+
+pub fn has_passed_signal(own: Vehicle) -> Bool { distance_to_signal(own) < -1.0 }
+
+// Each thing to stop for, with how far the driver can go and still leave it some room.
+fn Driver.stops(self, own: Vehicle, around: Street, light: Light) -> List<(Obstacle, F64)> {
+  var stops = List<(Obstacle, F64)>()
+  to_signal = distance_to_signal(own)
+  can_stop = to_signal >= @speed * @speed / (2.0 * braking) - 12.0
+  if light is :red | :amber and can_stop and not has_passed_signal(own) {
+    stops.push((:signal, to_signal))
+  }
+
+  if lookout.cone_ahead(own, @course.steering, around) is some(cone) {
+    stops.push((cone.obstacle, cone.distance - 12.0))
+  }
+
+  if lookout.vehicle_ahead(own, @course.steering, around, @waved_past) is some(other) {
+    stops.push((other.obstacle, other.distance - 16.0))
+  }
+
+  stops
+}
+
+fn speed_limit(own: Vehicle, steering: Steering) -> F64 {
+  is_swerving = (steering.aim - own.pose.offset).abs() > 10.0
+  is_cornering = own.pose.route.pace(own.pose.along, own.pose.offset) > 1.0
+  if is_swerving and steering.is_sharp { return creeping_speed }
+  if is_swerving or is_cornering {
+    min(swerving_speed, own.kind.top_speed)
+  } else {
+    own.kind.top_speed
+  }
+}
+
+// Returns what the driver has had to stop for, if anything.
+pub fn Driver.set_speed(edit self, own: Vehicle, around: Street, light: Light) -> Obstacle? {
+  @speed = speed_limit(own, @course.steering).clamp(@speed - 2.0 * braking, @speed + acceleration)
+  (obstacle, room) = try @stops(own, around, light).min_by(stop => stop.1)
+  @speed = min(@speed, stopping_speed(max(room, 0.0)))
+  if room <= 0.0 { obstacle } else { none }
+}
+
+fn stopping_speed(room: F64) -> F64 { min(room, (2.0 * braking * room).sqrt()) }
+
+pub fn Driver.wait_for(edit self, obstacle: Obstacle?) {
+  @waited = if obstacle is not none and obstacle == @held_by { @waited + 1 } else { 0 }
+  @held_by = obstacle
+}
+
+// Where the driver means to be in a tick. Whether to turn is settled on passing the signal.
+pub fn Driver.next_pose(self, own: Vehicle, road: Pavement, light: Light) -> Pose {
+  var next = own.pose.advanced(own.kind, @course.steering, @speed)
+  is_passing_signal = own.pose.along < roads.signal_line <= next.along
+  if is_passing_signal and @wants_to_turn { next.route.turn = allowed_turn(next, road, light) }
+  next
+}
+
+// A driver only turns where an arrow on the road says so.
+fn allowed_turn(pose: Pose, road: Pavement, light: Light) -> Turn {
+  turn = sight.arrow_at(road, pose.route.arm, pose.offset)
+  if turn == :left and light != :green_with_left_turn { :straight } else { turn }
+}

@@ -1,0 +1,155 @@
+// All the drivers together: who arrives, who gives way, and who loses patience.
+import random { Rng }
+import ./driver { Driver }
+import ./grid
+import ./helm { Course }
+import ./lookout { Obstacle }
+import ./pavement { Pavement }
+import ./roads { Arm, Route }
+import ./signals { Light }
+import ./street { Street }
+import ./ticks
+import ./vector { Vector }
+import ./vehicle { Kind, Pose, Steering, Vehicle }
+
+// A driver who can't get round a cone honks, and then throws it back on the truck. That's why the
+// road can't be closed.
+pub const honks_after = ticks.per_second
+const throws_after = 3 * ticks.per_second
+
+// Drivers take turns to look at the markings, since that's most of a tick's work.
+const ticks_between_looks = 6
+
+// Vehicles come and go this far off the map, which gives them room to steer for what's at its edge.
+const run_up = 150.0
+
+pub type Incident = honked(Kind) | threw_cone(from: Vector)
+
+pub data Traffic {
+  street: Street = Street(),
+  // The drivers are in the same order as the street's vehicles.
+  drivers: List<Driver> = [],
+  arrivals: Int = 0,
+  per_minute: Int,
+  rng: Rng,
+}
+
+pub fn Traffic.new(per_minute: Int, seed: Int) -> Traffic {
+  Traffic { per_minute, rng: random.new(seed) }
+}
+
+pub fn Traffic.advance(edit self, edit road: Pavement, now: u32) -> List<Incident> {
+  if @rng.below(60 * ticks.per_second) < @per_minute { @add_at_random() }
+  var incidents = List<Incident>()
+  for index in 0..@drivers.size {
+    @drive(index, edit road, now)
+    if @lose_patience(index) is some(incident) { incidents.push(incident) }
+  }
+
+  for index in reverse 0..@drivers.size {
+    if has_left(@street.vehicles[index]) {
+      @street.dismiss(index)
+      _ = @drivers.remove(index)
+    }
+  }
+
+  incidents
+}
+
+fn has_left(own: Vehicle) -> Bool {
+  own.pose.along > 0.0 and not grid.is_on_map(own.pose.body.point(-own.kind.length, 0.0))
+}
+
+fn Traffic.drive(edit self, index: Int, edit road: Pavement, now: u32) {
+  own = @street.vehicles[index]
+  light = @light_for(own.pose.route.arm, now)
+  edit mind = @drivers[index]
+  if (Int(now) + own.id) % ticks_between_looks == 0 { mind.steer(own, road, @street) }
+  var held_by = mind.set_speed(own, @street, light)
+  next = mind.next_pose(own, road, light)
+  if not @street.drive(index, next, edit road, now) {
+    // This is an emergency stop, for a cone that the driver misjudged.
+    mind.speed = 0.0
+    held_by =
+      @street.cones.on_road.min_by(cone => next.body.gap_to(cone)).map(cone => Obstacle.cone(cone))
+  }
+
+  mind.wait_for(held_by)
+}
+
+// Drivers treat a green light as red until the cross traffic has cleared the intersection.
+fn Traffic.light_for(self, arm: Arm, now: u32) -> Light {
+  is_blocked = @street.vehicles.any(other => {
+    is_inside = driver.has_passed_signal(other) and other.pose.along < 60.0 + other.kind.length
+    is_inside and other.pose.route.arm.is_avenue() != arm.is_avenue()
+  })
+
+  if is_blocked { :red } else { signals.light(arm, now) }
+}
+
+fn Traffic.lose_patience(edit self, index: Int) -> Incident? {
+  waited = @drivers[index].waited
+  match try @drivers[index].held_by {
+    :cone(_) if waited == honks_after => :honked(@street.vehicles[index].kind)
+    :cone(cone) if waited >= throws_after => {
+      @street.put_back_cone(try @street.cones.on_road.find(cone))
+      :threw_cone(cone)
+    }
+    :vehicle(id) if waited >= ticks_between_looks and @is_deadlocked(index) => {
+      (@drivers[index].waved_past, @drivers[index].held_by) = (id, none)
+      none
+    }
+    else => none
+  }
+}
+
+fn Traffic.blocker_of(self, index: Int) -> Int? {
+  some(:vehicle(id)) = @drivers[index].held_by else return none
+  try @street.vehicles.find_where(other => other.id == id)
+}
+
+// Whether the chain of who's waiting for whom comes back round to this driver.
+fn Traffic.is_deadlocked(self, index: Int) -> Bool {
+  var blocker = @blocker_of(index) else return false
+
+  // Someone who's still before their signal may be waiting for this driver to clear the way.
+  is_ahead = driver.has_passed_signal(@street.vehicles[index])
+  if is_ahead and not driver.has_passed_signal(@street.vehicles[blocker]) { return true }
+  for _ in @drivers {
+    blocker = @blocker_of(blocker) else return false
+    if blocker == index { return true }
+  }
+
+  false
+}
+
+table kind_for(percentile: Int) -> Kind {
+  0..=19  => :bicycle
+  20..=29 => :bus
+  else    => :car
+}
+
+fn Traffic.add_at_random(edit self) {
+  kind = kind_for(@rng.below(100))
+  arm = Arm.all[@rng.below(4)]
+  offset = if kind == :bicycle { 102.0 } else { F64(@rng.between(18, 80)) }
+  var mind = Driver { course: Course { steering: Steering { aim: offset } }, speed: kind.top_speed }
+  if kind == :car {
+    mind.wants_to_turn = @rng.chance(0.6)
+    if @rng.chance(0.3) { mind.restless_at = F64(@rng.between(160, 400)) }
+  }
+
+  @add(kind, Pose(kind, Route { arm }, -arm.length() - run_up, offset), mind)
+}
+
+// Nobody arrives where the queue already reaches.
+fn Traffic.add(edit self, kind: Kind, pose: Pose, take mind: Driver) {
+  is_crowded = @street.vehicles.any(other => {
+    other.pose.route.arm == pose.route.arm
+      and other.pose.body.gap_to(pose.body.center) < kind.length / 2.0 + 30.0
+  })
+
+  if is_crowded or not @street.admit(Vehicle(@arrivals, kind, pose)) { return }
+  @drivers.push(mind)
+  @arrivals += 1
+}

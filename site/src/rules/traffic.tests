@@ -1,0 +1,78 @@
+import ./plan
+
+// A street with just one vehicle, which comes in from the west.
+fn lone(kind: Kind, offset: F64, wants_to_turn: Bool = false) -> Traffic {
+  var traffic = Traffic(0, 1)
+  mind = Driver { course: Course { steering: Steering { aim: offset } }, speed: 3.0, wants_to_turn }
+  traffic.add(kind, Pose(kind, Route { arm: :west }, -600.0, offset), mind)
+  traffic
+}
+
+// Runs until the vehicle has left, and returns each place that it was in.
+fn journey(edit traffic: Traffic, edit road: Pavement) -> List<Vector> {
+  var places = List<Vector>()
+  while traffic.street.vehicles.first() is some(own) {
+    places.push(own.pose.body.center)
+    expect places.size < 60 * 30
+    _ = traffic.advance(edit road, u32(places.size))
+  }
+
+  places
+}
+
+fn y_at(places: [Vector], x: F64) -> F64 {
+  (places.first_where(place => place.x >= x) else panic("it never got there")).y
+}
+
+test "every kind of vehicle goes round a cone, and leaves it standing" {
+  var traffic = lone(each(Kind.all), 85.0), road = Pavement()
+  traffic.street.put_cone(Vector(250.0, 455.0), none)
+  expect y_at(journey(edit traffic, edit road), 250.0) < 440.0
+  expect traffic.street.cones.on_road.size == 1
+}
+
+test "a driver who's walled in throws cones back on the truck until there's a way through" {
+  var traffic = lone(:bus, 25.0), road = Pavement()
+  for y in [372.0, 400.0, 428.0, 456.0] { traffic.street.put_cone(Vector(250.0, y), none) }
+  _ = journey(edit traffic, edit road)
+  expect traffic.street.cones.on_road.map(cone => cone.y) == [428.0, 456.0]
+  expect traffic.street.cones.on_truck == 8
+}
+
+test "a driver turns where there's an arrow, and not where it's only planned" {
+  var traffic = lone(:car, 71.0, wants_to_turn: true), road = plan.road_before_work([])
+  expect journey(edit traffic, edit road).any(place => place.y > 700.0)
+
+  traffic = lone(:car, 71.0, wants_to_turn: true)
+  road = plan.road_before_work([Arm.west])
+  expect journey(edit traffic, edit road).any(place => place.x > 1000.0)
+}
+
+test "a later driver follows the tracks that an earlier one printed" {
+  var road = Pavement()
+  for x in 100..150 {
+    for y in 360..470 { road.coat(plan.cell_of(Vector(F64(x), F64(y))), :white, 0) }
+  }
+
+  var first = lone(:car, 60.0), second = lone(:car, 48.0)
+  expect y_at(journey(edit first, edit road), 400.0) == 420.0
+  expect y_at(journey(edit second, edit road), 400.0).is_near(420.0, 1.0)
+}
+
+test "wherever cones are dropped, nobody is stuck for good" {
+  set_time_limit(2m)
+  seed = each(1..=4)
+  var traffic = Traffic(70, seed), road = plan.road_before_work([Arm.north]), rng = random.new(seed)
+  for now in 0..240 * 30 {
+    if now == 90 * 30 { traffic.per_minute = 0 }
+    if now % 30 == 0 and traffic.per_minute > 0 {
+      moved: Int? = if traffic.street.cones.on_truck == 0 { rng.below(10) } else { none }
+      spot = Arm.all[rng.below(4)].point(-F64(rng.below(300)), F64(rng.between(-110, 110)))
+      if traffic.street.refusal(spot, moved) is none { traffic.street.put_cone(spot, moved) }
+    }
+
+    _ = traffic.advance(edit road, u32(now))
+  }
+
+  expect traffic.arrivals > 60 and traffic.drivers.is_empty()
+}
