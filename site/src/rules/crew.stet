@@ -1,0 +1,115 @@
+// The two painters, what each has been told to paint, and how far every marking has got. A marking
+// is known by its index in the plan.
+import ./painter { Name, Painter }
+import ./pavement { Pavement }
+import ./plan { Marking }
+import ./vector { Vector }
+import ./vehicle { Vehicle }
+
+const cells_a_tick = 16
+
+// `sprayed` counts the points of the coat that's under way.
+data Progress { sprayed: Int = 0, has_full_coat: Bool = false, dries_at: u32 = 0 }
+
+pub data Order { marking: Int, painter: Name }
+
+pub type Status = unpainted | ordered(Name) | wet(ticks_left: Int) | dry
+
+pub type Crew {
+  pub readonly painters: List<Painter>,
+  // These are done from first to last.
+  pub readonly orders: List<Order> = [],
+  progress: List<Progress>,
+}
+
+pub fn Crew.new(marking_count: Size) -> Crew {
+  Crew {
+    painters: [
+      Painter { name: :rosa, position: Vector(372.0, 492.0) },
+      Painter { name: :otis, position: Vector(338.0, 499.0) },
+    ],
+    progress: List.filled(marking_count, Progress {}),
+  }
+}
+
+pub fn Crew.queue_of(self, name: Name) -> List<Int> {
+  @orders.filter(order => order.painter == name).map(order => order.marking)
+}
+
+pub fn Crew.status(self, marking: Int, now: u32) -> Status {
+  if @orders.first_where(order => order.marking == marking) is some(found) {
+    return :ordered(found.painter)
+  }
+
+  done = @progress[marking]
+  if not done.has_full_coat { return :unpainted }
+  if now < done.dries_at { :wet(done.dries_at - now) } else { :dry }
+}
+
+// This counts half-finished markings too.
+pub fn Crew.has_wet_paint(self, now: u32) -> Bool { @progress.any(done => now < done.dries_at) }
+
+// The painter with the least to do, or if they're level, the nearer one.
+pub fn Crew.best_for(self, spot: Vector) -> Name {
+  best = @painters.min_by(one => (@queue_of(one.name).size, one.position.distance_to(spot)))
+  best?.name else panic("the crew has no painters")
+}
+
+// This replaces any earlier order for the same marking.
+pub fn Crew.send(edit self, name: Name, marking: Int) {
+  @call_off(marking)
+  @orders.push(Order { marking, painter: name })
+}
+
+pub fn Crew.call_off(edit self, marking: Int) { @orders.retain(order => order.marking != marking) }
+
+pub fn Crew.down_tools(edit self) { @orders.clear() }
+
+pub fn Crew.advance(
+  edit self,
+  markings: [Marking],
+  vehicles: [Vehicle],
+  edit road: Pavement,
+  now: u32,
+) {
+  for name in Name.all {
+    job = @queue_of(name).first()
+    edit worker = @painters[Int(name)]
+    if worker.dodge(vehicles) { continue }
+    if job is some(marking) {
+      is_done =
+        work(edit worker, markings[marking], edit @progress[marking], vehicles, edit road, now)
+      if is_done { @call_off(marking) }
+    } else {
+      worker.rest(vehicles)
+    }
+  }
+}
+
+// Does a tick's work on a marking, and returns true if that finishes its coat.
+fn work(
+  edit worker: Painter,
+  marking: Marking,
+  edit done: Progress,
+  vehicles: [Vehicle],
+  edit road: Pavement,
+  now: u32,
+) -> Bool {
+  next = marking.points[done.sprayed]
+  worker.activity = :giving_way
+  if worker.position.distance_to(next) > painter.reach - 6.0 { worker.walk(next, vehicles) }
+
+  for point in marking.points[done.sprayed..min(done.sprayed + cells_a_tick, marking.points.size)] {
+    is_covered = vehicles.any(other => other.pose.body.gap_to(point) < 0.0)
+    if is_covered or worker.position.distance_to(point) > painter.reach { break }
+    road.coat(plan.cell_of(point), marking.pattern.pigment, now)
+    done.sprayed += 1
+    done.dries_at = now + pavement.drying_time
+    worker.activity = :spraying
+  }
+
+  if worker.activity == :spraying { worker.face(next - worker.position) }
+  if done.sprayed < marking.points.size { return false }
+  (done.sprayed, done.has_full_coat) = (0, true)
+  true
+}
