@@ -1,0 +1,72 @@
+// How much the road resembles the plan.
+import ./grid { Cell }
+import ./pavement { Pavement, opacity }
+import ./plan { Marking, Plan }
+
+pub type Percent = Int where 0 <= it <= 100
+
+// `coverage` is how much of the plan is on the road, and `resemblance` is what the stray paint
+// leaves of that.
+pub data Score { coverage: Percent = 0, resemblance: Percent = 0 }
+
+pub fn Score.lost_to_tracks(self) -> Int { @coverage - @resemblance }
+
+// `planned` and `stray` are amounts of paint. As much stray paint as planned halves the score.
+fn score_for(coverage: Percent, planned: u32, stray: u32) -> Score {
+  require planned > 0
+  claim result.coverage == coverage and result.resemblance <= coverage
+  claim (result.resemblance == 100) == (coverage == 100 and stray == 0)
+
+  Score { coverage, resemblance: coverage * Int(planned) / (Int(planned) + Int(stray)) }
+}
+
+pub proof fn stray_paint_never_helps(coverage: Percent, planned: u32, less: u32, more: u32) {
+  require planned > 0, less <= more
+  claim score_for(coverage, planned, more).resemblance
+    <= score_for(coverage, planned, less).resemblance
+}
+
+// Each marking counts the same, so that an arrow matters as much as a long line.
+pub fn survey(road: Pavement, wanted: Plan) -> Score {
+  coverage = wanted.markings.sum(marking => coverage_of(marking, road)) / wanted.markings.size
+  planned = 100 * wanted.markings.sum(marking => marking.points.size)
+  score_for(coverage, u32(planned), u32(stray_paint(road, wanted.finished)))
+}
+
+fn coverage_of(marking: Marking, road: Pavement) -> Int {
+  pigment = marking.pattern.pigment
+  marking.points.sum(point => opacity(road.depth(plan.cell_of(point), pigment)))
+    / marking.points.size
+}
+
+// Adds up the opacity of all the paint that's where the plan doesn't have its color.
+fn stray_paint(road: Pavement, finished: Pavement) -> Int {
+  var total = 0
+  for pigment, layer in road.layers {
+    for tile, paint in layer.tiles {
+      for index, depth in paint.depths {
+        if depth > 0 and finished.layers[pigment].depth(Cell { tile, index }) == 0 {
+          total += opacity(depth)
+        }
+      }
+    }
+  }
+
+  total
+}
+
+pub table Grade | letter: Str | remark: Str {
+  a             | "A"         | "The inspector wants a copy for the office wall."
+  b             | "B"         | "Crisp work, give or take a few souvenirs."
+  c             | "C"         | "It passes, from a sufficient height."
+  d             | "D"         | "The drivers have added some ideas of their own."
+  f             | "F"         | "The inspector asks whether this is the right intersection."
+}
+
+pub table grade_for(resemblance: Percent) -> Grade {
+  90..=100 => :a
+  78..=89  => :b
+  65..=77  => :c
+  45..=64  => :d
+  else     => :f
+}
