@@ -8,6 +8,9 @@ import ./vector { Vector }
 // The markings that aren't to be repainted have worn down to this depth.
 const worn_depth = 70
 
+// The offsets of the two lanes and the bike lane.
+pub const lane_middles = [25.0, 71.0, 102.0]
+
 pub table Pattern | label: Str    | pigment: Pigment {
   center_line     | "center line" | :yellow
   lane_line       | "lane line"   | :white

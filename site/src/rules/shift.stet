@@ -1,0 +1,93 @@
+// One whole game: the road, the traffic, the crew and the clock.
+import ./crew { Crew, Status }
+import ./painter { Name }
+import ./pavement { Pavement }
+import ./plan { Plan }
+import ./ticks
+import ./traffic { Incident, Traffic }
+import ./vector { Vector }
+import ./work_order { WorkOrder }
+
+// The traffic has run for this long before the shift begins, so that the road is already busy.
+const head_start = 24 * ticks.per_second
+
+// The picture waits for the last paint to dry, so stopping early doesn't save any guarding.
+pub type Stage = working | drying | over
+
+pub data Shift {
+  order: WorkOrder,
+  plan: Plan,
+  road: Pavement,
+  traffic: Traffic,
+  crew: Crew,
+  now: u32 = 0,
+  ends_at: u32,
+  // These hold the ids of the vehicles that touched wet paint, and that steered by stray paint.
+  smeared: Set<Int> = Set(),
+  misled: Set<Int> = Set(),
+}
+
+pub fn Shift.new(order: WorkOrder, seed: Int) -> Shift {
+  wanted = Plan(order.repaved())
+  var shift = Shift {
+    order,
+    crew: Crew(wanted.markings.size),
+    plan: wanted,
+    road: plan.road_before_work(order.repaved()),
+    traffic: Traffic(order.vehicles_a_minute, seed),
+    ends_at: u32(head_start + order.minutes * 60 * ticks.per_second),
+  }
+
+  for _ in 0..head_start { _ = shift.advance() }
+
+  shift
+}
+
+pub fn Shift.ticks_left(self) -> Int { max(Int(@ends_at) - Int(@now), 0) }
+
+pub fn Shift.stage(self) -> Stage {
+  if @now < @ends_at { :working } else if @crew.has_wet_paint(@now) { :drying } else { :over }
+}
+
+pub fn Shift.advance(edit self) -> List<Incident> {
+  incidents = @traffic.advance(edit @road, @now)
+  @crew.advance(@plan.markings, @traffic.street.vehicles, edit @road, @now)
+  for index in 0..@traffic.drivers.size {
+    own = @traffic.street.vehicles[index]
+    if own.tires.any(tire => tire.has_touched_wet_paint()) { @smeared.add(own.id) }
+    if @is_misled(index) { @misled.add(own.id) }
+  }
+
+  @now += 1
+  if @now == @ends_at { @crew.down_tools() }
+  incidents
+}
+
+// Whether stray paint has this driver following a lane that isn't in the plan.
+pub fn Shift.is_misled(self, index: Int) -> Bool {
+  lane = @traffic.drivers[index].course.lane else return false
+  plan.lane_middles.all(middle => (middle - lane.middle).abs() > 10.0)
+    and not lane.is_marked_on(@plan.finished)
+}
+
+pub fn Shift.knock_off(edit self) {
+  @ends_at = min(@ends_at, @now)
+  @crew.down_tools()
+}
+
+pub fn Shift.send(edit self, name: Name, marking: Int) {
+  if @stage() == :working { @crew.send(name, marking) }
+}
+
+pub fn Shift.status(self, marking: Int) -> Status { @crew.status(marking, @now) }
+
+pub fn Shift.painted_count(self) -> Int {
+  List.filled_by(@plan.markings.size, i => @status(i)).count(status => status is :wet(_) | :dry)
+}
+
+// The marking that's nearest to a spot, if any is within `reach` of it.
+pub fn Shift.marking_near(self, spot: Vector, reach: F64) -> Int? {
+  gaps = @plan.markings.map(marking => marking.bounds.gap_to(spot))
+  least = try gaps.min()
+  if least <= reach { try gaps.find(least) } else { none }
+}

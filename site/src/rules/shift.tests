@@ -1,0 +1,85 @@
+import ./plan { Marking }
+import ./roads
+import ./score
+
+fn play_out(edit shift: Shift) {
+  while shift.stage() != :over { _ = shift.advance() }
+}
+
+// Orders every marking at once, and leaves the cones on the truck.
+fn play_carelessly(order: WorkOrder, seed: Int) -> Shift {
+  var shift = Shift(order, seed)
+  for i in 0..shift.plan.markings.size { shift.send(Name.all[i % 2], i) }
+  play_out(edit shift)
+  shift
+}
+
+// A line gets a row of cones along it, and anything else gets one at each corner.
+fn guard_posts(marking: Marking) -> List<Vector> {
+  (low, high) = (marking.bounds.low, marking.bounds.high)
+  match marking.pattern {
+    :center_line => []
+    :lane_line => [0.02, 0.26, 0.5, 0.74, 0.98].map(share => low.blend(high, share))
+    :bike_lane => [low, low.blend(high, 0.5), high]
+    else => [low, high, Vector(low.x, high.y), Vector(high.x, low.y)]
+  }
+}
+
+// Cones off a marking, paints it, and waits until it's dry.
+fn paint_carefully(edit shift: Shift, markings: [Int]) {
+  for marking in markings {
+    for post in guard_posts(shift.plan.markings[marking]) {
+      while shift.traffic.street.refusal(post, none) == :under_a_vehicle { _ = shift.advance() }
+      shift.traffic.street.put_cone(post, none) catch :on_a_cone {}
+    }
+
+    shift.send(shift.crew.best_for(roads.center), marking)
+  }
+
+  while not shift.crew.orders.is_empty() or shift.crew.has_wet_paint(shift.now) {
+    _ = shift.advance()
+  }
+
+  while shift.traffic.street.cones.on_truck < 10 { shift.traffic.street.put_back_cone(0) }
+}
+
+// Each batch leaves a lane open in both directions.
+fn play_carefully(seed: Int) -> Shift {
+  var shift = Shift(:sunday, seed)
+  batches: List<List<Int>> = [[0, 1, 2], [3, 5], [4, 9], [6, 11], [7, 10], [8]]
+  for batch in batches { paint_carefully(edit shift, batch) }
+  shift
+}
+
+fn resemblance(shift: Shift) -> Int { score.survey(shift.road, shift.plan).resemblance }
+
+test "guarding the paint pays, and careless tracks mislead drivers" {
+  set_time_limit(2m)
+  seed = each(1, 3)
+  (careful, careless) = (play_carefully(seed), play_carelessly(:sunday, seed))
+  expect careful.stage() == :working
+  expect careful.painted_count() == 12 and careless.painted_count() == 12
+  expect resemblance(careful) >= resemblance(careless) + 10
+  expect careless.smeared.size > 0 and careless.misled.size > 0
+}
+
+test "if nothing is painted, the traffic leaves the road as it was and nobody is misled" {
+  set_time_limit(2m)
+  var shift = Shift(:sunday, 1)
+  expect shift.ticks_left() == 4 * 60 * 30
+  play_out(edit shift)
+  expect shift.road == plan.road_before_work(shift.order.repaved())
+  expect shift.smeared.size == 0 and shift.misled.size == 0
+}
+
+test "knocking off stops the painters, but the picture waits until the paint is dry" {
+  var shift = Shift(:sunday, 1)
+  shift.send(:rosa, 0)
+  while not shift.crew.has_wet_paint(shift.now) { _ = shift.advance() }
+  painted_at = shift.now - 1
+  shift.knock_off()
+  shift.send(:otis, 1)
+  expect shift.stage() == :drying and shift.crew.orders.is_empty()
+  play_out(edit shift)
+  expect shift.now == painted_at + 14 * 30
+}
