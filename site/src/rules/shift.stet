@@ -35,12 +35,18 @@ pub fn Shift.new(order: WorkOrder, seed: Int) -> Shift {
     plan: wanted,
     road: plan.road_before_work(order.repaved()),
     traffic: Traffic(order.vehicles_a_minute, seed),
-    ends_at: u32(head_start + order.minutes * 60 * ticks.per_second),
+    ends_at: u32(order.minutes * 60 * ticks.per_second),
   }
 
-  for _ in 0..head_start { _ = shift.advance() }
+  for _ in 0..head_start { shift.idle() }
 
   shift
+}
+
+// Lets the traffic run for a tick that isn't taken from the shift's time.
+pub fn Shift.idle(edit self) {
+  @ends_at += 1
+  _ = @advance()
 }
 
 pub fn Shift.ticks_left(self) -> Int { max(Int(@ends_at) - Int(@now), 0) }
