@@ -1,6 +1,59 @@
 @import "stet/look";
 
-/* The build works out the page's colors from this one. `stet doc PAGE-PARTS.look` has the other settings, and the classes. */
-@palette { color: #2a5bd7 }
+@palette { color: #ff7418; gray: cool }
 
-#road { width: 1080px }
+:root {
+  --cone: #ff7418;
+  --road-yellow: #ffc824;
+  --ink: #1b1d23;
+  --panel-width: 17rem;
+  /* The road is as large as it can be without the page scrolling. */
+  --stage-width: max(36rem, min(100vw - var(--panel-width) - 3rem, (100dvh - 8.5rem) * 1.5));
+}
+
+.game {
+  display: grid;
+  grid-template-columns: var(--stage-width) var(--panel-width);
+  justify-content: center;
+  gap: 0 1rem;
+}
+
+.masthead {
+  grid-column: 1 / -1;
+  display: flex;
+  align-items: center;
+  gap: 0.5rem;
+  height: 4rem;
+}
+
+h1 {
+  display: flex;
+  align-items: center;
+  gap: 0.4em;
+  margin: 0 auto 0 0;
+  padding: 0.3em 0.7em;
+  border-radius: 0.4em;
+  outline: 2px solid var(--ink);
+  outline-offset: -5px;
+  background: var(--cone);
+  color: var(--ink);
+  font-size: 1.3rem;
+  font-weight: 900;
+  letter-spacing: 0.03em;
+  text-transform: uppercase;
+  white-space: nowrap;
+}
+
+.stage { overflow: hidden; border-radius: 0.75rem }
+
+#road { display: block; width: 100%; max-width: none; aspect-ratio: 3 / 2; touch-action: none }
+#road.can-grab { cursor: grab }
+
+.panel { display: flex; flex-direction: column; gap: 0.75rem }
+.panel section { display: grid; gap: 0.5rem; padding: 0.85rem; border-radius: 0.75rem; background: var(--card); border: 1px solid var(--border) }
+.panel header { display: flex; align-items: center; justify-content: space-between; height: 1.25rem }
+.panel h2 { margin: 0; color: var(--muted-foreground); font-size: 0.75rem; letter-spacing: 0.08em; text-transform: uppercase }
+.panel p { margin: 0; font-size: 0.85rem }
+
+.rack { display: flex; justify-content: space-between; color: var(--cone); font-size: 1.3rem; line-height: 1 }
+.rack .out { color: var(--border) }

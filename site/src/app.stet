@@ -1,6 +1,18 @@
 // Wet Paint Ahead: a game about repainting an intersection without closing it.
+import icons { Icon }
+import widgets/toasts
+import ./panel { Panel }
 import ./stage { Stage }
 
 view Page() {
-  <main><Stage/></main>
+  <div class="game dark">
+    <header class="masthead">
+      <h1><Icon name={icons.traffic_cone}/>"Wet Paint Ahead"</h1>
+    </header>
+    <main>
+      <div class="stage"><Stage/></div>
+    </main>
+    <Panel/>
+    <toasts.ToastList/>
+  </div>
 }

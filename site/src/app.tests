@@ -1,7 +1,10 @@
-import test_tabs { css, open_tab }
+import test_tabs
+import ./play { color, open_game }
 
-test "the old markings are drawn, and the repaved arm is bare" with test_tabs {
-  tab = open_tab("/")
-  expect tab.color_at(css("#road"), 900.0, 362.0).r > 200
-  expect tab.color_at(css("#road"), 100.0, 362.0).r < 70
+with test_tabs
+
+test "the old markings are drawn, and the repaved arm is bare" {
+  tab = open_game()
+  expect color(tab, 900.0, 362.5).r > 200
+  expect color(tab, 100.0, 362.5).r < 70
 }

@@ -1,7 +1,13 @@
 // The canvas on which the game is played.
 import browser
 import ./game
+import ./hand
+import ./picture/pointer
 import ./picture/scene { Scene }
+import ./picture/shapes { Pen }
+import ./rules/grid
+import ./rules/roads
+import ./rules/vector { Vector }
 
 // The canvas has a pixel for each of the screen's, within reason.
 fn sharp_width(canvas: HTMLCanvasElement) -> Int {
@@ -16,10 +22,34 @@ fn animate(canvas: HTMLCanvasElement) {
     canvas.height = scene.height_for(kept.width)
     while kept.width == sharp_width(canvas) {
       kept.draw_road(pen, game.current)
+      scene.draw_cones(pen, game.current)
       scene.draw_traffic(pen, game.current, game.tick_share)
+      draw_hand(pen)
       _ = await Window.next_frame()
     }
   }
+}
+
+fn draw_hand(pen: Pen) {
+  spot = hand.spot else return
+  street = game.current.traffic.street
+  if hand.grip is some(grip) and grip.is_dragged and grip.held != :nothing {
+    moved = if grip.held is :cone(cone) { game.cone_index(cone) } else { none }
+    if moved is not none { pointer.tether(pen, grip.from, spot) }
+    is_returning = moved is not none and not roads.is_on_road(spot)
+    pointer.ghost_cone(pen, spot, is_returning or street.refusal(spot, moved) is none)
+    return
+  }
+
+  match hand.pointed_at {
+    :cone(cone) => pointer.halo(pen, cone)
+    :road => pointer.ghost_cone(pen, spot, street.refusal(spot, none) is none)
+    :truck | :nothing => {}
+  }
+}
+
+fn on_map(event: PointerEvent) -> Vector {
+  Vector(event.x, event.y) * (F64(grid.width) / event.width)
 }
 
 pub view Stage() {
@@ -27,6 +57,12 @@ pub view Stage() {
     id="road"
     role="img"
     aria-label="The intersection"
+    class.can-grab={hand.pointed_at is :cone(_) | :truck}
     on.mount={await animate(element)}
+    on.pointerdown={if event.button == 0 { hand.press(on_map(event), event.id) }}
+    on.pointermove={hand.move(on_map(event), event.id)}
+    on.pointerup={hand.release(on_map(event), event.id)}
+    on.pointercancel={hand.withdraw()}
+    on.pointerleave={if hand.grip is none { hand.withdraw() }}
   ></canvas>
 }

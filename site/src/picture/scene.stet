@@ -4,6 +4,7 @@ import ../rules/grid
 import ../rules/roads { Arm }
 import ../rules/shift { Shift }
 import ../rules/signals
+import ./equipment
 import ./ground
 import ./paint { Sheet }
 import ./shapes { Pen }
@@ -42,4 +43,10 @@ pub fn draw_traffic(pen: Pen, shown: Shift, share: F64) {
   }
 
   for arm in Arm.all { vehicles.signal(pen, arm, signals.light(arm, shown.now)) }
+}
+
+pub fn draw_cones(pen: Pen, shown: Shift) {
+  cones = shown.traffic.street.cones
+  equipment.truck(pen, cones.on_truck)
+  for spot in cones.on_road { equipment.cone(pen, spot) }
 }

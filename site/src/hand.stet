@@ -1,0 +1,62 @@
+// The player's pointer: where it is, what it holds, and what happens when it lets go.
+import ./game
+import ./rules/roads
+import ./rules/target { Target }
+import ./rules/vector { Vector }
+
+// A press that moves less than this is a click.
+const drag_threshold = 9.0
+
+// A cone that's being dragged stays where it was until it's dropped, so a drag that's interrupted
+// changes nothing.
+pub data Grip { from: Vector, held: Target, pointer_id: Int, is_dragged: Bool = false }
+
+pub var spot: Vector? = none
+pub var grip: Grip? = none
+
+pub live pointed_at = if @spot is some(spot) {
+  target.at(spot, game.current)
+} else {
+  Target.nothing
+}
+
+pub fn press(at: Vector, pointer_id: Int) {
+  if @grip is not none { return }
+  @spot = at
+  @grip = Grip { from: at, held: @pointed_at, pointer_id }
+}
+
+pub fn move(to: Vector, pointer_id: Int) {
+  if edit @grip is some(grip) {
+    if grip.pointer_id != pointer_id { return }
+    if grip.from.distance_to(to) >= drag_threshold { grip.is_dragged = true }
+  }
+
+  @spot = to
+}
+
+pub fn release(at: Vector, pointer_id: Int) {
+  ended = @grip else return
+  if ended.pointer_id != pointer_id { return }
+  @grip = none
+  if ended.is_dragged { drop(ended.held, at) } else { click(ended.held, at) }
+}
+
+pub fn withdraw() { (@spot, @grip) = (none, none) }
+
+fn click(clicked: Target, at: Vector) {
+  match clicked {
+    :cone(cone) => game.put_back_cone(cone)
+    :road => game.put_cone(at, none)
+    :truck | :nothing => {}
+  }
+}
+
+fn drop(held: Target, at: Vector) {
+  match held {
+    :cone(cone) if roads.is_on_road(at) => game.put_cone(at, cone)
+    :cone(cone) => game.put_back_cone(cone)
+    :nothing => {}
+    else => game.put_cone(at, none)
+  }
+}

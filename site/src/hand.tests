@@ -1,0 +1,51 @@
+// These put cones on the middle of the road, where no vehicle can be in the way.
+import test_tabs { css }
+import ./play { open_game, shows_cone, text }
+
+with test_tabs
+
+test "a click sets out a cone from the truck, and a second click puts it back" {
+  tab = open_game()
+  expect shows_cone(tab, 194.0, 579.0)
+  play.click(tab, 1000.0, 360.0)
+  expect text(tab, "#cone-count") == "9 on the truck, 1 on the road"
+  expect shows_cone(tab, 1000.0, 360.0) and not shows_cone(tab, 194.0, 579.0)
+  expect tab.count(css(".rack .out")) == 1
+  play.click(tab, 1004.0, 362.0)
+  expect text(tab, "#cone-count") == "10 on the truck, 0 on the road"
+}
+
+test "a cone is dragged from the truck, along the road and off it again" {
+  tab = open_game()
+  play.grab(tab, 250.0, 560.0)
+  play.drop(tab, 1000.0, 360.0)
+  play.grab(tab, 1000.0, 360.0)
+  play.drop(tab, 940.0, 360.0)
+  expect shows_cone(tab, 940.0, 360.0) and not shows_cone(tab, 1000.0, 360.0)
+  expect text(tab, "#cone-count") == "9 on the truck, 1 on the road"
+  play.grab(tab, 940.0, 360.0)
+  play.drop(tab, 940.0, 100.0)
+  expect text(tab, "#cone-count") == "10 on the truck, 0 on the road"
+}
+
+test "an eleventh cone is refused, and all ten can be collected" {
+  tab = open_game()
+  for i in 0..11 { play.click(tab, 850.0 + 20.0 * F64(i), 360.0) }
+  expect text(tab, "#cone-count") == "0 on the truck, 10 on the road"
+  expect tab.has_text(css(".toast"), "The truck is out of cones.")
+  tab.click("Collect all")
+  expect text(tab, "#cone-count") == "10 on the truck, 0 on the road"
+}
+
+test "a drag that's interrupted, or joined by a second finger, moves nothing" {
+  tab = open_game()
+  play.click(tab, 900.0, 360.0)
+  tab.finger_down(css("#road"), 800.0, 320.0)
+  tab.finger_move(css("#road"), 850.0, 320.0)
+  tab.finger_down(css("#road"), 900.0, 320.0, finger: 2)
+  tab.finger_up(finger: 2)
+  tab.cancel_touch()
+  expect shows_cone(tab, 900.0, 360.0)
+  play.click(tab, 1000.0, 360.0)
+  expect text(tab, "#cone-count") == "8 on the truck, 2 on the road"
+}

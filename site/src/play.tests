@@ -1,0 +1,43 @@
+// Helpers for the page's tests. Their coordinates are the map's, whatever size the canvas has.
+import test_tabs { BrowserTab, TestColor, css, open_blank_tab, wait }
+
+// Every frame is drawn in software, so the tests ask for few.
+pub fn open_game() -> BrowserTab {
+  tab = open_blank_tab()
+  tab.set_frame_rate(4)
+  tab.visit("/")
+  tab
+}
+
+fn scale(tab: BrowserTab) -> F64 { tab.bounding_box(css("#road")).width / 1080.0 }
+
+pub fn point(tab: BrowserTab, x: F64, y: F64) {
+  tab.point_at(css("#road"), x * scale(tab), y * scale(tab))
+}
+
+pub fn grab(tab: BrowserTab, x: F64, y: F64) {
+  point(tab, x, y)
+  tab.pointer_down()
+}
+
+pub fn drop(tab: BrowserTab, x: F64, y: F64) {
+  point(tab, x, y)
+  tab.pointer_up()
+}
+
+pub fn click(tab: BrowserTab, x: F64, y: F64) {
+  grab(tab, x, y)
+  tab.pointer_up()
+}
+
+// This waits for the next frame first.
+pub fn color(tab: BrowserTab, x: F64, y: F64) -> TestColor {
+  wait(250ms)
+  tab.color_at(css("#road"), x * scale(tab), y * scale(tab))
+}
+
+pub fn shows_cone(tab: BrowserTab, x: F64, y: F64) -> Bool {
+  color(tab, x, y) == TestColor { r: 255, g: 116, b: 24, a: 255 }
+}
+
+pub fn text(tab: BrowserTab, selector: Str) -> Text { tab.texts(css(selector)).join(" | ") }
