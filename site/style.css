@@ -57,3 +57,21 @@ h1 {
 
 .rack { display: flex; justify-content: space-between; color: var(--cone); font-size: 1.3rem; line-height: 1 }
 .rack .out { color: var(--border) }
+
+#hint { margin: 0.75rem 0 0; color: var(--muted-foreground); text-align: center }
+
+.painter {
+  display: grid;
+  grid-template-columns: auto 1fr;
+  grid-template-rows: auto 2.1rem;
+  align-items: start;
+  gap: 0 0.6rem;
+  padding: 0.45rem 0.6rem;
+  border: 1px solid var(--border);
+  border-radius: 0.5rem;
+  text-align: start;
+  white-space: normal;
+}
+.painter svg { grid-row: span 2; align-self: center; font-size: 1.6rem }
+.painter small { color: var(--foreground); font-size: 0.8rem; line-height: 1.3 }
+.painter[aria-pressed=true] { border-color: currentColor; box-shadow: 0 0 0 1px currentColor }

@@ -1,6 +1,7 @@
 // Wet Paint Ahead: a game about repainting an intersection without closing it.
 import icons { Icon }
 import widgets/toasts
+import ./hand
 import ./panel { Panel }
 import ./stage { Stage }
 
@@ -11,6 +12,7 @@ view Page() {
     </header>
     <main>
       <div class="stage"><Stage/></div>
+      <p id="hint" role="status">{hand.hint}</p>
     </main>
     <Panel/>
     <toasts.ToastList/>

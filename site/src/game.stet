@@ -1,5 +1,6 @@
 // The game's state, and the loop that moves it on.
 import widgets/toasts
+import ./rules/painter { Name }
 import ./rules/shift { Shift }
 import ./rules/street { Refusal }
 import ./rules/ticks
@@ -55,3 +56,7 @@ pub fn collect_cones() {
     @current.traffic.street.put_back_cone(0)
   }
 }
+
+pub fn send(name: Name, marking: Int) { @current.send(name, marking) }
+pub fn call_off(marking: Int) { @current.crew.call_off(marking) }
+pub fn label_of(marking: Int) -> Text { @current.plan.markings[marking].label() }

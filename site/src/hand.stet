@@ -1,5 +1,6 @@
 // The player's pointer: where it is, what it holds, and what happens when it lets go.
 import ./game
+import ./rules/painter { Name }
 import ./rules/roads
 import ./rules/target { Target }
 import ./rules/vector { Vector }
@@ -14,10 +15,18 @@ pub data Grip { from: Vector, held: Target, pointer_id: Int, is_dragged: Bool = 
 pub var spot: Vector? = none
 pub var grip: Grip? = none
 
+// The painter who's been picked for the next job.
+pub var chosen: Name? = none
+
 pub live pointed_at = if @spot is some(spot) {
-  target.at(spot, game.current)
+  target.at(spot, game.current, @chosen)
 } else {
   Target.nothing
+}
+
+// Picking the same painter again lets them go.
+pub fn choose(name: Name) {
+  @chosen = if @chosen == name { none } else { name }
 }
 
 pub fn press(at: Vector, pointer_id: Int) {
@@ -47,6 +56,11 @@ pub fn withdraw() { (@spot, @grip) = (none, none) }
 fn click(clicked: Target, at: Vector) {
   match clicked {
     :cone(cone) => game.put_back_cone(cone)
+    :job(marking, name) => {
+      game.send(name, marking)
+      @chosen = none
+    }
+    :order(marking) => game.call_off(marking)
     :road => game.put_cone(at, none)
     :truck | :nothing => {}
   }
@@ -58,5 +72,18 @@ fn drop(held: Target, at: Vector) {
     :cone(cone) => game.put_back_cone(cone)
     :nothing => {}
     else => game.put_cone(at, none)
+  }
+}
+
+pub live hint: Text = match @pointed_at {
+  :cone(_) => "Drag this cone to move it, or click to put it back on the truck."
+  :job(marking, name) => "Click to send {name.label} to paint the {game.label_of(marking)}."
+  :order(marking) => "Click to call off the {game.label_of(marking)}."
+  :truck => "Drag a cone from the truck to the road."
+  :road => "Click to set out a cone."
+  :nothing => if @chosen is some(name) {
+    "Click any marking for {name.label} to paint, even one that only needs touching up."
+  } else {
+    "Click the road to set out a cone. Click a blue chalk outline to have it painted."
   }
 }

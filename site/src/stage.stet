@@ -2,6 +2,7 @@
 import browser
 import ./game
 import ./hand
+import ./picture/markings
 import ./picture/pointer
 import ./picture/scene { Scene }
 import ./picture/shapes { Pen }
@@ -21,9 +22,7 @@ fn animate(canvas: HTMLCanvasElement) {
     canvas.width = kept.width
     canvas.height = scene.height_for(kept.width)
     while kept.width == sharp_width(canvas) {
-      kept.draw_road(pen, game.current)
-      scene.draw_cones(pen, game.current)
-      scene.draw_traffic(pen, game.current, game.tick_share)
+      kept.draw(pen, game.current, game.tick_share)
       draw_hand(pen)
       _ = await Window.next_frame()
     }
@@ -43,6 +42,8 @@ fn draw_hand(pen: Pen) {
 
   match hand.pointed_at {
     :cone(cone) => pointer.halo(pen, cone)
+    :job(marking, _) | :order(marking) =>
+      markings.outline(pen, game.current.plan.markings[marking].bounds, "#ffffff")
     :road => pointer.ghost_cone(pen, spot, street.refusal(spot, none) is none)
     :truck | :nothing => {}
   }

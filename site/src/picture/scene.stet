@@ -6,7 +6,9 @@ import ../rules/shift { Shift }
 import ../rules/signals
 import ./equipment
 import ./ground
+import ./markings
 import ./paint { Sheet }
+import ./people
 import ./shapes { Pen }
 import ./vehicles
 
@@ -25,18 +27,23 @@ pub fn Scene.new(shown: Shift, width: Int) -> Scene {
   backdrop = shapes.new_pen(width, height_for(width))
   fit_to_map(backdrop)
   ground.draw(backdrop, shown.order.repaved())
+  markings.chalk(backdrop, shown.plan)
   Scene { width, backdrop, paint: Sheet(shown.road) }
 }
 
-pub fn Scene.draw_road(edit self, pen: Pen, shown: Shift) {
+// `share` is how far the frame is from the last tick to the next.
+pub fn Scene.draw(edit self, pen: Pen, shown: Shift, share: F64) {
   @paint.refresh(shown.road)
   fit_to_map(pen)
   pen.draw_image(@backdrop.canvas, 0, 0, grid.width, grid.height)
   pen.draw_image(@paint.pen.canvas, 0, 0)
+  markings.outlines(pen, shown)
+  draw_traffic(pen, shown, share)
+  draw_crew(pen, shown, share)
+  draw_cones(pen, shown)
 }
 
-// `share` is how far the frame is from the last tick to the next.
-pub fn draw_traffic(pen: Pen, shown: Shift, share: F64) {
+fn draw_traffic(pen: Pen, shown: Shift, share: F64) {
   for index, own in shown.traffic.street.vehicles {
     is_braking = shown.traffic.drivers[index].speed < 1.5
     vehicles.draw(pen, own, own.last_body.blend(own.pose.body, share), is_braking)
@@ -45,8 +52,13 @@ pub fn draw_traffic(pen: Pen, shown: Shift, share: F64) {
   for arm in Arm.all { vehicles.signal(pen, arm, signals.light(arm, shown.now)) }
 }
 
-pub fn draw_cones(pen: Pen, shown: Shift) {
+fn draw_cones(pen: Pen, shown: Shift) {
   cones = shown.traffic.street.cones
   equipment.truck(pen, cones.on_truck)
   for spot in cones.on_road { equipment.cone(pen, spot) }
+}
+
+fn draw_crew(pen: Pen, shown: Shift, share: F64) {
+  markings.badges(pen, shown)
+  for worker in shown.crew.painters { people.draw(pen, worker, F64(shown.now) + share) }
 }

@@ -1,4 +1,5 @@
 // What the player is pointing at, which decides what a click does.
+import ./painter { Name }
 import ./roads
 import ./shift { Shift }
 import ./stencil { Bounds }
@@ -6,13 +7,36 @@ import ./vector { Vector }
 
 pub const truck = Bounds { low: Vector(176.0, 534.0), high: Vector(356.0, 600.0) }
 
-const cone_reach = 15.0
+const cone_reach = 13.0
+const marking_reach = 6.0
 
-// A cone is known by its place, since its index changes when a driver throws another one back.
-pub type Target = cone(Vector) | truck | road | nothing
+// A cone is known by its place, since its index changes when a driver throws another one back. A
+// job is a marking that could be painted, and an order is one that a painter has been sent to.
+pub type Target =
+  | cone(Vector)
+  | job(marking: Int, painter: Name)
+  | order(marking: Int)
+  | truck
+  | road
+  | nothing
 
-pub fn at(spot: Vector, current: Shift) -> Target {
+// `chosen` is the painter that the player has picked for the next job, if any.
+pub fn at(spot: Vector, current: Shift, chosen: Name?) -> Target {
   cones = current.traffic.street.cones
   if cones.nearest(spot, cone_reach) is some(index) { return :cone(cones.on_road[index]) }
-  if roads.is_on_road(spot) { :road } else if truck.gap_to(spot) <= 0.0 { :truck } else { :nothing }
+  if work_at(spot, current, chosen) is some(work) { return work }
+  if roads.is_on_road(spot) { return :road }
+  if truck.gap_to(spot) <= 0.0 { :truck } else { :nothing }
+}
+
+// A finished marking is just road to stand a cone on, unless a painter is picked to touch it up.
+fn work_at(spot: Vector, current: Shift, chosen: Name?) -> Target? {
+  if current.stage() != :working { return none }
+  marking = try current.marking_near(spot, marking_reach)
+  if chosen is some(name) { return :job(marking, name) }
+  match current.status(marking) {
+    :unpainted => :job(marking, current.crew.best_for(spot))
+    :ordered(_) => :order(marking)
+    :wet(_) | :dry => none
+  }
 }

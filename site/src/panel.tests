@@ -1,0 +1,36 @@
+import test_tabs { becomes_true, wait }
+import ./play { color, open_game, text }
+
+with test_tabs
+
+test "a click on the chalk sends a painter, who paints it in its color" {
+  tab = open_game()
+  play.point(tab, 60.0, 360.0)
+  expect text(tab, "#hint") == "Click to send Otis to paint the west center line."
+  play.click(tab, 60.0, 360.0)
+  expect text(tab, ".painter small") == "Waiting for a job | Off to the west center line"
+  expect becomes_true(
+    15s,
+    () => text(tab, ".painter small").ends_with("Painting the west center line"),
+  )
+  wait(2s)
+  paint = color(tab, 10.0, 362.5)
+  expect paint.r > 230 and paint.b < 60
+}
+
+test "jobs go to the less busy painter unless one is picked, and a second click calls one off" {
+  tab = open_game()
+  play.click(tab, 60.0, 360.0)
+  tab.click("Otis")
+  expect tab.attribute("Otis", "aria-pressed") == "true"
+  play.click(tab, 300.0, 380.0)
+  expect tab.attribute("Otis", "aria-pressed") == "false"
+  play.click(tab, 100.0, 280.0)
+  expect text(tab, ".painter small")
+    == "Off to the west bus stop | Off to the west center line, then 1 more"
+
+  play.point(tab, 60.0, 360.0)
+  expect text(tab, "#hint") == "Click to call off the west center line."
+  play.click(tab, 60.0, 360.0)
+  expect text(tab, ".painter small") == "Off to the west bus stop | Off to the west arrow"
+}

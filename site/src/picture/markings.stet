@@ -1,0 +1,76 @@
+// Notes on the markings: the chalk that shows where each goes, who's to paint it, and how long it
+// will be wet.
+import browser
+import ../rules/grid
+import ../rules/painter { Name }
+import ../rules/pavement
+import ../rules/plan { Plan }
+import ../rules/shift { Shift }
+import ../rules/sight
+import ../rules/stencil { Bounds }
+import ../rules/ticks
+import ../rules/vector { Vector }
+import ./people
+import ./shapes { Pen, caption, disc, ring }
+
+const wet_color = "#ffb03a"
+
+pub fn chalk(pen: Pen, wanted: Plan) {
+  sides = [Vector(1.0, 0.0), Vector(-1.0, 0.0), Vector(0.0, 1.0), Vector(0.0, -1.0)]
+  sheet = shapes.new_pen(grid.width, grid.height)
+  sheet.fill_style = "#8fb8ff"
+  for marking in wanted.markings {
+    for point in marking.points {
+      is_inside = sides.all(side => sight.is_painted(wanted.finished, point + side))
+      sheet.global_alpha = if is_inside { 0.1 } else { 0.55 }
+      sheet.fill_rect(point.x.floor(), point.y.floor(), 1, 1)
+    }
+  }
+
+  pen.draw_image(sheet.canvas, 0, 0)
+}
+
+pub fn outline(pen: Pen, bounds: Bounds, color: Str) {
+  pen.stroke_style = color
+  pen.line_width = 1.5
+  pen.begin_path()
+  pen.round_rect(
+    bounds.low.x - 3.0,
+    bounds.low.y - 3.0,
+    bounds.size().x + 6.0,
+    bounds.size().y + 6.0,
+    4.0,
+  )
+  pen.stroke()
+}
+
+pub fn outlines(pen: Pen, shown: Shift) {
+  for index, marking in shown.plan.markings {
+    match shown.status(index) {
+      :ordered(name) => outline(pen, marking.bounds, people.color_of(name))
+      :wet(_) => outline(pen, marking.bounds, wet_color)
+      :unpainted | :dry => {}
+    }
+  }
+}
+
+// A marking that's ordered shows its place in its painter's queue, and a wet one counts down.
+pub fn badges(pen: Pen, shown: Shift) {
+  for name in Name.all {
+    for place, index in shown.crew.queue_of(name) {
+      at = shown.plan.markings[index].bounds.middle()
+      shapes.slab(pen, people.color_of(name), at.x - 9.0, at.y - 8.0, 18.0, 16.0, radius: 4.0)
+      caption(pen, "#1b1d23", "{place + 1}", at, 11)
+    }
+  }
+
+  for index, marking in shown.plan.markings {
+    if shown.status(index) is :wet(left) { countdown(pen, marking.bounds.middle(), left) }
+  }
+}
+
+fn countdown(pen: Pen, at: Vector, ticks_left: Int) {
+  disc(pen, "#1b1d23", at.x, at.y, 13.0)
+  ring(pen, wet_color, at, 11.0, 2.5, share: F64(ticks_left) / F64(pavement.drying_time))
+  caption(pen, "#ffffff", "{ticks.to_seconds(ticks_left)}", at, 11)
+}
