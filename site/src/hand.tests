@@ -6,10 +6,10 @@ with test_tabs
 
 test "a click sets out a cone from the truck, and a second click puts it back" {
   tab = open_game()
-  expect shows_cone(tab, 194.0, 579.0)
+  expect shows_cone(tab, 194.0, 582.0)
   play.click(tab, 1000.0, 360.0)
   expect text(tab, "#cone-count") == "9 on the truck, 1 on the road"
-  expect shows_cone(tab, 1000.0, 360.0) and not shows_cone(tab, 194.0, 579.0)
+  expect shows_cone(tab, 1000.0, 360.0) and not shows_cone(tab, 194.0, 582.0)
   expect tab.count(css(".rack .out")) == 1
   play.click(tab, 1004.0, 362.0)
   expect text(tab, "#cone-count") == "10 on the truck, 0 on the road"

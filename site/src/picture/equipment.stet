@@ -7,18 +7,31 @@ import ./shapes { Pen, caption, disc, placed, shade, slab }
 
 const orange = "#ff7418"
 
+// From straight above a cone is only a dot, so it's drawn a little from the side.
 pub fn cone(pen: Pen, at: Vector, size: F64 = 1.0) {
-  radius = cones.radius * size
-  disc(pen, shade, at.x + 4.0 * size, at.y + 4.0 * size, radius)
-  slab(pen, "#d1500a", at.x - radius, at.y - radius, 2.0 * radius, 2.0 * radius, radius: 4.0)
-  disc(pen, orange, at.x, at.y, radius * 0.88)
-  disc(pen, "#fff8ee", at.x, at.y, radius * 0.6)
-  disc(pen, orange, at.x, at.y, radius * 0.38)
+  placed(pen, at, Vector(1.0, 0.0), () => {
+    pen.scale(size, size)
+    slab(pen, shade, -5.0, 1.0, 17.0, 9.0, radius: 4.0)
+    slab(pen, "#c94b08", -8.0, 0.0, 16.0, 7.0, radius: 2.5)
+    cone_band(pen, orange, -14.0, 4.5)
+    cone_band(pen, "#fff8ee", -8.0, -3.5)
+  })
+}
+
+// The slice of a cone between two heights.
+fn cone_band(pen: Pen, color: Str, top: F64, bottom: F64) {
+  pen.fill_style = color
+  pen.begin_path()
+  for (side, y) in [(-1.0, top), (1.0, top), (1.0, bottom), (-1.0, bottom)] {
+    pen.line_to(side * (5.0 + y * 0.27), y)
+  }
+
+  pen.fill()
 }
 
 // Where the nth cone stands on the truck's bed.
 pub fn rack_spot(n: Int) -> Vector {
-  target.truck.low + Vector(102.0 - 21.0 * F64(n / 2), 21.0 + 24.0 * F64(n % 2))
+  target.truck.low + Vector(102.0 - 21.0 * F64(n / 2), 24.0 + 24.0 * F64(n % 2))
 }
 
 pub fn truck(pen: Pen, cone_count: Int) {
@@ -36,11 +49,7 @@ pub fn truck(pen: Pen, cone_count: Int) {
 
   for n in 0..cones.supply {
     spot = rack_spot(n)
-    if n < cone_count {
-      cone(pen, spot, size: 1.15)
-    } else {
-      disc(pen, "#363a43", spot.x, spot.y, 7.0)
-    }
+    if n < cone_count { cone(pen, spot) } else { disc(pen, "#363a43", spot.x, spot.y, 7.0) }
   }
 
   warning_sign(pen, target.truck.low + Vector(-42.0, 33.0))

@@ -75,7 +75,7 @@ table lit_lamp(light: Light) -> (F64, Str) {
 }
 
 pub fn signal(pen: Pen, arm: Arm, light: Light) {
-  placed(pen, arm.point(roads.signal_line + 34.0, roads.half_width + 19.0), arm.heading, () => {
+  placed(pen, arm.point(roads.signal_line - 16.0, roads.half_width + 19.0), arm.heading, () => {
     slab(pen, "#1b1d23", -17.0, -7.0, 34.0, 14.0, radius: 5.0)
     for x in [-10.0, 0.0, 10.0] { disc(pen, "#3b3f49", x, 0.0, 4.0) }
 

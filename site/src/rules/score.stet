@@ -11,13 +11,13 @@ pub data Score { coverage: Percent = 0, resemblance: Percent = 0 }
 
 pub fn Score.lost_to_tracks(self) -> Int { @coverage - @resemblance }
 
-// `planned` and `stray` are amounts of paint. As much stray paint as planned halves the score.
+// `planned` and `stray` are amounts of paint. Stray paint catches the eye, so it counts double.
 fn score_for(coverage: Percent, planned: u32, stray: u32) -> Score {
   require planned > 0
   claim result.coverage == coverage and result.resemblance <= coverage
   claim (result.resemblance == 100) == (coverage == 100 and stray == 0)
 
-  Score { coverage, resemblance: coverage * Int(planned) / (Int(planned) + Int(stray)) }
+  Score { coverage, resemblance: coverage * Int(planned) / (Int(planned) + 2 * Int(stray)) }
 }
 
 pub proof fn stray_paint_never_helps(coverage: Percent, planned: u32, less: u32, more: u32) {

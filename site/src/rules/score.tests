@@ -19,14 +19,14 @@ test "three markings of twelve are a quarter, but not in the wrong color" {
   expect survey(wrong, wanted) == Score {}
 }
 
-test "as much stray paint as planned halves the score" {
+test "as much stray paint as planned leaves a third of the score" {
   wanted = Plan([Arm.west])
   var road = copy wanted.finished
   for i in 0..wanted.markings.sum(marking => marking.points.size) {
     road.coat(plan.cell_of(Vector(F64(440 + i % 200), F64(260 + i / 200))), :green, 0)
   }
 
-  expect survey(road, wanted) == Score { coverage: 100, resemblance: 50 }
+  expect survey(road, wanted) == Score { coverage: 100, resemblance: 33 }
 }
 
 expect [90, 89, 78, 77, 65, 64, 45, 44].map(n => grade_for(n).letter).join("") == "ABBCCDDF"

@@ -59,7 +59,7 @@ test "guarding the paint pays, and careless tracks mislead drivers" {
   (careful, careless) = (play_carefully(seed), play_carelessly(:sunday, seed))
   expect careful.stage() == :working
   expect careful.painted_count() == 12 and careless.painted_count() == 12
-  expect resemblance(careful) >= resemblance(careless) + 10
+  expect resemblance(careful) >= 90 and resemblance(careless) < 65
   expect careless.smeared.size > 0 and careless.misled.size > 0
 }
 
