@@ -75,3 +75,64 @@ h1 {
 .painter svg { grid-row: span 2; align-self: center; font-size: 1.6rem }
 .painter small { color: var(--foreground); font-size: 0.8rem; line-height: 1.3 }
 .painter[aria-pressed=true] { border-color: currentColor; box-shadow: 0 0 0 1px currentColor }
+
+main { grid-area: 2 / 1; position: relative; min-width: 0 }
+
+.banner {
+  position: absolute;
+  top: 0.75rem;
+  left: 0.75rem;
+  margin: 0;
+  padding: 0.35rem 0.8rem;
+  border-radius: 0.4rem;
+  background: var(--road-yellow);
+  color: var(--ink);
+  font-size: 0.8rem;
+  font-weight: 700;
+  pointer-events: none;
+}
+
+button.go { border-color: transparent; background: var(--cone); color: var(--ink); font-weight: 800 }
+button.go:hover { background: #ff8c3f }
+button.go, .panel > button { min-height: 2.75rem; font-size: 1rem }
+
+#clock { font-size: 2.4rem; font-weight: 800; font-variant-numeric: tabular-nums; line-height: 1 }
+#clock.late, #lost { color: #ff7b70 }
+#resemblance { color: var(--road-yellow) }
+
+.figures { display: grid; grid-template-columns: 1fr; gap: 0.15rem; margin: 0 }
+.figures div { display: flex; justify-content: space-between; gap: 1rem }
+.figures dt { color: var(--muted-foreground); font-weight: 400 }
+.figures dd { margin: 0; font-weight: 700; font-variant-numeric: tabular-nums }
+
+.gauge { display: flex; height: 0.5rem; overflow: hidden; border-radius: 0.25rem; background: var(--border) }
+.gauge span { background: var(--road-yellow); transition: width 0.6s }
+.gauge span + span { background: #ff7b70 }
+
+.paper { border-radius: 0.75rem; background: #faf5e8; color: var(--ink) }
+.paper h2 { margin: 0; font-size: 1.9rem; font-weight: 900; line-height: 1.1 }
+.paper p { margin: 0 }
+.letterhead { color: #8a4a16; font: 700 0.72rem ui-monospace, monospace; letter-spacing: 0.08em; text-transform: uppercase }
+
+.briefing {
+  grid-area: 2 / 1 / 3 / -1;
+  place-self: start end;
+  z-index: 1;
+  display: grid;
+  align-content: space-between;
+  gap: 0.75rem;
+  width: 27rem;
+  min-height: min(var(--stage-width) / 1.5, 42rem);
+  padding: 2.1rem 1.5rem 1.5rem;
+  background: repeating-linear-gradient(135deg, var(--cone) 0 14px, var(--ink) 14px 28px) top / 100% 0.75rem no-repeat #faf5e8;
+  box-shadow: -0.5rem 0 2rem rgb(0 0 0 / 0.45);
+}
+.briefing fieldset { display: grid; gap: 0.4rem; margin: 0; padding: 0; border: 0 }
+
+.steps { display: grid; gap: 0.6rem; margin: 0; padding: 0 }
+.steps li { display: flex; align-items: center; gap: 0.75rem; margin: 0 }
+.steps svg { flex: none; color: #d1500a; font-size: 1.5rem }
+
+.choice { display: flex; align-items: center; gap: 0.75rem; width: 100%; padding: 0.45rem 0.75rem; border: 1px solid #d9d0ba; border-radius: 0.5rem; cursor: pointer }
+.choice:has(:checked) { border-color: var(--ink); background: #fff }
+.choice small { display: block }

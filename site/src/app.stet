@@ -1,20 +1,39 @@
 // Wet Paint Ahead: a game about repainting an intersection without closing it.
 import icons { Icon }
+import widgets/dialog
 import widgets/toasts
+import ./briefing { Briefing }
+import ./game
 import ./hand
 import ./panel { Panel }
 import ./stage { Stage }
 
 view Page() {
   <div class="game dark">
-    <header class="masthead">
-      <h1><Icon name={icons.traffic_cone}/>"Wet Paint Ahead"</h1>
-    </header>
+    <Masthead/>
     <main>
       <div class="stage"><Stage/></div>
+      if game.phase == :paused {
+        <p class="banner">"Paused. You can still move cones and give orders."</p>
+      }
       <p id="hint" role="status">{hand.hint}</p>
     </main>
-    <Panel/>
+    if game.phase == :briefing { <Briefing/> } else { <Panel/> }
+    <dialog.ConfirmDialog/>
     <toasts.ToastList/>
   </div>
+}
+
+view Masthead() {
+  <header class="masthead">
+    <h1><Icon name={icons.traffic_cone}/>"Wet Paint Ahead"</h1>
+    if game.is_on_shift {
+      <button class="ghost" on.click={game.toggle_pause()}>
+        <Icon name={if game.phase == :paused { icons.play } else { icons.pause }}/>
+        <span>
+          if game.phase == :paused { "Resume" } else { "Pause" }
+        </span>
+      </button>
+    }
+  </header>
 }

@@ -1,5 +1,5 @@
-import test_tabs
-import ./play { color, open_game }
+import test_tabs { css, wait }
+import ./play { color, open_briefing, open_game, text }
 
 with test_tabs
 
@@ -7,4 +7,45 @@ test "the old markings are drawn, and the repaved arm is bare" {
   tab = open_game()
   expect color(tab, 900.0, 362.5).r > 200
   expect color(tab, 100.0, 362.5).r < 70
+}
+
+test "nothing can be done, and no time is lost, before the shift starts" {
+  tab = open_briefing()
+  play.click(tab, 60.0, 360.0)
+  play.click(tab, 540.0, 20.0)
+  wait(3s)
+  tab.click("Start the shift")
+  expect text(tab, "#clock, #painted, #cone-count")
+    == "4:00 | 0 of 12 | 10 on the truck, 0 on the road"
+  expect text(tab, ".painter small") == "Waiting for a job | Waiting for a job"
+}
+
+test "another work order has its own road, time and markings" {
+  tab = open_briefing()
+  tab.click("Rush hour")
+  tab.click("Start the shift")
+  expect text(tab, "#clock, #painted") == "7:00 | 0 of 45"
+  expect color(tab, 900.0, 362.5).r < 70
+}
+
+test "a pause stops the clock, but not the cones" {
+  tab = open_game()
+  wait(2500ms)
+  tab.click("Pause")
+  wait(3s)
+  play.click(tab, 1000.0, 360.0)
+  expect text(tab, "#clock") == "3:58" and play.shows_cone(tab, 1000.0, 360.0)
+  tab.click("Resume")
+  wait(1250ms)
+  expect text(tab, "#clock") == "3:57"
+}
+
+test "calling the drone early asks first, and the clock waits for the answer" {
+  tab = open_game()
+  tab.click("Call the drone")
+  expect tab.has_text(css("dialog"), "Finish with 12 markings still to paint?")
+  wait(3s)
+  tab.click("Keep working")
+  wait(1750ms)
+  expect text(tab, "#clock") == "3:59"
 }

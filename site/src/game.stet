@@ -1,30 +1,88 @@
 // The game's state, and the loop that moves it on.
+import widgets/dialog
 import widgets/toasts
 import ./rules/painter { Name }
+import ./rules/score { Score }
 import ./rules/shift { Shift }
 import ./rules/street { Refusal }
 import ./rules/ticks
 import ./rules/vector { Vector }
+import ./rules/work_order { WorkOrder }
 
 // A hidden tab gets no frames, so a longer gap between two only counts as this many milliseconds.
 const longest_frame = 250.0
 
-pub var current = Shift(:sunday, Random.below(1_000_000))
+pub type Phase = briefing | playing | paused | report
+
+pub var phase = Phase.briefing
+pub var current = new_shift(:sunday)
+
+// This counts the shifts, so that the canvas can tell when it has a new road to draw.
+pub var shift_number = 0
 
 // How far the picture is from the last tick to the next, from 0 to 1.
 pub var tick_share = 0.0
 
+// A survey reads the whole road, so it's only made once a second, and at the end.
+pub var latest_score = Score {}
+
+pub live is_on_shift = @phase is :playing | :paused
+
+fn new_shift(order: WorkOrder) -> Shift { Shift(order, Random.below(1_000_000)) }
+
 task run {
+  run while @phase is :briefing | :playing
+
   var last_frame = await Window.next_frame()
   loop {
     now = await Window.next_frame()
-    @tick_share += min(now - last_frame, longest_frame) * F64(ticks.per_second) / 1000.0
-    last_frame = now
-    while @tick_share >= 1.0 {
-      @tick_share -= 1.0
-      @current.idle()
+    due = @tick_share + min(now - last_frame, longest_frame) * F64(ticks.per_second) / 1000.0
+    (last_frame, @tick_share) = (now, due - due.floor())
+    for _ in 0..due.floor().to_int_clamped() {
+      if @phase == :briefing { @current.idle() } else if @phase == :playing { tick() }
     }
   }
+}
+
+fn tick() {
+  _ = @current.advance()
+  if @current.stage() == :over { @phase = :report }
+  if @phase == :report or @current.now % ticks.per_second == 0 {
+    @latest_score = score.survey(@current.road, @current.plan)
+  }
+}
+
+// Shows a work order's road, with the clock stopped.
+pub fn brief(order: WorkOrder) {
+  @current = new_shift(order)
+  @shift_number += 1
+  (@phase, @latest_score) = (:briefing, Score {})
+}
+
+pub fn start() { @phase = :playing }
+
+pub fn toggle_pause() {
+  if @is_on_shift {
+    @phase = if @phase == :paused { :playing } else { :paused }
+  }
+}
+
+pub action call_drone() {
+  skip if running
+
+  unpainted = @current.plan.markings.size - @current.painted_count()
+  earlier = @phase
+  @phase = :paused
+  is_sure = unpainted == 0
+    or await dialog.confirm(
+      "Finish with {unpainted.with_noun("marking", "markings")} still to paint?",
+      detail: "The painters will stop, and the drone takes its picture once the paint is dry.",
+      accept: "Finish",
+      decline: "Keep working",
+    )
+
+  if is_sure { @current.knock_off() }
+  @phase = if is_sure { :playing } else { earlier }
 }
 
 table excuse(refusal: Refusal) -> Str {

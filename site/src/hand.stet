@@ -18,7 +18,7 @@ pub var grip: Grip? = none
 // The painter who's been picked for the next job.
 pub var chosen: Name? = none
 
-pub live pointed_at = if @spot is some(spot) {
+pub live pointed_at = if game.is_on_shift and @spot is some(spot) {
   target.at(spot, game.current, @chosen)
 } else {
   Target.nothing
@@ -48,7 +48,14 @@ pub fn release(at: Vector, pointer_id: Int) {
   ended = @grip else return
   if ended.pointer_id != pointer_id { return }
   @grip = none
+  if not game.is_on_shift { return }
   if ended.is_dragged { drop(ended.held, at) } else { click(ended.held, at) }
+}
+
+task let_go_between_shifts {
+  restart on game.is_on_shift
+
+  (@grip, @chosen) = (none, none)
 }
 
 pub fn withdraw() { (@spot, @grip) = (none, none) }
@@ -80,10 +87,27 @@ pub live hint: Text = match @pointed_at {
   :job(marking, name) => "Click to send {name.label} to paint the {game.label_of(marking)}."
   :order(marking) => "Click to call off the {game.label_of(marking)}."
   :truck => "Drag a cone from the truck to the road."
-  :road => "Click to set out a cone."
-  :nothing => if @chosen is some(name) {
-    "Click any marking for {name.label} to paint, even one that only needs touching up."
-  } else {
-    "Click the road to set out a cone. Click a blue chalk outline to have it painted."
+  :road => advice() else "Click to set out a cone."
+  :nothing =>
+    advice() else "Click the road to set out a cone. Click a blue chalk outline to have it painted."
+}
+
+fn advice() -> Text? {
+  if not game.is_on_shift {
+    return "The blue chalk outlines show what the work order calls for."
   }
+
+  if game.current.stage() == :drying {
+    return "Tools down. Keep guarding until the last paint is dry."
+  }
+
+  if @chosen is some(name) {
+    return "Click any marking for {name.label} to paint, even one that only needs touching up."
+  }
+
+  if game.current.is_all_painted() {
+    return "That's everything. Call the drone when you're ready."
+  }
+
+  none
 }

@@ -5,11 +5,21 @@ import ./hand
 import ./picture/people
 import ./rules/cones
 import ./rules/painter { Activity, Name }
+import ./rules/ticks
 
 pub view Panel() {
   <aside class="panel">
+    <Progress/>
     <ConeRack/>
     <CrewList/>
+    <button
+      class.go={game.current.is_all_painted()}
+      disabled={game.current.stage() != :working}
+      on.click={game.call_drone()}
+    >
+      <Icon name={icons.camera}/>
+      "Call the drone"
+    </button>
   </aside>
 }
 
@@ -66,4 +76,28 @@ fn describe(activity: Activity, queue: [Int]) -> Text {
     :giving_way => "Held up by traffic{rest}"
     :walking | :resting => "Off to the {marking}{rest}"
   }
+}
+
+view Progress() {
+  live time = ticks.clock_text(game.current.ticks_left())
+  live painted = "{game.current.painted_count()} of {game.current.plan.markings.size}"
+  live is_late = game.current.ticks_left() <= 30 * ticks.per_second
+
+  <section>
+    <header><h2>{game.current.order.title}</h2></header>
+    <div id="clock" role="timer" aria-label="Time left" class.late={@is_late}>{@time}</div>
+    <dl class="figures">
+      <div><dt>"Markings painted"</dt><dd id="painted">{@painted}</dd></div>
+      <div>
+        <dt>"Like the plan"</dt><dd id="resemblance">"{game.latest_score.resemblance}%"</dd>
+      </div>
+      <div>
+        <dt>"Lost to tire tracks"</dt><dd id="lost">"{game.latest_score.lost_to_tracks()}%"</dd>
+      </div>
+    </dl>
+    <div class="gauge" aria-hidden="true">
+      <span style.width="{game.latest_score.resemblance}%"></span>
+      <span style.width="{game.latest_score.lost_to_tracks()}%"></span>
+    </div>
+  </section>
 }

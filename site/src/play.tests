@@ -2,10 +2,16 @@
 import test_tabs { BrowserTab, TestColor, css, open_blank_tab, wait }
 
 // Every frame is drawn in software, so the tests ask for few.
-pub fn open_game() -> BrowserTab {
+pub fn open_briefing() -> BrowserTab {
   tab = open_blank_tab()
   tab.set_frame_rate(4)
   tab.visit("/")
+  tab
+}
+
+pub fn open_game() -> BrowserTab {
+  tab = open_briefing()
+  tab.click("Start the shift")
   tab
 }
 

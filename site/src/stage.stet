@@ -21,7 +21,8 @@ fn animate(canvas: HTMLCanvasElement) {
     var kept = Scene(game.current, sharp_width(canvas))
     canvas.width = kept.width
     canvas.height = scene.height_for(kept.width)
-    while kept.width == sharp_width(canvas) {
+    shown = game.shift_number
+    while kept.width == sharp_width(canvas) and shown == game.shift_number {
       kept.draw(pen, game.current, game.tick_share)
       draw_hand(pen)
       _ = await Window.next_frame()

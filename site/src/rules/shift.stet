@@ -91,6 +91,8 @@ pub fn Shift.painted_count(self) -> Int {
   List.filled_by(@plan.markings.size, i => @status(i)).count(status => status is :wet(_) | :dry)
 }
 
+pub fn Shift.is_all_painted(self) -> Bool { @painted_count() == @plan.markings.size }
+
 // The marking that's nearest to a spot, if any is within `reach` of it.
 pub fn Shift.marking_near(self, spot: Vector, reach: F64) -> Int? {
   gaps = @plan.markings.map(marking => marking.bounds.gap_to(spot))

@@ -1,0 +1,61 @@
+// The first screen, which explains the job and offers the work orders.
+import icons { Icon }
+import ./game
+import ./rules/cones
+import ./rules/pavement
+import ./rules/ticks
+import ./rules/work_order { WorkOrder }
+
+pub view Briefing() {
+  <section class="briefing paper light" aria-label="Work order">
+    <p class="letterhead">"Department of Streets · Work order"</p>
+    <h2>"Repaint the intersection. Don't close it."</h2>
+    <p>
+      "Every tire that touches wet paint prints it down the road, "
+      "and later drivers take those tracks for lanes."
+    </p>
+    <Steps/>
+    <fieldset aria-label="Shift">
+      for order in WorkOrder.all { <Choice order={order}/> }
+    </fieldset>
+    <button class="go" on.click={game.start()}>"Start the shift"</button>
+  </section>
+}
+
+pub view Steps() {
+  <ol class="steps">
+    <li>
+      <Icon name={icons.traffic_cone}/>
+      <span>
+        <strong>"Click the road"</strong>
+        " to cone off a marking. Leave a lane open, or drivers will throw your cones back."
+      </span>
+    </li>
+    <li>
+      <Icon name={icons.paint_roller}/>
+      <span><strong>"Click its chalk outline,"</strong>" and Rosa or Otis will paint it."</span>
+    </li>
+    <li>
+      <Icon name={icons.timer}/>
+      <span>
+        <strong>"Guard it for {ticks.to_seconds(pavement.drying_time)} seconds,"</strong>
+        " then drag the cones to the next one. You only have {cones.supply}."
+      </span>
+    </li>
+  </ol>
+}
+
+view Choice(order: WorkOrder) {
+  <label class="choice">
+    <input
+      type="radio"
+      name="order"
+      aria-label={order.title}
+      checked={game.current.order == order}
+      on.change={game.brief(order)}
+    />
+    <span>
+      <strong>{order.title}</strong><small>"{order.summary} · {order.minutes} min"</small>
+    </span>
+  </label>
+}
