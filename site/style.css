@@ -136,3 +136,36 @@ button.go, .panel > button { min-height: 2.75rem; font-size: 1rem }
 .choice { display: flex; align-items: center; gap: 0.75rem; width: 100%; padding: 0.45rem 0.75rem; border: 1px solid #d9d0ba; border-radius: 0.5rem; cursor: pointer }
 .choice:has(:checked) { border-color: var(--ink); background: #fff }
 .choice small { display: block }
+
+.print { margin: 0; padding: 0.75rem; border-radius: 0.25rem; background: #fff }
+#print { display: block; width: 100%; aspect-ratio: 3 / 2 }
+main [role=tablist] { justify-content: center; border: 0; box-shadow: none }
+
+.report { display: flex; flex-direction: column; gap: 1rem; padding: 1.25rem; outline: none; align-self: start; min-height: min(var(--stage-width) / 1.5 + 0.5rem, 42rem) }
+.report header { display: flex; align-items: center; justify-content: space-between }
+.report h2 { font-size: 3.2rem }
+.report h2 small { display: block; font-size: 1rem; font-weight: 700; letter-spacing: 0 }
+.report .figures div { padding: 0.4rem 0; border-top: 1px dashed #cfc5ab }
+.report footer { display: grid; gap: 0.5rem; margin-top: auto }
+
+.stamp {
+  display: grid;
+  place-items: center;
+  width: 4.5rem;
+  height: 4.5rem;
+  border: 6px double;
+  border-radius: 50%;
+  color: #c0362c;
+  font-size: 2.4rem;
+  font-weight: 900;
+  rotate: 12deg;
+}
+.grade-a, .grade-b { color: #1c7c4a }
+
+@media (prefers-reduced-motion: no-preference) {
+  .print { animation: flash 0.9s ease-out }
+  .stamp { animation: stamp 0.25s 0.7s ease-in backwards }
+}
+
+@keyframes flash { from { filter: brightness(3) saturate(0) } }
+@keyframes stamp { from { opacity: 0; scale: 1.8 } }

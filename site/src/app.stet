@@ -6,19 +6,20 @@ import ./briefing { Briefing }
 import ./game
 import ./hand
 import ./panel { Panel }
+import ./report { Prints, Report }
 import ./stage { Stage }
 
 view Page() {
   <div class="game dark">
     <Masthead/>
     <main>
-      <div class="stage"><Stage/></div>
-      if game.phase == :paused {
-        <p class="banner">"Paused. You can still move cones and give orders."</p>
-      }
-      <p id="hint" role="status">{hand.hint}</p>
+      if game.phase == :report { <Prints/> } else { <Site/> }
     </main>
-    if game.phase == :briefing { <Briefing/> } else { <Panel/> }
+    match game.phase {
+      :briefing => <Briefing/>
+      :playing | :paused => <Panel/>
+      :report => <Report/>
+    }
     <dialog.ConfirmDialog/>
     <toasts.ToastList/>
   </div>
@@ -36,4 +37,12 @@ view Masthead() {
       </button>
     }
   </header>
+}
+
+view Site() {
+  <div class="stage"><Stage/></div>
+  if game.phase == :paused {
+    <p class="banner">"Paused. You can still move cones and give orders."</p>
+  }
+  <p id="hint" role="status">{hand.hint}</p>
 }

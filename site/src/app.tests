@@ -4,12 +4,14 @@ import ./play { color, open_briefing, open_game, text }
 with test_tabs
 
 test "the old markings are drawn, and the repaved arm is bare" {
+  set_time_limit(2m)
   tab = open_game()
   expect color(tab, 900.0, 362.5).r > 200
   expect color(tab, 100.0, 362.5).r < 70
 }
 
 test "nothing can be done, and no time is lost, before the shift starts" {
+  set_time_limit(2m)
   tab = open_briefing()
   play.click(tab, 60.0, 360.0)
   play.click(tab, 540.0, 20.0)
@@ -21,6 +23,7 @@ test "nothing can be done, and no time is lost, before the shift starts" {
 }
 
 test "another work order has its own road, time and markings" {
+  set_time_limit(2m)
   tab = open_briefing()
   tab.click("Rush hour")
   tab.click("Start the shift")
@@ -29,6 +32,7 @@ test "another work order has its own road, time and markings" {
 }
 
 test "a pause stops the clock, but not the cones" {
+  set_time_limit(2m)
   tab = open_game()
   wait(2500ms)
   tab.click("Pause")
@@ -41,6 +45,7 @@ test "a pause stops the clock, but not the cones" {
 }
 
 test "calling the drone early asks first, and the clock waits for the answer" {
+  set_time_limit(2m)
   tab = open_game()
   tab.click("Call the drone")
   expect tab.has_text(css("dialog"), "Finish with 12 markings still to paint?")

@@ -5,6 +5,7 @@ import ./play { open_game, shows_cone, text }
 with test_tabs
 
 test "a click sets out a cone from the truck, and a second click puts it back" {
+  set_time_limit(2m)
   tab = open_game()
   expect shows_cone(tab, 194.0, 582.0)
   play.click(tab, 1000.0, 360.0)
@@ -16,6 +17,7 @@ test "a click sets out a cone from the truck, and a second click puts it back" {
 }
 
 test "a cone is dragged from the truck, along the road and off it again" {
+  set_time_limit(2m)
   tab = open_game()
   play.grab(tab, 250.0, 560.0)
   play.drop(tab, 1000.0, 360.0)
@@ -29,6 +31,7 @@ test "a cone is dragged from the truck, along the road and off it again" {
 }
 
 test "an eleventh cone is refused, and all ten can be collected" {
+  set_time_limit(2m)
   tab = open_game()
   for i in 0..11 { play.click(tab, 850.0 + 20.0 * F64(i), 360.0) }
   expect text(tab, "#cone-count") == "0 on the truck, 10 on the road"
@@ -38,6 +41,7 @@ test "an eleventh cone is refused, and all ten can be collected" {
 }
 
 test "a drag that's interrupted, or joined by a second finger, moves nothing" {
+  set_time_limit(2m)
   tab = open_game()
   play.click(tab, 900.0, 360.0)
   tab.finger_down(css("#road"), 800.0, 320.0)

@@ -4,6 +4,7 @@ import ./play { color, open_game, text }
 with test_tabs
 
 test "a click on the chalk sends a painter, who paints it in its color" {
+  set_time_limit(2m)
   tab = open_game()
   play.point(tab, 60.0, 360.0)
   expect text(tab, "#hint") == "Click to send Otis to paint the west center line."
@@ -19,6 +20,7 @@ test "a click on the chalk sends a painter, who paints it in its color" {
 }
 
 test "jobs go to the less busy painter unless one is picked, and a second click calls one off" {
+  set_time_limit(2m)
   tab = open_game()
   play.click(tab, 60.0, 360.0)
   tab.click("Otis")

@@ -1,5 +1,5 @@
 // Helpers for the page's tests. Their coordinates are the map's, whatever size the canvas has.
-import test_tabs { BrowserTab, TestColor, css, open_blank_tab, wait }
+import test_tabs { BrowserTab, TestColor, becomes_true, css, open_blank_tab, wait }
 
 // Every frame is drawn in software, so the tests ask for few.
 pub fn open_briefing() -> BrowserTab {
@@ -47,3 +47,10 @@ pub fn shows_cone(tab: BrowserTab, x: F64, y: F64) -> Bool {
 }
 
 pub fn text(tab: BrowserTab, selector: Str) -> Text { tab.texts(css(selector)).join(" | ") }
+
+// Calls the drone with markings still to paint, and waits for the report.
+pub fn finish(tab: BrowserTab) {
+  tab.click("Call the drone")
+  tab.click("Finish")
+  expect becomes_true(15s, () => tab.is_visible("Try again"))
+}

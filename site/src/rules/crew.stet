@@ -25,8 +25,8 @@ pub type Crew {
 pub fn Crew.new(marking_count: Size) -> Crew {
   Crew {
     painters: [
-      Painter { name: :rosa, position: Vector(372.0, 492.0) },
-      Painter { name: :otis, position: Vector(338.0, 499.0) },
+      Painter { name: :rosa, position: Vector(286.0, 504.0) },
+      Painter { name: :otis, position: Vector(246.0, 499.0) },
     ],
     progress: List.filled(marking_count, Progress {}),
   }

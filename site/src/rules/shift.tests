@@ -14,14 +14,15 @@ fn play_carelessly(order: WorkOrder, seed: Int) -> Shift {
   shift
 }
 
-// A line gets a row of cones along it, and anything else gets one at each corner.
+// A line gets a row of cones along it, and anything else gets one at each corner. A car fits
+// between the corners of a wide marking, so there's one in the middle too.
 fn guard_posts(marking: Marking) -> List<Vector> {
   (low, high) = (marking.bounds.low, marking.bounds.high)
   match marking.pattern {
     :center_line => []
     :lane_line => [0.02, 0.26, 0.5, 0.74, 0.98].map(share => low.blend(high, share))
     :bike_lane => [low, low.blend(high, 0.5), high]
-    else => [low, high, Vector(low.x, high.y), Vector(high.x, low.y)]
+    else => [low, high, Vector(low.x, high.y), Vector(high.x, low.y), low.blend(high, 0.5)]
   }
 }
 

@@ -1,0 +1,64 @@
+import test_tabs { BrowserTab, TestColor, becomes_true, css, wait }
+import ./play { open_game, text }
+
+with test_tabs
+
+fn print_color(tab: BrowserTab, x: F64, y: F64) -> TestColor {
+  scale = tab.bounding_box(css("#print")).width / 1080.0
+  tab.color_at(css("#print"), x * scale, y * scale)
+}
+
+fn percent(tab: BrowserTab, selector: Str) -> Int {
+  text(tab, selector).cut('%').0.to_int() else panic("not a number")
+}
+
+test "an untouched road scores nothing, and the next shift starts afresh" {
+  set_time_limit(2m)
+  tab = open_game()
+  play.click(tab, 1000.0, 360.0)
+  tab.click("Rosa")
+  play.finish(tab)
+  expect text(tab, "#score, .stamp, dd") == "0% like the plan | F | 0% | 0% | 0 of 12 | 0 | 0"
+  tab.click("Next: Lunch hour")
+  tab.click("Start the shift")
+  expect text(tab, "#clock, #painted, #cone-count")
+    == "5:00 | 0 of 23 | 10 on the truck, 0 on the road"
+  expect tab.attribute("Rosa", "aria-pressed") == "false"
+}
+
+test "one clean marking of twelve scores 8%, and the picture shows just that one" {
+  set_time_limit(3m)
+  tab = open_game()
+  play.click(tab, 60.0, 360.0)
+  expect becomes_true(30s, () => text(tab, "#painted") == "1 of 12")
+  expect becomes_true(2s, () => text(tab, "#resemblance, #lost") == "8% | 0%")
+  play.finish(tab)
+  expect text(tab, "#score, dd") == "8% like the plan | 8% | 0% | 1 of 12 | 0 | 0"
+  expect print_color(tab, 200.0, 362.5).r > 230 and print_color(tab, 390.0, 371.0).r < 70
+
+  tab.click(css("[role=tab]", text: "The plan"))
+  expect print_color(tab, 390.0, 371.0).r > 230
+  tab.click("Save the picture")
+
+  // The browser encodes the picture in real time, which the page's simulated clock doesn't measure.
+  while tab.is_disabled("Save the picture") { wait(100ms) }
+  expect tab.downloads().size == 1
+  expect tab.downloads()[0].body[1..4] == "PNG".bytes
+}
+
+test "an unguarded crosswalk is printed down the road, and the report counts the cost" {
+  set_time_limit(3m)
+  tab = open_game()
+  for y in [280.0, 340.0, 385.0, 440.0] { play.click(tab, 390.0, y) }
+  expect becomes_true(60s, () => text(tab, "#painted") == "4 of 12")
+  play.finish(tab)
+  expect 25 <= percent(tab, "#coverage") <= 33 and percent(tab, "#penalty") > 0
+  expect percent(tab, "#score") == percent(tab, "#coverage") - percent(tab, "#penalty")
+  expect text(tab, "#smeared") != "0" and text(tab, "#misled") != "0"
+
+  // There's a print a turn of a wheel beyond the stripes, whichever way the traffic crossed them.
+  expect List.filled_by(36, i => 4.0 + 3.0 * F64(i)).any(offset => {
+    print_color(tab, 434.0, 360.0 + offset).r > 110
+      or print_color(tab, 346.0, 360.0 - offset).r > 110
+  })
+}
