@@ -7,6 +7,7 @@ import ./game
 import ./hand
 import ./panel { Panel }
 import ./report { Prints, Report }
+import ./sound
 import ./stage { Stage }
 
 view Page() {
@@ -36,6 +37,9 @@ view Masthead() {
         </span>
       </button>
     }
+    <button class="ghost" aria-label="Sound" aria-pressed={sound.is_on} on.click={sound.toggle()}>
+      <Icon name={if sound.is_on { icons.volume_2 } else { icons.volume_x }}/>
+    </button>
   </header>
 }
 

@@ -1,4 +1,4 @@
-import test_tabs { css, wait }
+import test_tabs { becomes_true, css, wait }
 import ./play { color, open_briefing, open_game, text }
 
 with test_tabs
@@ -53,4 +53,28 @@ test "calling the drone early asks first, and the clock waits for the answer" {
   tab.click("Keep working")
   wait(1750ms)
   expect text(tab, "#clock") == "3:59"
+}
+
+test "a roadblock doesn't last, and its cones go back on the truck" {
+  set_time_limit(3m)
+  tab = open_game()
+  tab.click("Pause")
+  for y in [378.0, 418.0, 455.0] { play.click(tab, 1040.0, y) }
+  expect text(tab, "#cone-count") == "7 on the truck, 3 on the road"
+  tab.click("Resume")
+  expect becomes_true(45s, () => text(tab, "#cone-count") == "8 on the truck, 2 on the road")
+
+  // It's in the air first, and then in the eighth place on the truck.
+  expect not play.shows_cone(tab, 215.0, 582.0)
+  wait(1s)
+  expect play.shows_cone(tab, 215.0, 582.0)
+}
+
+test "the sound stays off after a reload" {
+  set_time_limit(2m)
+  tab = open_briefing()
+  expect tab.attribute("Sound", "aria-pressed") == "true"
+  tab.click("Sound")
+  tab.reload()
+  expect tab.attribute("Sound", "aria-pressed") == "false"
 }

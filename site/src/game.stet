@@ -1,6 +1,7 @@
 // The game's state, and the loop that moves it on.
 import widgets/dialog
 import widgets/toasts
+import ./picture/effects { Flight }
 import ./rules/painter { Name }
 import ./rules/score { Score }
 import ./rules/shift { Shift }
@@ -8,6 +9,7 @@ import ./rules/street { Refusal }
 import ./rules/ticks
 import ./rules/vector { Vector }
 import ./rules/work_order { WorkOrder }
+import ./sound
 
 // A hidden tab gets no frames, so a longer gap between two only counts as this many milliseconds.
 const longest_frame = 250.0
@@ -25,6 +27,8 @@ pub var tick_share = 0.0
 
 // A survey reads the whole road, so it's only made once a second, and at the end.
 pub var latest_score = Score {}
+
+pub var flights: List<Flight> = []
 
 pub live is_on_shift = @phase is :playing | :paused
 
@@ -45,7 +49,15 @@ task run {
 }
 
 fn tick() {
-  _ = @current.advance()
+  for incident in @current.advance() {
+    match incident {
+      :honked(kind) => sound.horn(kind)
+      :threw_cone(from) => @flights.push(Flight { from, thrown_at: @current.now })
+    }
+  }
+
+  @flights.retain(flight => not flight.has_landed(@current.now))
+  if @current.crew.has_just_dried(@current.now) { sound.dry() }
   if @current.stage() == :over { @phase = :report }
   if @phase == :report or @current.now % ticks.per_second == 0 {
     @latest_score = score.survey(@current.road, @current.plan)
@@ -56,7 +68,7 @@ fn tick() {
 pub fn brief(order: WorkOrder) {
   @current = new_shift(order)
   @shift_number += 1
-  (@phase, @latest_score) = (:briefing, Score {})
+  (@phase, @latest_score, @flights) = (:briefing, Score {}, [])
 }
 
 pub fn start() { @phase = :playing }
@@ -102,7 +114,10 @@ pub fn put_cone(spot: Vector, from: Vector?) {
   moved = cone_index(from)
   @current.traffic.street.put_cone(spot, moved) catch refusal {
     toasts.show(excuse(refusal), duration: 3s)
+    return
   }
+
+  sound.cone()
 }
 
 pub fn put_back_cone(cone: Vector) {
@@ -115,6 +130,10 @@ pub fn collect_cones() {
   }
 }
 
-pub fn send(name: Name, marking: Int) { @current.send(name, marking) }
+pub fn send(name: Name, marking: Int) {
+  @current.send(name, marking)
+  sound.order()
+}
+
 pub fn call_off(marking: Int) { @current.crew.call_off(marking) }
 pub fn label_of(marking: Int) -> Text { @current.plan.markings[marking].label() }

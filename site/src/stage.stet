@@ -23,7 +23,7 @@ fn animate(canvas: HTMLCanvasElement) {
     canvas.height = scene.height_for(kept.width)
     shown = game.shift_number
     while kept.width == sharp_width(canvas) and shown == game.shift_number {
-      kept.draw(pen, game.current, game.tick_share)
+      kept.draw(pen, game.current, game.flights, game.tick_share)
       draw_hand(pen)
       _ = await Window.next_frame()
     }

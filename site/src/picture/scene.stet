@@ -4,6 +4,7 @@ import ../rules/grid
 import ../rules/roads { Arm }
 import ../rules/shift { Shift }
 import ../rules/signals
+import ./effects { Flight }
 import ./equipment
 import ./ground
 import ./markings
@@ -32,7 +33,7 @@ pub fn Scene.new(shown: Shift, width: Int) -> Scene {
 }
 
 // `share` is how far the frame is from the last tick to the next.
-pub fn Scene.draw(edit self, pen: Pen, shown: Shift, share: F64) {
+pub fn Scene.draw(edit self, pen: Pen, shown: Shift, flights: [Flight], share: F64) {
   @paint.refresh(shown.road)
   fit_to_map(pen)
   pen.draw_image(@backdrop.canvas, 0, 0, grid.width, grid.height)
@@ -40,7 +41,8 @@ pub fn Scene.draw(edit self, pen: Pen, shown: Shift, share: F64) {
   markings.outlines(pen, shown)
   draw_traffic(pen, shown, share)
   draw_crew(pen, shown, share)
-  draw_cones(pen, shown)
+  draw_cones(pen, shown, flights, share)
+  effects.remarks(pen, shown, share)
 }
 
 fn draw_traffic(pen: Pen, shown: Shift, share: F64) {
@@ -52,10 +54,16 @@ fn draw_traffic(pen: Pen, shown: Shift, share: F64) {
   for arm in Arm.all { vehicles.signal(pen, arm, signals.light(arm, shown.now)) }
 }
 
-fn draw_cones(pen: Pen, shown: Shift) {
+fn draw_cones(pen: Pen, shown: Shift, flights: [Flight], share: F64) {
   cones = shown.traffic.street.cones
-  equipment.truck(pen, cones.on_truck)
   for spot in cones.on_road { equipment.cone(pen, spot) }
+
+  // The cones in the air are some of the truck's, so the picture always has ten too.
+  racked = max(cones.on_truck - flights.size, 0)
+  equipment.truck(pen, racked)
+  for n in racked..cones.on_truck {
+    effects.flying_cone(pen, flights[n - racked], equipment.rack_spot(n), F64(shown.now) + share)
+  }
 }
 
 fn draw_crew(pen: Pen, shown: Shift, share: F64) {

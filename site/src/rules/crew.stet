@@ -49,6 +49,10 @@ pub fn Crew.status(self, marking: Int, now: u32) -> Status {
 // This counts half-finished markings too.
 pub fn Crew.has_wet_paint(self, now: u32) -> Bool { @progress.any(done => now < done.dries_at) }
 
+pub fn Crew.has_just_dried(self, now: u32) -> Bool {
+  @progress.any(done => done.has_full_coat and now == done.dries_at)
+}
+
 // The painter with the least to do, or if they're level, the nearer one.
 pub fn Crew.best_for(self, spot: Vector) -> Name {
   best = @painters.min_by(one => (@queue_of(one.name).size, one.position.distance_to(spot)))
