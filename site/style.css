@@ -136,6 +136,7 @@ button.go, .panel > button { min-height: 2.75rem; font-size: 1rem }
 .choice { display: flex; align-items: center; gap: 0.75rem; width: 100%; padding: 0.45rem 0.75rem; border: 1px solid #d9d0ba; border-radius: 0.5rem; cursor: pointer }
 .choice:has(:checked) { border-color: var(--ink); background: #fff }
 .choice small { display: block }
+.choice .badge { flex: none; margin-left: auto }
 
 .print { margin: 0; padding: 0.75rem; border-radius: 0.25rem; background: #fff }
 #print { display: block; width: 100%; aspect-ratio: 3 / 2 }

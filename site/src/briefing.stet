@@ -1,6 +1,7 @@
 // The first screen, which explains the job and offers the work orders.
 import icons { Icon }
 import ./game
+import ./records
 import ./rules/cones
 import ./rules/pavement
 import ./rules/ticks
@@ -57,5 +58,6 @@ view Choice(order: WorkOrder) {
     <span>
       <strong>{order.title}</strong><small>"{order.summary} · {order.minutes} min"</small>
     </span>
+    if records.best(order) is some(best) { <span class="badge">"Best {best}%"</span> }
   </label>
 }

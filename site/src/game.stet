@@ -2,6 +2,7 @@
 import widgets/dialog
 import widgets/toasts
 import ./picture/effects { Flight }
+import ./records
 import ./rules/painter { Name }
 import ./rules/score { Score }
 import ./rules/shift { Shift }
@@ -58,9 +59,14 @@ fn tick() {
 
   @flights.retain(flight => not flight.has_landed(@current.now))
   if @current.crew.has_just_dried(@current.now) { sound.dry() }
-  if @current.stage() == :over { @phase = :report }
-  if @phase == :report or @current.now % ticks.per_second == 0 {
+  is_over = @current.stage() == :over
+  if is_over or @current.now % ticks.per_second == 0 {
     @latest_score = score.survey(@current.road, @current.plan)
+  }
+
+  if is_over {
+    @phase = :report
+    records.record(@current.order, @latest_score.resemblance)
   }
 }
 

@@ -6,6 +6,7 @@ import widgets/tabs
 import widgets/toasts
 import ./game
 import ./picture/prints
+import ./records
 import ./rules/score
 import ./rules/work_order { WorkOrder }
 
@@ -99,5 +100,8 @@ view Findings() {
     </div>
     <div><dt>"Vehicles in the paint"</dt><dd id="smeared">"{game.current.smeared.size}"</dd></div>
     <div><dt>"Drivers led astray"</dt><dd id="misled">"{game.current.misled.size}"</dd></div>
+    if records.best(game.current.order) is some(best) {
+      <div><dt>"Your best"</dt><dd id="best">"{best}%"</dd></div>
+    }
   </dl>
 }
