@@ -5,13 +5,14 @@ import widgets/toasts
 import ./briefing { Briefing }
 import ./game
 import ./hand
+import ./keys { Help }
 import ./panel { Panel }
 import ./report { Prints, Report }
 import ./sound
 import ./stage { Stage }
 
 view Page() {
-  <div class="game dark">
+  <div class="game dark" on.keydown={keys.press(event)}>
     <Masthead/>
     <main>
       if game.phase == :report { <Prints/> } else { <Site/> }
@@ -30,6 +31,7 @@ view Masthead() {
   <header class="masthead">
     <h1><Icon name={icons.traffic_cone}/>"Wet Paint Ahead"</h1>
     if game.is_on_shift {
+      <HelpButton/>
       <button class="ghost" on.click={game.toggle_pause()}>
         <Icon name={if game.phase == :paused { icons.play } else { icons.pause }}/>
         <span>
@@ -41,6 +43,23 @@ view Masthead() {
       <Icon name={if sound.is_on { icons.volume_2 } else { icons.volume_x }}/>
     </button>
   </header>
+}
+
+// The game waits while the help is open, and then goes back to how it was.
+view HelpButton() {
+  var is_open = false
+  var was_playing = false
+
+  fn set_open(is_wanted: Bool) {
+    if is_wanted { @was_playing = game.phase == :playing }
+    if @was_playing { game.toggle_pause() }
+    @is_open = is_wanted
+  }
+
+  <button class="ghost" on.click={set_open(true)}>
+    <Icon name={icons.info}/><span>"Help"</span>
+  </button>
+  if @is_open { <Help on.close={set_open(false)}/> }
 }
 
 view Site() {

@@ -1,5 +1,6 @@
 // The player's pointer: where it is, what it holds, and what happens when it lets go.
 import ./game
+import ./rules/grid
 import ./rules/painter { Name }
 import ./rules/roads
 import ./rules/target { Target }
@@ -59,6 +60,16 @@ task let_go_between_shifts {
 }
 
 pub fn withdraw() { (@spot, @grip) = (none, none) }
+
+// The keyboard's pointer starts in the middle of the intersection.
+pub fn nudge(step: Vector) {
+  next = (@spot else roads.center) + step
+  if @grip is none and grid.is_on_map(next) { @spot = next }
+}
+
+pub fn click_in_place() {
+  if @spot is some(spot) { click(@pointed_at, spot) }
+}
 
 fn click(clicked: Target, at: Vector) {
   match clicked {

@@ -46,7 +46,7 @@ fn draw_hand(pen: Pen) {
     :job(marking, _) | :order(marking) =>
       markings.outline(pen, game.current.plan.markings[marking].bounds, "#ffffff")
     :road => pointer.ghost_cone(pen, spot, street.refusal(spot, none) is none)
-    :truck | :nothing => {}
+    :truck | :nothing => if game.is_on_shift { pointer.dot(pen, spot) }
   }
 }
 
@@ -57,8 +57,10 @@ fn on_map(event: PointerEvent) -> Vector {
 pub view Stage() {
   <canvas
     id="road"
-    role="img"
-    aria-label="The intersection"
+    role="application"
+    aria-label="The intersection. The arrow keys point, and Enter clicks."
+    tabindex="0"
+    on.keydown.enter={if not event.repeat { hand.click_in_place() }}
     class.can-grab={hand.pointed_at is :cone(_) | :truck}
     on.mount={await animate(element)}
     on.pointerdown={if event.button == 0 { hand.press(on_map(event), event.id) }}

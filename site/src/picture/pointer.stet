@@ -21,4 +21,7 @@ pub fn tether(pen: Pen, from: Vector, to: Vector) {
   pen.restore()
 }
 
+// This shows where the keyboard is pointing when there's nothing there to click.
+pub fn dot(pen: Pen, at: Vector) { ring(pen, "#ffffff", at, 4.0, 2.0) }
+
 pub fn halo(pen: Pen, at: Vector) { ring(pen, "#ffffff", at, 14.0, 2.0) }

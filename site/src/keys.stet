@@ -1,0 +1,55 @@
+// Playing from the keyboard, and the help that explains it.
+import widgets/dialog
+import widgets/shortcuts { Command }
+import ./briefing { Steps }
+import ./game
+import ./hand
+import ./rules/painter { Name }
+import ./rules/vector { Vector }
+
+const nudge_distance = 12.0
+
+type Move = nudge(Vector) | cone | choose(Name) | collect | pause
+
+live commands: List<Command<Move>> = [
+  Command { id: Move.nudge(Vector(-1.0, 0.0)), label: "Point further left", keys: "left" },
+  Command { id: Move.nudge(Vector(1.0, 0.0)), label: "Point further right", keys: "right" },
+  Command { id: Move.nudge(Vector(0.0, -1.0)), label: "Point further up", keys: "up" },
+  Command { id: Move.nudge(Vector(0.0, 1.0)), label: "Point further down", keys: "down" },
+  Command { id: Move.cone, label: "Set out a cone, even on chalk", keys: "c" },
+  Command { id: Move.collect, label: "Collect all the cones", keys: "x" },
+  Command { id: Move.choose(:rosa), label: "Pick Rosa", keys: "1" },
+  Command { id: Move.choose(:otis), label: "Pick Otis", keys: "2" },
+  Command { id: Move.pause, label: "Pause or resume", keys: "p" },
+]
+
+var listener = shortcuts.Listener()
+
+pub fn press(event: KeyEvent) {
+  if not game.is_on_shift { return }
+  match @listener.press(event, @commands) else return {
+    :nudge(direction) => {
+      // Enter goes to whatever has the focus, and should now act on the road.
+      Window.focus("road")
+      hand.nudge(direction * nudge_distance)
+    }
+    :cone => if hand.spot is some(spot) { game.put_cone(spot, none) }
+    :choose(name) => hand.choose(name)
+    :collect => game.collect_cones()
+    :pause => game.toggle_pause()
+  }
+}
+
+pub view Help(on.close) {
+  <dialog.Dialog class="help" aria-label="How to play" on.close={on.close()}>
+    <h2>"How to play"</h2>
+    <Steps/>
+    <p>
+      "Drivers only just miss a cone, and cyclists slip through small gaps. "
+      "Paint the lines first, since drivers keep to lanes that they can see, and use the red lights."
+    </p>
+    <p>"On a keyboard, Enter clicks wherever you're pointing."</p>
+    <shortcuts.Sheet commands={@commands}/>
+    <button class="go" on.click={on.close()}>"Back to work"</button>
+  </dialog.Dialog>
+}

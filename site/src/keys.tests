@@ -1,0 +1,34 @@
+import test_tabs { wait }
+import ./play { open_game, text }
+
+with test_tabs
+
+test "cones and painters can be directed from the keyboard" {
+  set_time_limit(2m)
+  tab = open_game()
+  tab.press("p")
+  play.point(tab, 1000.0, 360.0)
+  for key in ["left", "enter", "left", "left", "c"] { tab.press(key) }
+  expect play.shows_cone(tab, 988.0, 360.0) and play.shows_cone(tab, 964.0, 360.0)
+  tab.press("x")
+  expect text(tab, "#cone-count") == "10 on the truck, 0 on the road"
+
+  play.point(tab, 60.0, 336.0)
+  for key in ["down", "down", "1", "enter"] { tab.press(key) }
+  expect text(tab, ".painter small") == "Off to the west center line | Waiting for a job"
+  expect tab.is_visible("Resume")
+}
+
+test "the help stops the clock, and leaves the game paused only if it was" {
+  set_time_limit(2m)
+  tab = open_game()
+  tab.click("Help")
+  wait(3s)
+  tab.press("p")
+  tab.click("Back to work")
+  expect text(tab, "#clock") == "4:00"
+  tab.click("Pause")
+  tab.click("Help")
+  tab.press("escape")
+  expect tab.is_visible("Resume")
+}
