@@ -1,11 +1,15 @@
 // The best score for each work order, which the browser keeps.
+import json { Json }
 import storage
 import ./rules/work_order { WorkOrder }
 
-live saved = storage.slot("best-scores", Map<Text, Int>())
+type BestScores = distinct Map<Text, Int>
+BestScores is Json
 
-pub fn best(order: WorkOrder) -> Int? { @saved.value.get(order.name) }
+live saved = storage.slot("best-scores", BestScores(Map()))
+
+pub fn best(order: WorkOrder) -> Int? { @saved.value.value.get(order.name) }
 
 pub fn record(order: WorkOrder, resemblance: Int) {
-  @saved.change(it => it[order.name] = max(resemblance, it.get(order.name) else 0))
+  @saved.change(it => it.value[order.name] = max(resemblance, it.value.get(order.name) else 0))
 }
