@@ -175,3 +175,21 @@ main [role=tablist] { justify-content: center; border: 0; box-shadow: none }
 .help .steps { margin-bottom: 1rem }
 .help dl.shortcuts { display: grid; grid-template-columns: repeat(auto-fit, minmax(15rem, 1fr)); gap: 0 2rem }
 .stage:has(:focus-visible) { outline: 2px solid var(--cone); outline-offset: 2px }
+
+/* On a phone the road stays large enough to tap, and a swipe scrolls it instead of dragging a cone. */
+@media (max-width: 56rem) {
+  .game { grid-template-columns: minmax(0, 1fr); padding: 0 0.5rem 1rem }
+  h1 { font-size: 0.9rem }
+  .masthead { gap: 0; height: 3.5rem }
+  .masthead > button span { position: absolute; width: 1px; overflow: hidden; clip-path: inset(50%) }
+  .stage { overflow-x: auto }
+  #hint { min-height: 2.6rem; margin: 0.5rem 0 }
+  .briefing { grid-area: 2 / 1; width: 100%; min-height: 0 }
+  .game:has(.briefing) main { grid-row: 3; margin-top: 0.75rem }
+  .report { min-height: 0; margin-top: 0.75rem }
+  .print { padding: 0.35rem }
+}
+
+@media (max-width: 44rem) {
+  #road { width: 43rem; touch-action: manipulation }
+}

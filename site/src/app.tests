@@ -78,3 +78,27 @@ test "the sound stays off after a reload" {
   tab.reload()
   expect tab.attribute("Sound", "aria-pressed") == "false"
 }
+
+test "on a phone the page fits, and taps set out cones and send painters" {
+  set_time_limit(2m)
+  tab = open_briefing()
+  tab.resize(390, 800)
+  expect not tab.overflows_horizontally(css("html"))
+  tab.click("Start the shift")
+  tab.click("Pause")
+
+  // The road is 688 pixels wide here, so these are the center line and the middle of the map.
+  for x in [60.0, 344.0] {
+    tab.finger_down(css("#road"), x, 229.0)
+    tab.finger_up()
+  }
+
+  expect text(tab, "#cone-count") == "9 on the truck, 1 on the road"
+  expect tab.has_text(css(".painter"), "Off to the west center line")
+  expect not tab.overflows_horizontally(css("html"))
+}
+
+test "random clicks and keys don't break the page" {
+  set_time_limit(3m)
+  open_game().run_random_steps(30)
+}
