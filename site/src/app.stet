@@ -66,6 +66,8 @@ view Site() {
   <div class="stage"><Stage/></div>
   if game.phase == :paused {
     <p class="banner">"Paused. You can still move cones and give orders."</p>
+  } else if game.current.stage() == :drying {
+    <p class="banner">"The drone is waiting for the last paint to dry."</p>
   }
   <p id="hint" role="status">{hand.hint}</p>
 }

@@ -32,7 +32,16 @@ test "one clean marking of twelve scores 8%, and the picture shows just that one
   play.click(tab, 60.0, 360.0)
   expect becomes_true(30s, () => text(tab, "#painted") == "1 of 12")
   expect becomes_true(2s, () => text(tab, "#resemblance, #lost") == "8% | 0%")
-  play.finish(tab)
+
+  // The line's countdown has a full ring at first, and the drone waits for it to run out.
+  expect play.color(tab, 182.0, 371.0).r > 200
+  tab.click("Call the drone")
+  tab.click("Finish")
+  wait(9s)
+  expect tab.is_visible("The drone is waiting for the last paint to dry.")
+  expect tab.is_disabled("Call the drone")
+  expect play.color(tab, 182.0, 371.0).r < 70
+  wait(6s)
   expect text(tab, "#score, dd") == "8% like the plan | 8% | 0% | 1 of 12 | 0 | 0 | 8%"
   expect print_color(tab, 200.0, 362.5).r > 230 and print_color(tab, 390.0, 371.0).r < 70
 

@@ -84,3 +84,16 @@ test "knocking off stops the painters, but the picture waits until the paint is 
   play_out(edit shift)
   expect shift.now == painted_at + 14 * 30
 }
+
+test "the painters stop when the time runs out" {
+  var shift = Shift(:sunday, 1)
+  shift.ends_at = shift.now + 10
+  shift.send(:rosa, 0)
+  play_out(edit shift)
+  expect shift.crew.orders.is_empty() and shift.painted_count() == 0
+}
+
+test "even in the rush hour, the painters can get to every marking in time" {
+  set_time_limit(2m)
+  expect play_carelessly(:rush, 1).is_all_painted()
+}

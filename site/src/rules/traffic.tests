@@ -76,3 +76,26 @@ test "wherever cones are dropped, nobody is stuck for good" {
 
   expect traffic.arrivals > 60 and traffic.drivers.is_empty()
 }
+
+test "a driver waits short of the stop bar while the light is red" {
+  var traffic = lone(each(Kind.all), 71.0), road = Pavement()
+  for now in 12 * 30..24 * 30 { _ = traffic.advance(edit road, u32(now)) }
+  body = traffic.street.vehicles[0].pose.body
+  expect body.point(body.half_length, 0.0).x.is_near(352.0, 1.0)
+}
+
+test "on a well marked road, vehicles keep apart and turn both ways" {
+  set_time_limit(2m)
+  var traffic = Traffic(100, each(1, 2))
+  var road = plan.road_before_work([])
+  var turns = Set<roads.Turn>()
+  for now in 0..120 * 30 {
+    _ = traffic.advance(edit road, u32(now))
+    for i, own in traffic.street.vehicles {
+      turns.add(own.pose.route.turn)
+      expect not traffic.street.vehicles[..i].any(other => own.pose.body.overlaps(other.pose.body))
+    }
+  }
+
+  expect turns.size == 3
+}
