@@ -13,8 +13,8 @@ pub fn cone(pen: Pen, at: Vector, size: F64 = 1.0) {
     pen.scale(size, size)
     slab(pen, shade, -5.0, 1.0, 17.0, 9.0, radius: 4.0)
     slab(pen, "#c94b08", -8.0, 0.0, 16.0, 7.0, radius: 2.5)
-    cone_band(pen, orange, -14.0, 4.5)
-    cone_band(pen, "#fff8ee", -8.0, -3.5)
+    cone_band(pen, orange, -11.0, 4.5)
+    cone_band(pen, "#fff8ee", -7.0, -3.0)
   })
 }
 
@@ -23,7 +23,7 @@ fn cone_band(pen: Pen, color: Str, top: F64, bottom: F64) {
   pen.fill_style = color
   pen.begin_path()
   for (side, y) in [(-1.0, top), (1.0, top), (1.0, bottom), (-1.0, bottom)] {
-    pen.line_to(side * (5.0 + y * 0.27), y)
+    pen.line_to(side * (4.7 + y * 0.31), y)
   }
 
   pen.fill()

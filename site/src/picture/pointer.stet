@@ -4,11 +4,15 @@ import ../rules/vector { Vector }
 import ./equipment
 import ./shapes { Pen, line, ring }
 
-// A faint cone, which isn't on the road yet. It's crossed out where it can't go.
+// This is only an outline, so that nobody takes it for a cone that a driver is ignoring. It's
+// crossed out where a cone can't go.
 pub fn ghost_cone(pen: Pen, at: Vector, can_go: Bool) {
-  pen.global_alpha = 0.6
-  equipment.cone(pen, at)
-  pen.global_alpha = 1
+  for side in [-1.0, 1.0] {
+    line(pen, "#ffffff", at + Vector(side, -11.0), at + Vector(6.0 * side, 5.0), 1.5)
+  }
+
+  line(pen, "#ffffff", at + Vector(-3.0, -4.0), at + Vector(3.0, -4.0), 1.5)
+  line(pen, "#ffffff", at + Vector(-9.0, 5.0), at + Vector(9.0, 5.0), 1.5)
   if can_go { return }
   ring(pen, "#ff5145", at, 13.0, 2.5)
   line(pen, "#ff5145", at - Vector(9.0, 9.0), at + Vector(9.0, 9.0), 2.5)
