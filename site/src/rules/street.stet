@@ -23,6 +23,17 @@ pub type Street { pub readonly cones: Cones, pub readonly vehicles: List<Vehicle
     every cone in @cones.on_road { is_clear(vehicle.pose.body, cone) }
   }
 
+// However `is_clear` measures its gap, no cone is ever under a vehicle.
+pub proof fn no_cone_is_run_over(street: Street) {
+  claim every own in street.vehicles {
+    every cone in street.cones.on_road { not is_under(own.pose.body, cone) }
+  }
+}
+
+spec fn is_under(body: Body, cone: Vector) -> Bool {
+  body.ahead(cone).abs() <= body.half_length and body.beside(cone).abs() <= body.half_width
+}
+
 pub fn Street.new() -> Street { Street { cones: Cones(), vehicles: [] } }
 
 // Why a cone can't go here, if it can't. `moved` is its index, or none if it's from the truck.
