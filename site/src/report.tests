@@ -71,3 +71,13 @@ test "an unguarded crosswalk is printed down the road, and the report counts the
       or print_color(tab, 346.0, 360.0 - offset).r > 110
   })
 }
+
+test "cyclists who ride through the bike lane print a line that leads nobody astray" {
+  set_time_limit(3m)
+  tab = open_game()
+  play.click(tab, 300.0, 462.0)
+  play.click(tab, 300.0, 258.0)
+  expect becomes_true(40s, () => text(tab, "#painted") == "2 of 12")
+  play.finish(tab)
+  expect text(tab, "#smeared") != "0" and text(tab, "#misled") == "0"
+}

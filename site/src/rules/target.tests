@@ -1,0 +1,13 @@
+const on_center_line = Vector(60.0, 360.0)
+
+test "a finished marking takes a cone, unless a painter is picked to touch it up" {
+  var current = Shift(:sunday, 1)
+  expect at(on_center_line, current, none) == :job(0, :otis)
+  current.send(:otis, 0)
+  expect at(on_center_line, current, none) == :order(0)
+  while not current.crew.orders.is_empty() { _ = current.advance() }
+  expect at(on_center_line, current, none) == :road
+  expect at(on_center_line, current, :rosa) == :job(0, :rosa)
+  current.knock_off()
+  expect at(on_center_line, current, :rosa) == :road
+}
