@@ -30,6 +30,15 @@ test "a cone is dragged from the truck, along the road and off it again" {
   expect text(tab, "#cone-count") == "10 on the truck, 0 on the road"
 }
 
+test "dragging one of two cones leaves the other where it is" {
+  set_time_limit(2m)
+  tab = open_game()
+  for x in [900.0, 1000.0] { play.click(tab, x, 360.0) }
+  play.grab(tab, 1000.0, 360.0)
+  play.drop(tab, 950.0, 360.0)
+  expect [900.0, 950.0, 1000.0].map(x => shows_cone(tab, x, 360.0)) == [true, true, false]
+}
+
 test "an eleventh cone is refused, and all ten can be collected" {
   set_time_limit(2m)
   tab = open_game()

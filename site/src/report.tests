@@ -60,6 +60,9 @@ test "an unguarded crosswalk is printed down the road, and the report counts the
   tab = open_game()
   for y in [280.0, 340.0, 385.0, 440.0] { play.click(tab, 390.0, y) }
   expect becomes_true(60s, () => text(tab, "#painted") == "4 of 12")
+  wait(5s)
+  (running, lost) = (percent(tab, "#resemblance"), percent(tab, "#lost"))
+  expect lost > 0 and 25 <= running + lost <= 33
   play.finish(tab)
   expect 25 <= percent(tab, "#coverage") <= 33 and percent(tab, "#penalty") > 0
   expect percent(tab, "#score") == percent(tab, "#coverage") - percent(tab, "#penalty")
