@@ -64,7 +64,6 @@ pub view Prints() {
 
 pub view Report() {
   live grade = score.grade_for(game.latest_score.resemblance)
-  live next_order = WorkOrder.all.get(Int(game.current.order) + 1)
 
   <aside class="report paper light" aria-label="Inspection report" tabindex="-1" autofocus>
     <p class="letterhead">"Inspection report"</p>
@@ -74,17 +73,7 @@ pub view Report() {
     </header>
     <p>{@grade.remark}</p>
     <Findings/>
-    <footer>
-      <button disabled={save_picture.running} on.click={save_picture()}>
-        <Icon name={icons.download}/>"Save the picture"
-      </button>
-      <button class.go={@next_order is none} on.click={game.brief(game.current.order)}>
-        "Try again"
-      </button>
-      if @next_order is some(order) {
-        <button class="go" on.click={game.brief(order)}>"Next: {order.title}"</button>
-      }
-    </footer>
+    <NextSteps/>
   </aside>
 }
 
@@ -104,4 +93,33 @@ view Findings() {
       <div><dt>"Your best"</dt><dd id="best">"{best}%"</dd></div>
     }
   </dl>
+}
+
+view NextSteps() {
+  var is_new = true
+  live next_order = WorkOrder.all.get(Int(game.current.order) + 1)
+
+  // These buttons appear where "Call the drone" was, so a double click would discard the picture.
+  task settle {
+    await sleep(1s)
+    @is_new = false
+  }
+
+  <footer>
+    <button disabled={save_picture.running} on.click={save_picture()}>
+      <Icon name={icons.download}/>"Save the picture"
+    </button>
+    <button
+      class.go={@next_order is none}
+      disabled={@is_new}
+      on.click={game.brief(game.current.order)}
+    >
+      "Try again"
+    </button>
+    if @next_order is some(order) {
+      <button class="go" disabled={@is_new} on.click={game.brief(order)}>
+        "Next: {order.title}"
+      </button>
+    }
+  </footer>
 }

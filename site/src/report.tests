@@ -19,6 +19,8 @@ test "an untouched road scores nothing, and the next shift starts afresh" {
   tab.click("Rosa")
   play.finish(tab)
   expect text(tab, "#score, .stamp, dd") == "0% like the plan | F | 0% | 0% | 0 of 12 | 0 | 0 | 0%"
+  expect tab.is_disabled("Next: Lunch hour") and tab.is_disabled("Try again")
+  wait(1s)
   tab.click("Next: Lunch hour")
   tab.click("Start the shift")
   expect text(tab, "#clock, #painted, #cone-count")
