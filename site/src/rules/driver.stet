@@ -15,6 +15,7 @@ const creeping_speed = 1.2
 const swerving_speed = 2.8
 
 pub data Driver {
+  vehicle_id: Int,
   course: Course,
   speed: F64,
   wants_to_turn: Bool = false,

@@ -25,18 +25,28 @@ const run_up = 150.0
 
 pub type Incident = honked(Kind) | threw_cone(from: Vector)
 
-pub data Traffic {
-  street: Street = Street(),
-  // The drivers are in the same order as the street's vehicles.
-  drivers: List<Driver> = [],
+pub type Traffic {
+  pub readonly street: Street = Street(),
+  pub readonly drivers: List<Driver> = [],
   arrivals: Int = 0,
   per_minute: Int,
   rng: Rng,
 }
+  // Each vehicle has its own driver, at the same index.
+  claim @drivers.size == @street.vehicles.size
+  claim every index, mind in @drivers { mind.vehicle_id == @street.vehicles[index].id }
+
+  // Ids are given out in order of arrival, so no two vehicles share one.
+  claim every later, own in @street.vehicles {
+    own.id < @arrivals and every earlier in 0..later { @street.vehicles[earlier].id < own.id }
+  }
 
 pub fn Traffic.new(per_minute: Int, seed: Int) -> Traffic {
   Traffic { per_minute, rng: random.new(seed) }
 }
+
+pub fn Traffic.put_cone(edit self, spot: Vector, moved: Int?) { @street.put_cone(spot, moved) }
+pub fn Traffic.put_back_cone(edit self, index: Int) { @street.put_back_cone(index) }
 
 pub fn Traffic.advance(edit self, edit road: Pavement, now: u32) -> List<Incident> {
   if @rng.below(60 * ticks.per_second) < @per_minute { @add_at_random() }
@@ -133,7 +143,8 @@ fn Traffic.add_at_random(edit self) {
   kind = kind_for(@rng.below(100))
   arm = Arm.all[@rng.below(4)]
   offset = if kind == :bicycle { 102.0 } else { F64(@rng.between(18, 80)) }
-  var mind = Driver { course: Course { steering: Steering { aim: offset } }, speed: kind.top_speed }
+  course = Course { steering: Steering { aim: offset } }
+  var mind = Driver { vehicle_id: @arrivals, course, speed: kind.top_speed }
   if kind == :car {
     mind.wants_to_turn = @rng.chance(0.6)
     if @rng.chance(0.3) { mind.restless_at = F64(@rng.between(160, 400)) }
@@ -144,6 +155,8 @@ fn Traffic.add_at_random(edit self) {
 
 // Nobody arrives where the queue already reaches.
 fn Traffic.add(edit self, kind: Kind, pose: Pose, take mind: Driver) {
+  proved require mind.vehicle_id == @arrivals
+
   is_crowded = @street.vehicles.any(other => {
     other.pose.route.arm == pose.route.arm
       and other.pose.body.gap_to(pose.body.center) < kind.length / 2.0 + 30.0

@@ -3,7 +3,8 @@ import ./plan
 // A street with just one vehicle, which comes in from the west.
 fn lone(kind: Kind, offset: F64, wants_to_turn: Bool = false) -> Traffic {
   var traffic = Traffic(0, 1)
-  mind = Driver { course: Course { steering: Steering { aim: offset } }, speed: 3.0, wants_to_turn }
+  course = Course { steering: Steering { aim: offset } }
+  mind = Driver { vehicle_id: 0, course, speed: 3.0, wants_to_turn }
   traffic.add(kind, Pose(kind, Route { arm: :west }, -600.0, offset), mind)
   traffic
 }
@@ -26,14 +27,14 @@ fn y_at(places: [Vector], x: F64) -> F64 {
 
 test "every kind of vehicle goes round a cone, and leaves it standing" {
   var traffic = lone(each(Kind.all), 85.0), road = Pavement()
-  traffic.street.put_cone(Vector(250.0, 455.0), none)
+  traffic.put_cone(Vector(250.0, 455.0), none)
   expect y_at(journey(edit traffic, edit road), 250.0) < 440.0
   expect traffic.street.cones.on_road.size == 1
 }
 
 test "a driver who's walled in throws cones back on the truck until there's a way through" {
   var traffic = lone(:bus, 25.0), road = Pavement()
-  for y in [372.0, 400.0, 428.0, 456.0] { traffic.street.put_cone(Vector(250.0, y), none) }
+  for y in [372.0, 400.0, 428.0, 456.0] { traffic.put_cone(Vector(250.0, y), none) }
   _ = journey(edit traffic, edit road)
   expect traffic.street.cones.on_road.map(cone => cone.y) == [428.0, 456.0]
   expect traffic.street.cones.on_truck == 8
@@ -68,7 +69,7 @@ test "wherever cones are dropped, nobody is stuck for good" {
     if now % 30 == 0 and traffic.per_minute > 0 {
       moved: Int? = if traffic.street.cones.on_truck == 0 { rng.below(10) } else { none }
       spot = Arm.all[rng.below(4)].point(-F64(rng.below(300)), F64(rng.between(-110, 110)))
-      if traffic.street.refusal(spot, moved) is none { traffic.street.put_cone(spot, moved) }
+      if traffic.street.refusal(spot, moved) is none { traffic.put_cone(spot, moved) }
     }
 
     _ = traffic.advance(edit road, u32(now))
