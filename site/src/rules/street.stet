@@ -4,7 +4,7 @@ import ./body { Body }
 import ./cones { Cones }
 import ./pavement { Pavement, pigment_count }
 import ./roads
-import ./tire { Tire }
+import ./tire { Tire, paint_on }
 import ./vector { Vector }
 import ./vehicle { Pose, Vehicle }
 
@@ -84,11 +84,12 @@ pub fn Street.drive(edit self, index: Int, next: Pose, edit road: Pavement, now:
     == (start.body.stride_to(next.body) <= longest_stride and old @has_room_for(next.body))
   claim identical(@vehicles[index].pose, if result { next } else { start })
   claim identical(@cones, old @cones)
+  claim identical(@vehicles, (old @vehicles).with_item_at(index, @vehicles[index]))
 
   // Driving makes no paint. Whatever the road gains, this vehicle's tires had picked up.
   claim every pigment in 0..pigment_count {
-    road.layers[pigment].total() + carried(@vehicles[index].tires, pigment)
-      == (old road).layers[pigment].total() + carried(old @vehicles[index].tires, pigment)
+    road.layers[pigment].total() + paint_on(@vehicles[index].tires, pigment)
+      == (old road).layers[pigment].total() + paint_on(old @vehicles[index].tires, pigment)
   }
 
   here = @vehicles[index].pose.body
@@ -103,14 +104,10 @@ pub fn Street.drive(edit self, index: Int, next: Pose, edit road: Pavement, now:
   is_allowed
 }
 
-spec fn carried(tires: [Tire], pigment: Int) -> Int {
-  tires.sum(one => one.picked_up(pigment) - one.printed(pigment))
-}
-
 fn roll_all(edit tires: List<Tire>, goals: [Vector], edit road: Pavement, now: u32) {
   claim every pigment in 0..pigment_count {
-    road.layers[pigment].total() + carried(tires, pigment)
-      == (old road).layers[pigment].total() + carried(old tires, pigment)
+    road.layers[pigment].total() + paint_on(tires, pigment)
+      == (old road).layers[pigment].total() + paint_on(old tires, pigment)
   }
 
   for i in 0..tires.size { tires[i].roll(goals[i], edit road, now) }

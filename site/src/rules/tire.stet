@@ -61,6 +61,14 @@ pub type Tire {
 pub spec fn Tire.picked_up(self, pigment: Int) -> Int { @films[pigment].picked_up }
 pub spec fn Tire.printed(self, pigment: Int) -> Int { @films[pigment].printed }
 
+// The paint of one color that these tires have picked up, and not yet printed.
+pub spec fn paint_on(tires: [Tire], pigment: Int) -> Int {
+  require 0 <= pigment < pigment_count
+  claim result >= 0
+
+  tires.sum(one => one.picked_up(pigment) - one.printed(pigment))
+}
+
 pub fn Tire.new(width: TireWidth, contact: Vector) -> Tire {
   claim every pigment in 0..pigment_count { result.picked_up(pigment) == 0 }
 

@@ -4,11 +4,12 @@ import ./driver { Driver }
 import ./grid
 import ./helm { Course }
 import ./lookout { Obstacle }
-import ./pavement { Pavement }
+import ./pavement { Layer, Pavement, pigment_count }
 import ./roads { Arm, Route }
 import ./signals { Light }
 import ./street { Street }
 import ./ticks
+import ./tire
 import ./vector { Vector }
 import ./vehicle { Kind, Pose, Steering, Vehicle }
 
@@ -49,11 +50,54 @@ pub fn Traffic.put_cone(edit self, spot: Vector, moved: Int?) { @street.put_cone
 pub fn Traffic.put_back_cone(edit self, index: Int) { @street.put_back_cone(index) }
 
 pub fn Traffic.advance(edit self, edit road: Pavement, now: u32) -> List<Incident> {
+  // A tick of traffic makes no paint. There's less only if a vehicle has left with some.
+  claim every pigment in 0..pigment_count {
+    (was, left) = ((old self).paint_with(old road, pigment), @paint_with(road, pigment))
+    if @departures() == old @departures() { left == was } else { left <= was }
+  }
+
+  // Only tires move paint, and they never lift any that's dry.
+  claim never uses Layer.set_depth except [tire.Film.press]
+  claim before Layer.set_depth(layer, cell, depth) {
+    depth >= layer.depth(cell) or layer.is_wet(cell, now)
+  }
+
   if @rng.below(60 * ticks.per_second) < @per_minute { @add_at_random() }
+  incidents = @drive_all(edit road, now)
+  @see_off()
+  incidents
+}
+
+spec fn Traffic.paint_on_tires(self, pigment: Int) -> Int {
+  @street.vehicles.sum(own => tire.paint_on(own.tires, pigment))
+}
+
+// All the paint of one color that's on the road or on any tire.
+pub spec fn Traffic.paint_with(self, road: Pavement, pigment: Int) -> Int {
+  road.layers[pigment].total() + @paint_on_tires(pigment)
+}
+
+spec fn Traffic.departures(self) -> Int { @arrivals - @drivers.size }
+
+fn Traffic.drive_all(edit self, edit road: Pavement, now: u32) -> List<Incident> {
+  claim @departures() == old @departures()
+  claim every pigment in 0..pigment_count {
+    @paint_with(road, pigment) == (old self).paint_with(old road, pigment)
+  }
+
   var incidents = List<Incident>()
   for index in 0..@drivers.size {
     @drive(index, edit road, now)
     if @lose_patience(index) is some(incident) { incidents.push(incident) }
+  }
+
+  incidents
+}
+
+fn Traffic.see_off(edit self) {
+  claim every pigment in 0..pigment_count {
+    (was, left) = ((old self).paint_on_tires(pigment), @paint_on_tires(pigment))
+    if @departures() == old @departures() { left == was } else { left <= was }
   }
 
   for index in reverse 0..@drivers.size {
@@ -62,8 +106,6 @@ pub fn Traffic.advance(edit self, edit road: Pavement, now: u32) -> List<Inciden
       _ = @drivers.remove(index)
     }
   }
-
-  incidents
 }
 
 fn has_left(own: Vehicle) -> Bool {
@@ -71,6 +113,10 @@ fn has_left(own: Vehicle) -> Bool {
 }
 
 fn Traffic.drive(edit self, index: Int, edit road: Pavement, now: u32) {
+  claim every pigment in 0..pigment_count {
+    @paint_with(road, pigment) == (old self).paint_with(old road, pigment)
+  }
+
   own = @street.vehicles[index]
   light = @light_for(own.pose.route.arm, now)
   edit mind = @drivers[index]
@@ -140,6 +186,11 @@ table kind_for(percentile: Int) -> Kind {
 }
 
 fn Traffic.add_at_random(edit self) {
+  claim @departures() == old @departures()
+  claim every pigment in 0..pigment_count {
+    @paint_on_tires(pigment) == (old self).paint_on_tires(pigment)
+  }
+
   kind = kind_for(@rng.below(100))
   arm = Arm.all[@rng.below(4)]
   offset = if kind == :bicycle { 102.0 } else { F64(@rng.between(18, 80)) }

@@ -60,6 +60,23 @@ test "a later driver follows the tracks that an earlier one printed" {
   expect y_at(journey(edit second, edit road), 400.0).is_near(420.0, 1.0)
 }
 
+fn totals(road: Pavement) -> List<Int> {
+  road.layers.map(layer => layer.tiles.values().sum(tile => tile.depths.sum(depth => Int(depth))))
+}
+
+test "a bus that fights its way through cones and wet paint leaves no more than there was" {
+  var traffic = lone(:bus, 25.0), road = Pavement()
+  for y in 360..470 { road.coat(plan.cell_of(Vector(200.0, F64(y))), :yellow, 0) }
+  for y in [372.0, 400.0, 428.0, 456.0] { traffic.put_cone(Vector(250.0, y), none) }
+  _ = journey(edit traffic, edit road)
+  expect traffic.street.cones.on_truck == 8
+  [white, yellow, green, red] = totals(road) else panic("there are four colors")
+  expect (white, green, red) == (0, 0, 0)
+
+  // Its two tracks are 6 cells wide, and it can only have carried off paint from those.
+  expect (110 - 12) * 240 < yellow < 110 * 240
+}
+
 test "wherever cones are dropped, nobody is stuck for good" {
   set_time_limit(2m)
   seed = each(1..=4)

@@ -1,5 +1,6 @@
 // What vehicles are like, and how they move.
 import ./body { Body }
+import ./pavement { pigment_count }
 import ./roads { Route }
 import ./tire { Tire, TireWidth }
 import ./vector { Vector }
@@ -60,6 +61,8 @@ pub fn Pose.advanced(self, kind: Kind, steering: Steering, distance: F64) -> Pos
 pub data Vehicle { id: Int, kind: Kind, pose: Pose, last_body: Body, tires: List<Tire> }
 
 pub fn Vehicle.new(id: Int, kind: Kind, pose: Pose) -> Vehicle {
+  claim every pigment in 0..pigment_count { tire.paint_on(result.tires, pigment) == 0 }
+
   tires = kind.wheel_spots(pose.body).map(spot => Tire(kind.tire_width, spot))
   Vehicle { id, kind, pose, last_body: pose.body, tires }
 }
