@@ -8,8 +8,17 @@ import ./hand
 import ./keys { Help }
 import ./panel { Panel }
 import ./report { Prints, Report }
+import ./rules/crew
+import ./rules/pavement { Layer }
+import ./rules/plan
+import ./rules/tire
 import ./sound
 import ./stage { Stage }
+
+// Nothing on the page puts paint on a road but a painter, a tire, or laying out a new shift. Only a
+// painter's is wet.
+claim never uses Layer.set_depth except [crew.work, tire.Film.press, plan.lay_dry]
+claim never uses Layer.coat except [crew.work]
 
 view Page() {
   <div class="game dark" on.keydown={keys.press(event)}>

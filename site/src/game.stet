@@ -118,7 +118,7 @@ pub fn cone_index(cone: Vector?) -> Int? {
 // Moves the cone that's at `from`, or else takes one off the truck.
 pub fn put_cone(spot: Vector, from: Vector?) {
   moved = cone_index(from)
-  @current.traffic.put_cone(spot, moved) catch refusal {
+  @current.put_cone(spot, moved) catch refusal {
     toasts.show(excuse(refusal), duration: 3s)
     return
   }
@@ -127,11 +127,11 @@ pub fn put_cone(spot: Vector, from: Vector?) {
 }
 
 pub fn put_back_cone(cone: Vector) {
-  if cone_index(cone) is some(index) { @current.traffic.put_back_cone(index) }
+  if cone_index(cone) is some(index) { @current.put_back_cone(index) }
 }
 
 pub fn collect_cones() {
-  while not @current.traffic.street.cones.on_road.is_empty() { @current.traffic.put_back_cone(0) }
+  while not @current.traffic.street.cones.on_road.is_empty() { @current.put_back_cone(0) }
 }
 
 pub fn send(name: Name, marking: Int) {
@@ -139,5 +139,5 @@ pub fn send(name: Name, marking: Int) {
   sound.order()
 }
 
-pub fn call_off(marking: Int) { @current.crew.call_off(marking) }
+pub fn call_off(marking: Int) { @current.call_off(marking) }
 pub fn label_of(marking: Int) -> Text { @current.plan.markings[marking].label() }

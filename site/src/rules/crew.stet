@@ -1,7 +1,8 @@
 // The two painters, what each has been told to paint, and how far every marking has got. A marking
 // is known by its index in the plan.
+import ./grid
 import ./painter { Name, Painter }
-import ./pavement { Pavement }
+import ./pavement { Pavement, pigment_count }
 import ./plan { Marking }
 import ./vector { Vector }
 import ./vehicle { Vehicle }
@@ -33,6 +34,8 @@ pub fn Crew.new(marking_count: Size) -> Crew {
 }
 
 pub fn Crew.queue_of(self, name: Name) -> List<Int> {
+  claim every marking in result { @orders.has(Order { marking, painter: name }) }
+
   @orders.filter(order => order.painter == name).map(order => order.marking)
 }
 
@@ -69,6 +72,12 @@ pub fn Crew.call_off(edit self, marking: Int) { @orders.retain(order => order.ma
 
 pub fn Crew.down_tools(edit self) { @orders.clear() }
 
+pub spec fn Crew.has_order_in(self, pigment: Int, markings: [Marking]) -> Bool {
+  any order in @orders {
+    markings.get(order.marking) is some(marking) and Int(marking.pattern.pigment) == pigment
+  }
+}
+
 pub fn Crew.advance(
   edit self,
   markings: [Marking],
@@ -76,6 +85,11 @@ pub fn Crew.advance(
   edit road: Pavement,
   now: u32,
 ) {
+  claim every pigment in 0..pigment_count {
+    (old self).has_order_in(pigment, markings)
+      or identical(road.layers[pigment], (old road).layers[pigment])
+  }
+
   for name in Name.all {
     job = @queue_of(name).first()
     edit worker = @painters[Int(name)]
@@ -99,6 +113,17 @@ fn work(
   edit road: Pavement,
   now: u32,
 ) -> Bool {
+  // A painter only sprays inside the marking, and in its color.
+  claim before Pavement.coat(_, cell, pigment, _) {
+    pigment == marking.pattern.pigment
+      and any point in marking.points { grid.cell_at(point) == cell }
+  }
+
+  claim every pigment in 0..pigment_count {
+    pigment == Int(marking.pattern.pigment)
+      or identical(road.layers[pigment], (old road).layers[pigment])
+  }
+
   next = marking.points[done.sprayed]
   worker.activity = :giving_way
   if worker.position.distance_to(next) > painter.reach - 6.0 { worker.walk(next, vehicles) }

@@ -56,6 +56,10 @@ pub fn Layer.set_depth(edit self, cell: Cell, depth: u8) {
 
 // Lays a fresh coat. This is the only way in which paint gets wet.
 pub fn Layer.coat(edit self, cell: Cell, now: u32) {
+  claim @depth(cell) == fresh_depth
+  claim every tick: u32 { @is_wet(cell, tick) == (tick < now + drying_time) }
+  claim every other: Cell { other == cell or @depth(other) == (old self).depth(other) }
+
   @set_depth(cell, fresh_depth)
   if edit @tiles.get(cell.tile) is some(tile) { tile.dries_at[cell.index] = now + drying_time }
 }

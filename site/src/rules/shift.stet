@@ -1,7 +1,7 @@
 // One whole game: the road, the traffic, the crew and the clock.
 import ./crew { Crew, Status }
 import ./painter { Name }
-import ./pavement { Pavement }
+import ./pavement { Pavement, pigment_count }
 import ./plan { Plan }
 import ./ticks
 import ./traffic { Incident, Traffic }
@@ -14,18 +14,26 @@ const head_start = 24 * ticks.per_second
 // The picture waits for the last paint to dry, so stopping early doesn't save any guarding.
 pub type Stage = working | drying | over
 
-pub data Shift {
-  order: WorkOrder,
-  plan: Plan,
-  road: Pavement,
-  traffic: Traffic,
-  crew: Crew,
-  now: u32 = 0,
+// The page can only read these fields, so each of its changes goes through a method.
+pub type Shift {
+  pub readonly order: WorkOrder,
+  pub readonly plan: Plan,
+  pub readonly road: Pavement,
+  pub readonly traffic: Traffic,
+  pub readonly crew: Crew,
+  pub readonly now: u32 = 0,
   ends_at: u32,
   // These hold the ids of the vehicles that touched wet paint, and that steered by stray paint.
-  smeared: Set<Int> = Set(),
-  misled: Set<Int> = Set(),
+  pub readonly smeared: Set<Int> = Set(),
+  pub readonly misled: Set<Int> = Set(),
 }
+  // There's never more of a color than there was, unless a painter has been told to spray it.
+  claim every method {
+    every pigment in 0..pigment_count {
+      (old @crew).has_order_in(pigment, old @plan.markings)
+        or @traffic.paint_with(@road, pigment) <= (old @traffic).paint_with(old @road, pigment)
+    }
+  }
 
 pub fn Shift.new(order: WorkOrder, seed: Int) -> Shift {
   wanted = Plan(order.repaved())
@@ -56,6 +64,10 @@ pub fn Shift.stage(self) -> Stage {
 }
 
 pub fn Shift.advance(edit self) -> List<Incident> {
+  // The traffic gets one tick, on the real road and not on the plan.
+  claim Traffic.advance.calls.size == 1
+  claim before Traffic.advance(_, road, now) { identical(road, old @road) and now == old @now }
+
   incidents = @traffic.advance(edit @road, @now)
   @crew.advance(@plan.markings, @traffic.street.vehicles, edit @road, @now)
   for index in 0..@traffic.drivers.size {
@@ -84,6 +96,10 @@ pub fn Shift.knock_off(edit self) {
 pub fn Shift.send(edit self, name: Name, marking: Int) {
   if @stage() == :working { @crew.send(name, marking) }
 }
+
+pub fn Shift.call_off(edit self, marking: Int) { @crew.call_off(marking) }
+pub fn Shift.put_cone(edit self, spot: Vector, moved: Int?) { @traffic.put_cone(spot, moved) }
+pub fn Shift.put_back_cone(edit self, index: Int) { @traffic.put_back_cone(index) }
 
 pub fn Shift.status(self, marking: Int) -> Status { @crew.status(marking, @now) }
 

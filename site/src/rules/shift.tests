@@ -31,7 +31,7 @@ fn paint_carefully(edit shift: Shift, markings: [Int]) {
   for marking in markings {
     for post in guard_posts(shift.plan.markings[marking]) {
       while shift.traffic.street.refusal(post, none) == :under_a_vehicle { _ = shift.advance() }
-      shift.traffic.put_cone(post, none) catch :on_a_cone {}
+      shift.put_cone(post, none) catch :on_a_cone {}
     }
 
     shift.send(shift.crew.best_for(roads.center), marking)
@@ -41,7 +41,7 @@ fn paint_carefully(edit shift: Shift, markings: [Int]) {
     _ = shift.advance()
   }
 
-  while shift.traffic.street.cones.on_truck < 10 { shift.traffic.put_back_cone(0) }
+  while shift.traffic.street.cones.on_truck < 10 { shift.put_back_cone(0) }
 }
 
 // Each batch leaves a lane open in both directions.
