@@ -1,11 +1,14 @@
+import ./bands { add_band }
 import ./plan
 import ./roads { Arm, Route }
 import ./vector { Vector }
 import ./vehicle { Pose }
 
-fn car_at(offset: F64) -> Vehicle {
-  Vehicle(0, :car, Pose(:car, Route { arm: :west }, -480.0, offset))
+fn vehicle_at(kind: Kind, offset: F64) -> Vehicle {
+  Vehicle(0, kind, Pose(kind, Route { arm: :west }, -480.0, offset))
 }
+
+fn car_at(offset: F64) -> Vehicle { vehicle_at(:car, offset) }
 
 fn coned_at(offsets: [F64]) -> Street {
   var around = Street()
@@ -20,6 +23,25 @@ test "a driver makes for the nearest painted lane, and holds their course on bar
   expect choose_course(car_at(55.0), 55.0, painted, Street()).steering.aim == 71.0
   expect choose_course(car_at(55.0), 55.0, bare, Street())
     == Course { steering: Steering { aim: 55.0 } }
+}
+
+fn aim_of(kind: Kind, offset: F64, road: Pavement) -> F64 {
+  choose_course(vehicle_at(kind, offset), offset, road, Street()).steering.aim
+}
+
+test "a lane draws every kind of driver from 29 pixels away, and not from 31" {
+  (kind, middle) = each((Kind.bicycle, 20.0), (Kind.car, 43.0), (Kind.bus, 43.0))
+  var road = Pavement()
+  add_band(edit road, :green, 18, 22)
+  expect aim_of(kind, middle + 29.0, road) == middle
+  expect aim_of(kind, middle + 31.0, road) == middle + 31.0
+}
+
+test "a bus passes up a lane that only a car fits, by the middle of the road or by the curb" {
+  (line, offset, middle) = each((38, 20.0, 15.0), (72, 90.0, 95.0))
+  var road = Pavement()
+  add_band(edit road, :white, line - 2, line + 2)
+  expect aim_of(:car, offset, road) == middle and aim_of(:bus, offset, road) == offset
 }
 
 test "a cone in one lane sends a driver into the other" {

@@ -1,17 +1,9 @@
+import ./bands { add_band }
 import ./plan
 
 const eastward = Route { arm: :west }
 
 fn middles(lanes: [Lane]) -> List<F64> { lanes.map(lane => lane.middle) }
-
-// Paints a band along the west arm, between two offsets.
-fn add_band(edit road: Pavement, color: Pigment, from: Int, to: Int) {
-  for x in 0..360 {
-    for y in from..to {
-      road.coat(plan.cell_of(Vector(F64(x), F64(360 + y))), color, 0)
-    }
-  }
-}
 
 test "a finished arm has two lanes all the way in, which its arrows don't disturb" {
   road = plan.road_before_work([])

@@ -1,11 +1,12 @@
+import ./bands { add_band }
 import ./plan
 
-// A street with just one vehicle, which comes in from the west.
-fn lone(kind: Kind, offset: F64, wants_to_turn: Bool = false) -> Traffic {
+// A street with just one vehicle, which is about to come onto the map.
+fn lone(kind: Kind, offset: F64, wants_to_turn: Bool = false, arm: Arm = :west) -> Traffic {
   var traffic = Traffic(0, 1)
   course = Course { steering: Steering { aim: offset } }
   mind = Driver { vehicle_id: 0, course, speed: 3.0, wants_to_turn }
-  traffic.add(kind, Pose(kind, Route { arm: :west }, -600.0, offset), mind)
+  traffic.add(kind, Pose(kind, Route { arm }, -arm.length() - 60.0, offset), mind)
   traffic
 }
 
@@ -23,6 +24,44 @@ fn journey(edit traffic: Traffic, edit road: Pavement) -> List<Vector> {
 
 fn y_at(places: [Vector], x: F64) -> F64 {
   (places.first_where(place => place.x >= x) else panic("it never got there")).y
+}
+
+// How far to the right of the middle of the road the vehicle's front axle is, as it nears the
+// signal.
+fn offset_at_signal(take traffic: Traffic, take road: Pavement) -> F64 {
+  for now in 0..20 * 30 {
+    _ = traffic.advance(edit road, u32(now))
+    own = traffic.street.vehicles[0]
+    from_center = own.pose.body.point(own.kind.wheelbase / 2.0, 0.0) - roads.center
+    heading = own.pose.route.arm.heading
+    if from_center.dot(heading) > -215.0 { return from_center.dot(heading.right()) }
+  }
+
+  panic("it never got there")
+}
+
+test "cars and buses drive to the middle of a lane, wherever it's painted" {
+  (kind, arm, middle, miss) = (each(Kind.car, Kind.bus), each(Arm.all), each(40, 58), each(-14, 14))
+  var road = Pavement()
+  for line in [middle - 22, middle + 22] { add_band(edit road, :white, line - 2, line + 2, arm) }
+  traffic = lone(kind, F64(middle + miss), arm: arm)
+  expect offset_at_signal(traffic, road).is_near(F64(middle), 0.1)
+  expect offset_at_signal(traffic, Pavement()).is_near(F64(middle + miss), 0.1)
+}
+
+test "a cyclist rides along green paint, and otherwise keeps to the curb" {
+  (color, arm, middle) = (each(pavement.Pigment.all), each(Arm.all), each(76, 90))
+  var road = Pavement()
+  add_band(edit road, color, middle - 5, middle + 5, arm)
+  expected = if color == :green { F64(middle) } else { 102.0 }
+  expect offset_at_signal(lone(:bicycle, 97.0, arm: arm), road).is_near(expected, 0.1)
+}
+
+test "a restless driver changes lanes once" {
+  (from, to) = each((25.0, 71.0), (71.0, 25.0))
+  var traffic = lone(:car, from)
+  traffic.drivers[0].restless_at = -520.0
+  expect offset_at_signal(traffic, plan.road_before_work([])).is_near(to, 1.0)
 }
 
 test "every kind of vehicle goes round a cone, and leaves it standing" {
