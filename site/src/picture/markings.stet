@@ -6,7 +6,6 @@ import ../rules/painter { Name }
 import ../rules/pavement
 import ../rules/plan { Plan }
 import ../rules/shift { Shift }
-import ../rules/sight
 import ../rules/stencil { Bounds }
 import ../rules/ticks
 import ../rules/vector { Vector }
@@ -21,7 +20,7 @@ pub fn chalk(pen: Pen, wanted: Plan) {
   sheet.fill_style = "#8fb8ff"
   for marking in wanted.markings {
     for point in marking.points {
-      is_inside = sides.all(side => sight.is_painted(wanted.finished, point + side))
+      is_inside = sides.all(side => pavement.is_painted(wanted.finished, point + side))
       sheet.global_alpha = if is_inside { 0.1 } else { 0.55 }
       sheet.fill_rect(point.x.floor(), point.y.floor(), 1, 1)
     }

@@ -1,6 +1,7 @@
 // The paint that's really on the road, whether a painter or a tire put it there.
 import ./grid { Cell, tile_area }
 import ./ticks
+import ./vector { Vector }
 
 pub const fresh_depth = 240
 pub const drying_time = 14 * ticks.per_second
@@ -81,6 +82,11 @@ pub fn Pavement.coat(edit self, cell: Cell, pigment: Pigment, now: u32) {
 
 // The color that a driver sees here, which is that of the thickest paint.
 pub fn Pavement.color_at(self, cell: Cell) -> Pigment? {
+  claim (result is none) == every pigment: Pigment { @depth(cell, pigment) < visible_depth }
+  claim if result is some(color) {
+    every pigment: Pigment { @depth(cell, pigment) <= @depth(cell, color) }
+  }
+
   var seen: Pigment? = none, thickest: u8 = visible_depth
   for pigment in Pigment.all {
     depth = @depth(cell, pigment)
@@ -89,6 +95,12 @@ pub fn Pavement.color_at(self, cell: Cell) -> Pigment? {
 
   seen
 }
+
+pub fn color_seen(road: Pavement, point: Vector) -> Pigment? {
+  road.color_at(try grid.cell_at(point))
+}
+
+pub fn is_painted(road: Pavement, point: Vector) -> Bool { color_seen(road, point) is not none }
 
 // How much of the asphalt this depth of paint hides, in percent. Even a thin film shows well.
 pub fn opacity(depth: u8) -> Int {

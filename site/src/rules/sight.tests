@@ -1,5 +1,6 @@
 import ./bands { add_band }
 import ./plan
+import ./vector { Vector }
 
 const eastward = Route { arm: :west }
 
@@ -28,6 +29,38 @@ test "a pair of tire tracks is taken for a lane, and a broad smear isn't" {
   add_band(edit road, :yellow, 35, 39)
   add_band(edit road, :yellow, 57, 61)
   expect middles(lanes_ahead(road, eastward, -400.0)) == [14.0, 48.0, 82.0]
+}
+
+fn middles_by(bands: [(Int, Int)]) -> List<F64> {
+  var road = Pavement()
+  for (from, to) in bands { add_band(edit road, :white, from, to) }
+  middles(lanes_ahead(road, eastward, -400.0))
+}
+
+test "a line is up to 7 pixels wide" {
+  expect middles_by([(50, 57)]) == [30.5, 76.5]
+  expect middles_by([(50, 58)]).is_empty()
+}
+
+test "two lines make one lane if they're from 19 to 56 pixels apart" {
+  expect middles_by([(9, 11), (27, 29)]) == [51.0]
+  expect middles_by([(9, 11), (28, 30)]) == [19.5, 52.0]
+  expect middles_by([(9, 11), (65, 67)]) == [38.0, 89.0]
+  expect middles_by([(9, 11), (66, 68)]) == [33.0, 44.0, 90.0]
+}
+
+// Whether a driver at x = 140 takes two specks of paint for a line.
+fn sees_line_through(near: Vector, far: Vector) -> Bool {
+  var road = Pavement()
+  for speck in [near, far] { road.coat(plan.cell_of(speck), :white, 0) }
+  not lanes_ahead(road, eastward, -400.0).is_empty()
+}
+
+test "a driver goes by paint that runs along the road, from 20 to 52 pixels ahead" {
+  x = F64(each(130..200))
+  is_seen = sees_line_through(Vector(x, 400.0), Vector(x + 8.0, 405.0))
+  expect is_seen == [160.0, 168.0, 176.0, 184.0].has(x)
+  expect not sees_line_through(Vector(x, 400.0), Vector(x + 8.0, 406.0))
 }
 
 test "a cyclist follows green, wherever it is" {
