@@ -29,16 +29,25 @@ pub data Driver {
 }
 
 pub fn Driver.steer(edit self, own: Vehicle, road: Pavement, around: Street) {
-  claim @course.follows_paint_on(road)
+  claim @course.follows_paint_on(road, own, old @wish(own), around)
 
+  @course = helm.choose_course(own, @wish(own), road, around)
+  if @is_restless(own) { @restless_at = none }
+}
+
+// The offset that the driver would make for if there were nothing to go by.
+pub fn Driver.wish(self, own: Vehicle) -> F64 {
   var wish = @course.steering.aim
   if own.kind == :bicycle and @course.lane is none { wish = helm.rightmost(:bicycle) - 2.0 }
-  if @restless_at is some(along) and own.pose.along >= along {
-    @restless_at = none
+  if @is_restless(own) {
     wish += if wish < 48.0 { 44.0 } else { -34.0 }
   }
 
-  @course = helm.choose_course(own, wish, road, around)
+  wish
+}
+
+fn Driver.is_restless(self, own: Vehicle) -> Bool {
+  @restless_at is some(along) and own.pose.along >= along
 }
 
 fn distance_to_signal(own: Vehicle) -> F64 {

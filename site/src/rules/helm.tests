@@ -45,8 +45,18 @@ test "a bus passes up a lane that only a car fits, by the middle of the road or 
 }
 
 test "a cone in one lane sends a driver into the other" {
-  course = choose_course(car_at(25.0), 25.0, plan.road_before_work([]), coned_at([25.0]))
+  own = vehicle_at(each(Kind.car, Kind.bus), 25.0)
+  course = choose_course(own, 25.0, plan.road_before_work([]), coned_at([25.0]))
   expect course.steering == Steering { aim: 71.0 }
+}
+
+test "a cone that's clear of a lane doesn't keep anyone out of it" {
+  (kind, middle) = each((Kind.bicycle, 20.0), (Kind.car, 43.0), (Kind.bus, 43.0))
+  var road = Pavement()
+  add_band(edit road, :green, 18, 22)
+  around = coned_at([middle + kind.width / 2.0 + 14.0])
+  course = choose_course(vehicle_at(kind, middle - 5.0), middle - 5.0, road, around)
+  expect course.steering == Steering { aim: middle }
 }
 
 test "with no lanes, a driver only just goes round a cone" {

@@ -23,6 +23,12 @@ fn first_on_path(
   range: F64,
   find: fn(Body) -> Obstacle?,
 ) -> Sighting? {
+  claim if result is some(seen) {
+    any there: Body {
+      find(there) is some(found) and identical(found, seen.obstacle)
+    }
+  }
+
   var pose = own.pose, distance = 0.0
 
   // A sharp swerve uses up distance, and mustn't seem clear just because it stops short.
@@ -39,6 +45,14 @@ fn first_on_path(
 }
 
 pub fn cone_ahead(own: Vehicle, steering: Steering, around: Street) -> Sighting? {
+  // A cone excuses a driver from keeping to a lane, so it has to be a real one, and near.
+  claim if result is some(seen) {
+    any cone in around.cones.on_road {
+      identical(seen.obstacle, Obstacle.cone(cone))
+        and own.pose.body.gap_to(cone) < cone_range + cone_berth
+    }
+  }
+
   here = own.pose.body
   near = around.cones.on_road.filter(cone => here.gap_to(cone) < cone_range + cone_berth)
   if near.is_empty() { return none }
