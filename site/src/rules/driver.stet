@@ -2,7 +2,7 @@
 import ./helm { Course }
 import ./lookout { Obstacle }
 import ./pavement { Pavement }
-import ./roads { Turn }
+import ./roads { Route, Turn }
 import ./sight
 import ./signals { Light }
 import ./street { Street }
@@ -102,15 +102,30 @@ pub fn Driver.wait_for(edit self, obstacle: Obstacle?) {
   @held_by = obstacle
 }
 
+// Whether `to` is one tick on, by this driver's course and at their speed. Its turn may be new.
+pub spec fn Driver.would_take(self, own: Vehicle, to: Pose) -> Bool {
+  next = own.pose.advanced(own.kind, @course.steering, @speed)
+  identical(to, Pose { ..next, route: Route { arm: next.route.arm, turn: to.route.turn } })
+}
+
+// A driver only decides to turn where an arrow on the road points that way.
+pub spec fn turns_by_arrow(from: Pose, to: Pose, road: Pavement) -> Bool {
+  turn = to.route.turn
+  turn == from.route.turn
+    or turn == :straight
+    or turn == sight.arrow_at(road, from.route.arm, to.offset)
+}
+
 // Where the driver means to be in a tick. Whether to turn is settled on passing the signal.
 pub fn Driver.next_pose(self, own: Vehicle, road: Pavement, light: Light) -> Pose {
+  claim @would_take(own, result) and turns_by_arrow(own.pose, result, road)
+
   var next = own.pose.advanced(own.kind, @course.steering, @speed)
   is_passing_signal = own.pose.along < roads.signal_line <= next.along
   if is_passing_signal and @wants_to_turn { next.route.turn = allowed_turn(next, road, light) }
   next
 }
 
-// A driver only turns where an arrow on the road says so.
 fn allowed_turn(pose: Pose, road: Pavement, light: Light) -> Turn {
   turn = sight.arrow_at(road, pose.route.arm, pose.offset)
   if turn == :left and light != :green_with_left_turn { :straight } else { turn }

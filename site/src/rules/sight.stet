@@ -161,6 +161,13 @@ pub fn bike_lanes_ahead(road: Pavement, route: Route, along: F64) -> List<Lane> 
 
 // The turn that an arrow near this offset allows. It's `:straight` if none can be read.
 pub fn arrow_at(road: Pavement, arm: Arm, offset: F64) -> Turn {
+  // A turn takes a white shaft within 14 pixels of its place, with a white tip on that side of it.
+  claim result == :straight or any shift in -7..=7 {
+    (middle, side) = (offset + 2.0 * F64(shift), if result == :left { -1.0 } else { 1.0 })
+    color_seen(road, arm.point(stencil.arrow_tail + 6.0, middle + -6.0 * side)) == :white
+      and color_seen(road, arm.point(stencil.arrow_tail + 16.0, middle + 9.0 * side)) == :white
+  }
+
   for shift in -7..=7 {
     middle = offset + 2.0 * F64(shift)
     if looks_like_arrow(road, arm, middle, -1.0) { return :left }

@@ -62,10 +62,30 @@ pub fn Traffic.advance(edit self, edit road: Pavement, now: u32) -> List<Inciden
     depth >= layer.depth(cell) or layer.is_wet(cell, now)
   }
 
+  // Each vehicle that's still here has been moved by its own driver, and in no other way.
+  claim never uses Street.drive except [Traffic.drive]
+  claim every at, own in @street.vehicles {
+    own.id >= old @arrivals or any from, was in old @street.vehicles {
+      is_a_tick_on(was, (old @drivers)[from], own, @drivers[at], now)
+    }
+  }
+
   if @rng.below(60 * ticks.per_second) < @per_minute { @add_at_random() }
   incidents = @drive_all(edit road, now)
   @see_off()
   incidents
+}
+
+// The driver's course has only changed if it was their turn to look. The vehicle has followed it,
+// or else made an emergency stop.
+spec fn is_a_tick_on(was: Vehicle, old_mind: Driver, own: Vehicle, mind: Driver, now: u32) -> Bool {
+  (own.id, own.kind) == (was.id, was.kind)
+    and (is_turn_to_look(was, now) or identical(mind.course, old_mind.course))
+    and (mind.would_take(was, own.pose) or (identical(own.pose, was.pose) and mind.speed == 0.0))
+}
+
+spec fn is_turn_to_look(own: Vehicle, now: u32) -> Bool {
+  (now + own.id) % ticks_between_looks == 0
 }
 
 spec fn Traffic.paint_on_tires(self, pigment: Int) -> Int {
@@ -85,8 +105,22 @@ fn Traffic.drive_all(edit self, edit road: Pavement, now: u32) -> List<Incident>
     @paint_with(road, pigment) == (old self).paint_with(old road, pigment)
   }
 
+  claim @drivers.size == old @drivers.size and Traffic.drive.calls.size == @drivers.size
+  claim every i, was in old @street.vehicles {
+    is_a_tick_on(was, (old @drivers)[i], @street.vehicles[i], @drivers[i], now)
+  }
+
   var incidents = List<Incident>()
   for index in 0..@drivers.size {
+    invariant @drivers.size == old @drivers.size
+    invariant every i, was in old @street.vehicles {
+      if i < index {
+        is_a_tick_on(was, (old @drivers)[i], @street.vehicles[i], @drivers[i], now)
+      } else {
+        identical(@street.vehicles[i], was) and identical(@drivers[i], (old @drivers)[i])
+      }
+    }
+
     @drive(index, edit road, now)
     if @lose_patience(index) is some(incident) { incidents.push(incident) }
   }
@@ -98,6 +132,12 @@ fn Traffic.see_off(edit self) {
   claim every pigment in 0..pigment_count {
     (was, left) = ((old self).paint_on_tires(pigment), @paint_on_tires(pigment))
     if @departures() == old @departures() { left == was } else { left <= was }
+  }
+
+  claim every at, own in @street.vehicles {
+    any from, was in old @street.vehicles {
+      identical(own, was) and identical(@drivers[at], (old @drivers)[from])
+    }
   }
 
   for index in reverse 0..@drivers.size {
@@ -113,6 +153,22 @@ fn has_left(own: Vehicle) -> Bool {
 }
 
 fn Traffic.drive(edit self, index: Int, edit road: Pavement, now: u32) {
+  require 0 <= index < @drivers.size
+  spec was = old @street.vehicles[index]
+  spec old_mind = old @drivers[index]
+  claim is_a_tick_on(was, old_mind, @street.vehicles[index], @drivers[index], now)
+  claim if is_turn_to_look(was, now) {
+    @drivers[index].course.follows_paint_on(old road, was, old_mind.wish(was), old @street)
+  }
+
+  // There's only an emergency stop if the street refused the move.
+  claim @drivers[index].would_take(was, @street.vehicles[index].pose) or Street.drive returned false
+  claim driver.turns_by_arrow(was.pose, @street.vehicles[index].pose, old road)
+  claim identical(@drivers, (old @drivers).with_item_at(index, @drivers[index]))
+  claim identical(
+    @street.vehicles,
+    (old @street.vehicles).with_item_at(index, @street.vehicles[index]),
+  )
   claim every pigment in 0..pigment_count {
     @paint_with(road, pigment) == (old self).paint_with(old road, pigment)
   }
@@ -144,6 +200,12 @@ fn Traffic.light_for(self, arm: Arm, now: u32) -> Light {
 }
 
 fn Traffic.lose_patience(edit self, index: Int) -> Incident? {
+  require 0 <= index < @drivers.size
+  claim identical(@drivers[index].course, old @drivers[index].course)
+  claim identical(@drivers[index].speed, old @drivers[index].speed)
+  claim identical(@drivers, (old @drivers).with_item_at(index, @drivers[index]))
+  claim identical(@street.vehicles, old @street.vehicles)
+
   waited = @drivers[index].waited
   match try @drivers[index].held_by {
     :cone(_) if waited == honks_after => :honked(@street.vehicles[index].kind)
@@ -189,6 +251,15 @@ fn Traffic.add_at_random(edit self) {
   claim @departures() == old @departures()
   claim every pigment in 0..pigment_count {
     @paint_on_tires(pigment) == (old self).paint_on_tires(pigment)
+  }
+
+  claim @drivers.size >= old @drivers.size
+  claim every i, own in @street.vehicles {
+    if i < old @drivers.size {
+      identical(own, (old @street.vehicles)[i]) and identical(@drivers[i], (old @drivers)[i])
+    } else {
+      own.id >= old @arrivals
+    }
   }
 
   kind = kind_for(@rng.below(100))

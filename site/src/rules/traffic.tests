@@ -88,6 +88,26 @@ test "a driver turns where there's an arrow, and not where it's only planned" {
   expect journey(edit traffic, edit road).any(place => place.x > 1000.0)
 }
 
+// The turn that's chosen by a car that passes the west signal at this second.
+fn turn_taken(offset: F64, wants_to_turn: Bool, second: u32) -> roads.Turn {
+  var traffic = Traffic(0, 1), road = plan.road_before_work([])
+  course = Course { steering: Steering { aim: offset } }
+  mind = Driver { vehicle_id: 0, course, speed: 4.0, wants_to_turn }
+  traffic.add(:car, Pose(:car, Route { arm: :west }, -190.0, offset), mind)
+  _ = traffic.advance(edit road, second * 30)
+  traffic.street.vehicles[0].pose.route.turn
+}
+
+// The west arm has its left-turn light for the first three seconds.
+test turn_taken {
+  25.0, true, 1  => :left
+  25.0, true, 5  => :straight
+  25.0, false, 1 => :straight
+  48.0, true, 1  => :straight
+  71.0, true, 5  => :right
+  71.0, false, 5 => :straight
+}
+
 test "a later driver follows the tracks that an earlier one printed" {
   var road = Pavement()
   for x in 100..150 {

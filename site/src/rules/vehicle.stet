@@ -36,7 +36,16 @@ fn Steering.slope(self, offset: F64) -> F64 {
 // `along` and `offset` are those of the front axle.
 pub data Pose { route: Route, along: F64, offset: F64, body: Body }
 
+// The rectangle is the vehicle's full size, and has its front axle where the pose says.
+pub spec fn Pose.has_body_of(self, kind: Kind) -> Bool {
+  front = @route.point(@along, @offset)
+  identical(@body.center, front - @body.heading * (kind.wheelbase / 2.0))
+    and identical((@body.half_length, @body.half_width), (kind.length / 2.0, kind.width / 2.0))
+}
+
 pub fn Pose.new(kind: Kind, route: Route, along: F64, offset: F64) -> Pose {
+  claim result.has_body_of(kind)
+
   front = route.point(along, offset)
   Pose { route, along, offset, body: body_behind(front, route.arm.heading, kind) }
 }
@@ -48,6 +57,8 @@ fn body_behind(front_axle: Vector, heading: Vector, kind: Kind) -> Body {
 
 // The front axle follows the route and the rear one trails it, so rear tires cut each corner.
 pub fn Pose.advanced(self, kind: Kind, steering: Steering, distance: F64) -> Pose {
+  claim identical(result.route, @route) and result.has_body_of(kind)
+
   slope = steering.slope(@offset)
   forward = distance / (1.0 + slope * slope).sqrt()
   along = @along + forward * @route.pace(@along, @offset)
@@ -65,4 +76,53 @@ pub fn Vehicle.new(id: Int, kind: Kind, pose: Pose) -> Vehicle {
 
   tires = kind.wheel_spots(pose.body).map(spot => Tire(kind.tire_width, spot))
   Vehicle { id, kind, pose, last_body: pose.body, tires }
+}
+
+// A move never takes the front axle away from its aim or past it, apart from rounding. From a pixel
+// off or more, at least a hundredth of the move is toward the aim.
+pub proof fn steering_closes_on_its_aim(from: Pose, kind: Kind, steering: Steering, speed: F64) {
+  require from.offset.abs() <= 1000.0, steering.aim.abs() <= 1000.0, 0.0 <= speed <= kind.top_speed
+
+  spec miss = steering.aim - from.offset
+  spec step = from.advanced(kind, steering, speed).offset - from.offset
+  claim if miss >= 0.0 { -1e-9 <= step <= miss + 1e-9 } else { miss - 1e-9 <= step <= 1e-9 }
+  claim if miss.abs() >= 1.0 { step.abs() >= speed / 100.0 - 1e-9 }
+
+  prove speed <= 4.0
+  slope = steering.slope(from.offset)
+  forward = speed / (1.0 + slope * slope).sqrt()
+  slope_is_toward_the_aim(steering, from.offset)
+  forward_share(slope, speed)
+  prove identical(from.advanced(kind, steering, speed).offset, from.offset + forward * slope)
+  sideways_share(from.offset, miss, slope, forward, speed)
+}
+
+// The rest of this file follows the rounding in that proof, a part of the formula at a time.
+spec fn is_slope_for(slope: F64, miss: F64) -> Bool {
+  slope.abs() <= 2.5
+    and (if miss >= 0.0 {
+      0.0 <= slope <= miss / 5.0 + 1e-12
+    } else {
+      miss / 5.0 - 1e-12 <= slope <= 0.0
+    })
+    and (miss.abs() < 1.0 or slope.abs() >= 0.04)
+}
+
+proof fn slope_is_toward_the_aim(steering: Steering, offset: F64) {
+  require offset.abs() <= 1000.0, steering.aim.abs() <= 1000.0
+  claim is_slope_for(steering.slope(offset), steering.aim - offset)
+}
+
+proof fn forward_share(slope: F64, speed: F64) {
+  require slope.abs() <= 2.5, 0.0 <= speed <= 4.0
+  claim speed / 3.0 - 1e-12 <= speed / (1.0 + slope * slope).sqrt() <= 4.5
+}
+
+proof fn sideways_share(offset: F64, miss: F64, slope: F64, forward: F64, speed: F64) {
+  require offset.abs() <= 1000.0, miss.abs() <= 3000.0, is_slope_for(slope, miss)
+  require 0.0 <= speed <= 4.0, speed / 3.0 - 1e-12 <= forward <= 4.5
+
+  spec step = offset + forward * slope - offset
+  claim if miss >= 0.0 { -1e-9 <= step <= miss + 1e-9 } else { miss - 1e-9 <= step <= 1e-9 }
+  claim if miss.abs() >= 1.0 { step.abs() >= speed / 100.0 - 1e-9 }
 }
