@@ -23,6 +23,10 @@ pub fn Body.corners(self) -> [Vector; 4] {
 
 // The furthest that any part of the vehicle goes in a move to `next`.
 pub fn Body.stride_to(self, next: Body) -> F64 {
+  claim every i in 0..4 {
+    result.is_nan() or @corners()[i].distance_to(next.corners()[i]) <= result
+  }
+
   (from, to) = (@corners(), next.corners())
   var longest = 0.0
   for i in 0..4 { longest = max(longest, from[i].distance_to(to[i])) }

@@ -28,6 +28,7 @@ pub fn Cones.set_out(edit self, spot: Vector) -> Bool {
 
 pub fn Cones.move(edit self, index: Int, spot: Vector) {
   require 0 <= index < @on_road.size
+  claim identical(@on_road, (old @on_road).with_item_at(index, spot))
 
   @on_road[index] = spot
 }
@@ -35,6 +36,7 @@ pub fn Cones.move(edit self, index: Int, spot: Vector) {
 pub fn Cones.put_back(edit self, index: Int) {
   require 0 <= index < @on_road.size
   claim @on_truck == old @on_truck + 1
+  claim identical(@on_road, (old @on_road).without(index))
 
   _ = @on_road.remove(index)
   @on_truck += 1

@@ -83,6 +83,12 @@ pub fn Street.drive(edit self, index: Int, next: Pose, edit road: Pavement, now:
   claim result
     == (start.body.stride_to(next.body) <= longest_stride and old @has_room_for(next.body))
   claim identical(@vehicles[index].pose, if result { next } else { start })
+  claim if result {
+    every i in 0..4 {
+      start.body.corners()[i].distance_to(next.body.corners()[i]) <= 8.0
+    }
+  }
+
   claim identical(@cones, old @cones)
   claim identical(@vehicles, (old @vehicles).with_item_at(index, @vehicles[index]))
 

@@ -42,6 +42,9 @@ pub type Traffic {
     own.id < @arrivals and every earlier in 0..later { @street.vehicles[earlier].id < own.id }
   }
 
+  // The rectangle that's kept off the cones is the whole vehicle.
+  claim every own in @street.vehicles { own.kind.is_size_of(own.pose.body) }
+
 pub fn Traffic.new(per_minute: Int, seed: Int) -> Traffic {
   Traffic { per_minute, rng: random.new(seed) }
 }
@@ -70,6 +73,9 @@ pub fn Traffic.advance(edit self, edit road: Pavement, now: u32) -> List<Inciden
     }
   }
 
+  // No cone leaves the road unless a driver is seen to throw it.
+  claim @street.cones.on_truck == old @street.cones.on_truck + throws_in(result)
+
   if @rng.below(60 * ticks.per_second) < @per_minute { @add_at_random() }
   incidents = @drive_all(edit road, now)
   @see_off()
@@ -97,6 +103,10 @@ pub spec fn Traffic.paint_with(self, road: Pavement, pigment: Int) -> Int {
   road.layers[pigment].total() + @paint_on_tires(pigment)
 }
 
+spec fn throws_in(incidents: [Incident]) -> Int {
+  incidents.count(incident => incident is :threw_cone(_))
+}
+
 spec fn Traffic.departures(self) -> Int { @arrivals - @drivers.size }
 
 fn Traffic.drive_all(edit self, edit road: Pavement, now: u32) -> List<Incident> {
@@ -105,6 +115,7 @@ fn Traffic.drive_all(edit self, edit road: Pavement, now: u32) -> List<Incident>
     @paint_with(road, pigment) == (old self).paint_with(old road, pigment)
   }
 
+  claim @street.cones.on_truck == old @street.cones.on_truck + throws_in(result)
   claim @drivers.size == old @drivers.size and Traffic.drive.calls.size == @drivers.size
   claim every i, was in old @street.vehicles {
     is_a_tick_on(was, (old @drivers)[i], @street.vehicles[i], @drivers[i], now)
@@ -113,6 +124,7 @@ fn Traffic.drive_all(edit self, edit road: Pavement, now: u32) -> List<Incident>
   var incidents = List<Incident>()
   for index in 0..@drivers.size {
     invariant @drivers.size == old @drivers.size
+    invariant @street.cones.on_truck == old @street.cones.on_truck + throws_in(incidents)
     invariant every i, was in old @street.vehicles {
       if i < index {
         is_a_tick_on(was, (old @drivers)[i], @street.vehicles[i], @drivers[i], now)
@@ -206,6 +218,17 @@ fn Traffic.lose_patience(edit self, index: Int) -> Incident? {
   claim identical(@drivers, (old @drivers).with_item_at(index, @drivers[index]))
   claim identical(@street.vehicles, old @street.vehicles)
 
+  // A driver only throws the cone that's holding them up, and only after three seconds.
+  claim if result is some(:threw_cone(cone)) {
+    old @drivers[index].held_by == :cone(cone)
+      and old @drivers[index].waited >= 3 * ticks.per_second
+      and any at, spot in old @street.cones.on_road {
+        spot == cone and identical(@street.cones.on_road, (old @street.cones.on_road).without(at))
+      }
+  } else {
+    identical(@street.cones, old @street.cones)
+  }
+
   waited = @drivers[index].waited
   match try @drivers[index].held_by {
     :cone(_) if waited == honks_after => :honked(@street.vehicles[index].kind)
@@ -277,7 +300,7 @@ fn Traffic.add_at_random(edit self) {
 
 // Nobody arrives where the queue already reaches.
 fn Traffic.add(edit self, kind: Kind, pose: Pose, take mind: Driver) {
-  proved require mind.vehicle_id == @arrivals
+  proved require mind.vehicle_id == @arrivals and kind.is_size_of(pose.body)
 
   is_crowded = @street.vehicles.any(other => {
     other.pose.route.arm == pose.route.arm

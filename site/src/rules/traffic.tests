@@ -79,6 +79,23 @@ test "a driver who's walled in throws cones back on the truck until there's a wa
   expect traffic.street.cones.on_truck == 8
 }
 
+test "a driver stands for a second before honking at a cone, and for three before throwing it" {
+  kind = each(Kind.all)
+  var traffic = lone(kind, 60.0), road = Pavement()
+  for y in 360..=472 by 16 { traffic.put_cone(Vector(250.0, F64(y)), none) }
+  var seen = List<(Int, Incident)>(), ticks_still = 0
+  for now in 0..30 * 30 {
+    incidents = traffic.advance(edit road, u32(now))
+    own = traffic.street.vehicles[0]
+    ticks_still = if own.last_body.stride_to(own.pose.body) < 0.001 { ticks_still + 1 } else { 0 }
+    for incident in incidents { seen.push((ticks_still / 30, incident)) }
+    if seen.size == 2 { break }
+  }
+
+  expect seen[0] == (1, :honked(kind))
+  expect seen[1] is (3, :threw_cone(_))
+}
+
 test "a driver turns where there's an arrow, and not where it's only planned" {
   var traffic = lone(:car, 71.0, wants_to_turn: true), road = plan.road_before_work([])
   expect journey(edit traffic, edit road).any(place => place.y > 700.0)

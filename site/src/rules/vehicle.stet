@@ -39,8 +39,11 @@ pub data Pose { route: Route, along: F64, offset: F64, body: Body }
 // The rectangle is the vehicle's full size, and has its front axle where the pose says.
 pub spec fn Pose.has_body_of(self, kind: Kind) -> Bool {
   front = @route.point(@along, @offset)
-  identical(@body.center, front - @body.heading * (kind.wheelbase / 2.0))
-    and identical((@body.half_length, @body.half_width), (kind.length / 2.0, kind.width / 2.0))
+  identical(@body.center, front - @body.heading * (kind.wheelbase / 2.0)) and kind.is_size_of(@body)
+}
+
+pub spec fn Kind.is_size_of(self, body: Body) -> Bool {
+  identical((body.half_length, body.half_width), (@length / 2.0, @width / 2.0))
 }
 
 pub fn Pose.new(kind: Kind, route: Route, along: F64, offset: F64) -> Pose {
