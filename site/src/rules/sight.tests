@@ -1,4 +1,5 @@
 import ./bands { add_band }
+import ./pavement { Pigment }
 import ./plan
 import ./vector { Vector }
 
@@ -13,6 +14,15 @@ test "a finished arm has two lanes all the way in, which its arrows don't distur
     found = middles(lanes_ahead(road, eastward, F64(along)))
     expect found == [25.25, 71.0] or found == [25.5, 71.0]
   }
+}
+
+test "on the way out, a driver sees the lanes of the arm that they've turned into" {
+  (turn, exit) = each((Turn.left, Arm.north), (Turn.straight, Arm.east), (Turn.right, Arm.south))
+  painted = each(Arm.all)
+  var road = Pavement()
+  add_band(edit road, :white, -50, -46, painted)
+  found = middles(lanes_ahead(road, Route { arm: :west, turn }, 200.0))
+  expect if painted == exit { found == [25.0, 71.0] } else { found.is_empty() }
 }
 
 test "bare asphalt has no lanes or arrows, whatever the plan says" {
@@ -78,4 +88,26 @@ test "arrows are read on every arm, until they're smeared" {
 
   add_band(edit road, :white, 15, 35)
   expect arrow_at(road, :west, 25.0) == :straight
+}
+
+test "an arrow can't be read with a part blotted out, or with a gap filled in" {
+  // These are its tail, its head, its branch and that branch's tip, and then the two gaps.
+  (color, ahead, aside) = each(
+    (Pigment.red, 6, -6),
+    (Pigment.red, 40, -6),
+    (Pigment.red, 16, 1),
+    (Pigment.red, 16, 9),
+    (Pigment.white, 6, 1),
+    (Pigment.white, 28, 1),
+  )
+  var road = plan.road_before_work([])
+  expect arrow_at(road, :west, 72.0) == :right
+  for along in ahead - 2..=ahead + 2 {
+    for offset in aside - 3..=aside + 3 {
+      spot = Arm.west.point(stencil.arrow_tail + F64(along), F64(72 + offset))
+      road.coat(plan.cell_of(spot), color, 0)
+    }
+  }
+
+  expect arrow_at(road, :west, 72.0) == :straight
 }

@@ -1,4 +1,5 @@
 import ./bands { add_band }
+import ./pavement { Pigment }
 import ./plan
 
 // A street with just one vehicle, which is about to come onto the map.
@@ -12,13 +13,16 @@ fn lone(kind: Kind, offset: F64, wants_to_turn: Bool = false, arm: Arm = :west) 
 
 // Runs until the vehicle has left, and returns each place that it was in.
 fn journey(edit traffic: Traffic, edit road: Pavement) -> List<Vector> {
-  var places = List<Vector>()
+  var places = List<Vector>(), is_in_view = false
   while traffic.street.vehicles.first() is some(own) {
     places.push(own.pose.body.center)
+    is_in_view = own.pose.body.corners().any(grid.is_on_map)
     expect places.size < 60 * 30
     _ = traffic.advance(edit road, u32(places.size))
   }
 
+  // Nobody vanishes while they can be seen.
+  expect not is_in_view
   places
 }
 
@@ -50,7 +54,7 @@ test "cars and buses drive to the middle of a lane, wherever it's painted" {
 }
 
 test "a cyclist rides along green paint, and otherwise keeps to the curb" {
-  (color, arm, middle) = (each(pavement.Pigment.all), each(Arm.all), each(76, 90))
+  (color, arm, middle) = (each(Pigment.all), each(Arm.all), each(76, 90))
   var road = Pavement()
   add_band(edit road, color, middle - 5, middle + 5, arm)
   expected = if color == :green { F64(middle) } else { 102.0 }
@@ -134,6 +138,28 @@ test "a later driver follows the tracks that an earlier one printed" {
   var first = lone(:car, 60.0), second = lone(:car, 48.0)
   expect y_at(journey(edit first, edit road), 400.0) == 420.0
   expect y_at(journey(edit second, edit road), 400.0).is_near(420.0, 1.0)
+}
+
+test "every kind of vehicle prints the color that it crossed, in line with its wheels and nowhere else" {
+  (kind, tracks) = each(
+    (Kind.bicycle, [(461, 463), (461, 463)]),
+    (Kind.car, [(407, 411), (429, 433)]),
+    (Kind.bus, [(403, 409), (431, 437)]),
+  )
+  color = each(Pigment.all)
+  var traffic = lone(kind, if kind == :bicycle { 102.0 } else { 60.0 }), road = Pavement()
+  for y in 360..470 { road.coat(plan.cell_of(Vector(100.0, F64(y))), color, 0) }
+  _ = journey(edit traffic, edit road)
+  for y in 250..520 {
+    is_in_track = tracks.any(((from, to)) => from <= y < to)
+    prints = List.filled_by(200, x => x).filter(x => {
+      x != 100 and road.depth(plan.cell_of(Vector(F64(x), F64(y))), color) > 0
+    })
+
+    expect if is_in_track { prints == [144, 188] } else { prints.is_empty() }
+  }
+
+  expect totals(road).count(total => total > 0) == 1
 }
 
 fn totals(road: Pavement) -> List<Int> {
