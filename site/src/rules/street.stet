@@ -28,6 +28,15 @@ pub proof fn no_cone_is_run_over(street: Street) {
   claim every own in street.vehicles {
     every cone in street.cones.on_road { not is_under(own.pose.body, cone) }
   }
+
+  // It's at least 11 pixels beyond one of the vehicle's ends or sides.
+  claim every own in street.vehicles {
+    outline = own.pose.body
+    every cone in street.cones.on_road {
+      outline.ahead(cone).abs() - outline.half_length >= 11.0
+        or outline.beside(cone).abs() - outline.half_width >= 11.0
+    }
+  }
 }
 
 spec fn is_under(body: Body, cone: Vector) -> Bool {
