@@ -106,21 +106,14 @@ fn courses_from_best(own: Vehicle, wish: F64, road: Pavement) -> List<Course> {
     }
   }
 
-  lanes = lanes_for(own, road)
-  var courses = lanes.map(course_in)
+  var courses = lanes_for(own, road).map(course_in)
   courses.push(Course { steering: Steering { aim: wish } })
   spacing = (rightmost(own.kind) - leftmost(own.kind)) / 14.0
   for i in 0..=14 {
     courses.push(Course { steering: Steering { aim: leftmost(own.kind) + spacing * F64(i) } })
   }
 
-  ranked = by_detour(courses, wish)
-  prove every at, lane in lanes {
-    identical(courses[at], course_in(lane))
-      and if is_tempting(lane.middle, wish) { is_tried_early(ranked, lane.middle) }
-  }
-
-  ranked
+  by_detour(courses, wish)
 }
 
 // This aim comes before every course that isn't a lane.

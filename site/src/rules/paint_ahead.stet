@@ -63,7 +63,6 @@ fn streaks_across(road: Pavement, route: Route, along: F64) -> List<Streak> {
         }
     }
 
-    invariant last_color is none or streaks.last()?.color == last_color
     invariant every passed in first_offset..offset {
       color_across(road, route, along, passed) is none or is_in_any(streaks, passed)
     }

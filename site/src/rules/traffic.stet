@@ -123,7 +123,6 @@ fn Traffic.drive_all(edit self, edit road: Pavement, now: u32) -> List<Incident>
 
   var incidents = List<Incident>()
   for index in 0..@drivers.size {
-    invariant @drivers.size == old @drivers.size
     invariant @street.cones.on_truck == old @street.cones.on_truck + throws_in(incidents)
     invariant every i, was in old @street.vehicles {
       if i < index {

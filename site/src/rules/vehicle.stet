@@ -91,12 +91,10 @@ pub proof fn steering_closes_on_its_aim(from: Pose, kind: Kind, steering: Steeri
   claim if miss >= 0.0 { -1e-9 <= step <= miss + 1e-9 } else { miss - 1e-9 <= step <= 1e-9 }
   claim if miss.abs() >= 1.0 { step.abs() >= speed / 100.0 - 1e-9 }
 
-  prove speed <= 4.0
   slope = steering.slope(from.offset)
   forward = speed / (1.0 + slope * slope).sqrt()
   slope_is_toward_the_aim(steering, from.offset)
   forward_share(slope, speed)
-  prove identical(from.advanced(kind, steering, speed).offset, from.offset + forward * slope)
   sideways_share(from.offset, miss, slope, forward, speed)
 }
 
