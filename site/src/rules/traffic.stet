@@ -67,6 +67,7 @@ pub fn Traffic.advance(edit self, edit road: Pavement, now: u32) -> List<Inciden
 
   // Each vehicle that's still here has been moved by its own driver, and in no other way.
   claim never uses Street.drive except [Traffic.drive]
+  claim before Traffic.drive(_, _, _, tick) { tick == now }
   claim every at, own in @street.vehicles {
     own.id >= old @arrivals or any from, was in old @street.vehicles {
       is_a_tick_on(was, (old @drivers)[from], own, @drivers[at], now)
