@@ -22,24 +22,30 @@ The score is how much of the plan is covered, with each marking counting the sam
 
 ## Its rules
 
-The brief's rules are kept in site/src/rules, which has no vars or views.
+The brief's rules are kept in site/src/rules, which has no vars or views. The proofs are about calls that return: that the game never panics or hangs is only tested. That includes `lanes_ahead` and `cone_ahead`, which `stet prove` lists as assumed to return.
 
-**A tire can print only paint that it has picked up** (tire.stet).
-- Proved: a tire starts clean, picks up paint only where it's wet, and has never printed more of a color than it has picked up. When a vehicle moves, the road's total of each color changes by just what its tires gave or took.
-- Only tested: that a tire does pick paint up, where its prints land, how they fade, and when paint dries.
+**A tire can print only paint that it has picked up** (tire.stet, traffic.stet, shift.stet).
+- Proved of a tire: it starts clean, picks up paint only where it's wet, and has never printed more of a color than it has picked up.
+- Proved of a whole tick of traffic: each color's total, on the road and the tires together, never rises, and only falls when a vehicle leaves.
+- Proved of a shift: no tick or move of the player's adds to that total, unless a painter has an order in that color. A painter sprays only inside the marking and in its color, and a coat is wet for just the drying time.
+- Checked by the compiler, for the whole page: only a tire, a painter and laying out a new shift set the paint on a cell, and only a painter lays a wet coat.
+- Only tested: that each kind of vehicle does pick paint up, where its prints land, how they fade, how much a painter sprays, and that the drying time is 14 seconds.
 
-**Drivers steer by the markings actually on the road** (sight.stet, helm.stet). Their code is given the paint, and never the plan.
-- Proved: whenever a driver picks a lane, they aim for its middle, and there's visible paint at the spots that they took to mark it.
-- Only tested: that they do find lanes and put them in the right place, follow tire tracks, and turn only where they can read an arrow. On bare asphalt they keep to their own half of the road.
+**Drivers steer by the markings actually on the road** (paint_ahead.stet, sight.stet, helm.stet, traffic.stet). Their code is given the paint, and never the plan. All of this goes for bicycles, cars and buses.
+- Proved of what they see: a driver goes by the row ahead that has the most streaks of paint running along the road, and gets each streak's color, place and width right. A motorist's lane is midway between two lines, or half a lane beside one, and a cyclist's is down the middle of a green streak. No lane on that row is missed.
+- Proved of what they choose: each time that it's a driver's turn to look, they aim for the middle of such a lane, unless every one is too near an edge for their vehicle, too far from where they wish to be, or judged blocked by a cone. That takes a real cone nearby. Between looks, their course doesn't change.
+- Proved of how they move: in each tick, a vehicle moves by its own driver's course and speed, or else stays put because the check below refused the move. At any speed up to its top one, and within 1,000 pixels of the road's middle, a move takes the front axle toward its aim and never past it, apart from rounding. A driver only decides to turn where the road is white at an arrow's shaft, and at its tip on that side.
+- Only tested: how far ahead and how often they look, the sizes that make a line or a lane, where they wish to be and how far a lane draws them, which of several lanes they take, whether a nearby cone really blocks a lane, their speed, the shape of each route, the rest of an arrow's shape, and that they do turn. On bare asphalt they keep to their own half of the road.
 
-**Drivers never drive through a cone** (street.stet). This is checked on every move, and a move that fails the check doesn't happen.
-- Proved: whatever the drivers and the player try, every vehicle's rectangle stays at least 11 pixels from the middle of every cone, and none of its corners goes more than 8 pixels in a move. Any move that meets both conditions is made.
-- Only tested: that vehicles are clear of cones in the frames between moves too, that drivers find a way round, and that nobody is stuck for good.
+**Drivers never drive through a cone** (street.stet, traffic.stet). This is checked on every move, and a move that fails the check doesn't happen.
+- Proved: whatever the drivers and the player try, every vehicle's rectangle has its full length and width, and stays at least 11 pixels from the middle of every cone. None of its corners goes more than 8 pixels in a move. Any move that passes the check is made.
+- Proved: traffic only takes a cone off the road by a throw that's reported to the page. A driver only throws the cone that they're waiting for, once their count of that wait reaches 3 seconds.
+- Only tested: that the wait is counted rightly, that vehicles are clear of cones in the frames between moves too, that drivers find a way round, that nobody vanishes in view, and that nobody is stuck for good.
 
 **Cones on the road and on the truck always add up to the same number** (cones.stet).
 - Proved: they add up to ten, and the truck never has fewer than none.
 
-It's also proved that of two crossing roads, one always has a red light. So is the score's formula: more stray paint never raises it, and it's 100 just when coverage is full and nothing is stray. Measuring those two from the road is only tested.
+It's also proved that each vehicle has its own driver and an id that no other has, and that of two crossing roads, one always has a red light. So is the score's formula: more stray paint never raises it, and it's 100 just when coverage is full and nothing is stray. Measuring those two from the road is only tested.
 
 The painters, the clock, the controls and what the page draws are only tested. No test checks what the sounds are like. Vehicles brake for each other, but two that are deadlocked may overlap as one squeezes past.
 
