@@ -148,7 +148,7 @@ test "every kind of vehicle prints the color that it crossed, in line with its w
   )
   color = each(Pigment.all)
   var traffic = lone(kind, if kind == :bicycle { 102.0 } else { 60.0 }), road = Pavement()
-  for y in 360..470 { road.coat(plan.cell_of(Vector(100.0, F64(y))), color, 0) }
+  for y in 250..520 { road.coat(plan.cell_of(Vector(100.0, F64(y))), color, 0) }
   _ = journey(edit traffic, edit road)
   for y in 250..520 {
     is_in_track = tracks.any(((from, to)) => from <= y < to)
