@@ -129,6 +129,15 @@ test turn_taken {
   71.0, false, 5 => :straight
 }
 
+test "a car doesn't stop dead on its way out of a tight right turn" {
+  var traffic = Traffic(0, 1), road = Pavement()
+  mind = Driver { vehicle_id: 0, course: Course { steering: Steering { aim: 96.0 } }, speed: 4.0 }
+  start = F64(each(-180..-176))
+  traffic.add(:car, Pose(:car, Route { arm: :west, turn: :right }, start, 96.0), mind)
+  places = journey(edit traffic, edit road)
+  for i in 1..places.size { expect places[i].distance_to(places[i - 1]) > 1.0 }
+}
+
 test "a later driver follows the tracks that an earlier one printed" {
   var road = Pavement()
   for x in 100..150 {
