@@ -78,7 +78,7 @@ fn Driver.stops(self, own: Vehicle, around: Street, light: Light) -> List<(Obsta
 
 fn speed_limit(own: Vehicle, steering: Steering) -> F64 {
   is_swerving = (steering.aim - own.pose.offset).abs() > 10.0
-  is_cornering = own.pose.route.pace(own.pose.along, own.pose.offset) > 1.0
+  is_cornering = own.pose.route.is_tight_at(own.pose.along)
   if is_swerving and steering.is_sharp { return creeping_speed }
   if is_swerving or is_cornering {
     min(swerving_speed, own.kind.top_speed)

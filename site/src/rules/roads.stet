@@ -60,9 +60,25 @@ pub fn Route.point(self, along: F64, offset: F64) -> Vector {
   @arm.point(-radius, @pivot()) + heading.right() * (offset - @pivot()) + heading * beyond_bend
 }
 
-// How much `along` grows for each pixel that's driven here. It's more on the inside of a bend.
-pub fn Route.pace(self, along: F64, offset: F64) -> F64 {
+// What `along` comes to after driving this distance. It grows faster on the inside of a bend, and
+// only a part of the distance may be in the bend.
+pub fn Route.onward(self, along: F64, offset: F64, distance: F64) -> F64 {
+  if @turn == :straight { return along + distance }
+  (start, end) = @bend()
+  pace = @pivot().abs() / (offset - @pivot()).abs()
+  to_bend = max(start - along, 0.0)
+  in_bend = max(min(distance - to_bend, (end - along - to_bend) / pace), 0.0)
+  along + distance + in_bend * (pace - 1.0)
+}
+
+// How far along a turn's bend starts and ends.
+fn Route.bend(self) -> (F64, F64) {
   radius = @pivot().abs()
-  is_in_bend = @turn != :straight and 0.0 < along + radius < radius * pi / 2.0
-  if is_in_bend { radius / (offset - @pivot()).abs() } else { 1.0 }
+  (-radius, radius * pi / 2.0 - radius)
+}
+
+// A left turn is wide enough to take at full speed.
+pub fn Route.is_tight_at(self, along: F64) -> Bool {
+  (start, end) = @bend()
+  @turn == :right and start < along < end
 }

@@ -9,17 +9,12 @@ test "each route from the west leaves on the right-hand side of its arm" {
 test "a route has no jumps, and its pace keeps a driver's speed even" {
   route = Route { arm: each(Arm.all), turn: each(Turn.all) }
   offset = each(15.0, 100.0)
-  var along = -300.0, uneven = 0
+  var along = -300.0
   while along < 300.0 {
-    next = along + route.pace(along, offset)
-    stride = route.point(along, offset).distance_to(route.point(next, offset))
-    expect stride < 4.0
-    if not stride.is_near(1.0, 0.01) { uneven += 1 }
+    next = route.onward(along, offset, 1.0)
+    expect route.point(along, offset).distance_to(route.point(next, offset)).is_near(1.0, 0.01)
     along = next
   }
-
-  // Only the strides into and out of the bend can be off.
-  expect uneven <= 2
 }
 
 test "the road has rounded corners, and ends with the map" {

@@ -64,7 +64,7 @@ pub fn Pose.advanced(self, kind: Kind, steering: Steering, distance: F64) -> Pos
 
   slope = steering.slope(@offset)
   forward = distance / (1.0 + slope * slope).sqrt()
-  along = @along + forward * @route.pace(@along, @offset)
+  along = @route.onward(@along, @offset, forward)
   offset = @offset + forward * slope
   front = @route.point(along, offset)
   heading = (front - @body.point(-kind.wheelbase / 2.0, 0.0)).unit()
