@@ -213,6 +213,43 @@ test "a driver waits short of the stop bar while the light is red" {
   expect body.point(body.half_length, 0.0).x.is_near(352.0, 1.0)
 }
 
+// Adds a vehicle from the west, at its top speed.
+fn join(edit traffic: Traffic, kind: Kind, along: F64, offset: F64) {
+  course = Course { steering: Steering { aim: offset } }
+  mind = Driver { vehicle_id: traffic.arrivals, course, speed: kind.top_speed }
+  pose = Pose(kind, Route { arm: :west }, along, offset)
+  expect traffic.street.admit(Vehicle(traffic.arrivals, kind, pose))
+  traffic.drivers.push(mind)
+  traffic.arrivals += 1
+}
+
+// The west has a green light for all of these ticks.
+fn stay_apart(take traffic: Traffic, take road: Pavement) -> Bool {
+  for now in 0..5 * 30 {
+    _ = traffic.advance(edit road, u32(now))
+    [one, other] = traffic.street.vehicles else break
+    if one.pose.body.overlaps(other.pose.body) { return false }
+  }
+
+  true
+}
+
+test "two restless drivers don't swap lanes through each other" {
+  var traffic = Traffic(0, 1)
+  join(edit traffic, :car, 180.0, 25.0)
+  join(edit traffic, :car, F64(each(160..200)), 71.0)
+  for edit mind in traffic.drivers { mind.restless_at = 200.0 }
+  expect stay_apart(traffic, plan.road_before_work([]))
+}
+
+test "a car doesn't turn right through a cyclist" {
+  var traffic = Traffic(0, 1)
+  join(edit traffic, :car, -200.0, 71.0)
+  join(edit traffic, :bicycle, F64(each(-240..-140)), 102.0)
+  traffic.drivers[0].wants_to_turn = true
+  expect stay_apart(traffic, plan.road_before_work([]))
+}
+
 test "on a well marked road, vehicles keep apart and turn both ways" {
   set_time_limit(2m)
   var traffic = Traffic(100, each(1, 2))
