@@ -223,9 +223,10 @@ fn join(edit traffic: Traffic, kind: Kind, along: F64, offset: F64) {
   traffic.arrivals += 1
 }
 
-// The west has a green light for all of these ticks.
-fn stay_apart(take traffic: Traffic, take road: Pavement) -> Bool {
-  for now in 0..5 * 30 {
+// Runs two vehicles on a well marked road, for as long as the west has a green light.
+fn stay_apart(take traffic: Traffic) -> Bool {
+  var road = plan.road_before_work([])
+  for now in 0..10 * 30 {
     _ = traffic.advance(edit road, u32(now))
     [one, other] = traffic.street.vehicles else break
     if one.pose.body.overlaps(other.pose.body) { return false }
@@ -239,7 +240,7 @@ test "two restless drivers don't swap lanes through each other" {
   join(edit traffic, :car, 180.0, 25.0)
   join(edit traffic, :car, F64(each(160..200)), 71.0)
   for edit mind in traffic.drivers { mind.restless_at = 200.0 }
-  expect stay_apart(traffic, plan.road_before_work([]))
+  expect stay_apart(traffic)
 }
 
 test "a car doesn't turn right through a cyclist" {
@@ -247,12 +248,32 @@ test "a car doesn't turn right through a cyclist" {
   join(edit traffic, :car, -200.0, 71.0)
   join(edit traffic, :bicycle, F64(each(-240..-140)), 102.0)
   traffic.drivers[0].wants_to_turn = true
-  expect stay_apart(traffic, plan.road_before_work([]))
+  expect stay_apart(traffic)
+}
+
+test "wherever a car turns or changes lanes, it keeps clear of a vehicle in another lane" (
+  is_inner: Bool,
+  wants_to_turn: Bool,
+  restless_after: [u8; 2],
+  lead: i8,
+) {
+  kind = each(Kind.all)
+  (lane, other_lane) = if is_inner { (25.0, 71.0) } else { (71.0, 25.0) }
+  var traffic = Traffic(0, 1)
+  join(edit traffic, :car, -200.0, lane)
+  join(edit traffic, kind, -200.0 + F64(lead), if kind == :bicycle { 102.0 } else { other_lane })
+  traffic.drivers[0].wants_to_turn = wants_to_turn
+  traffic.drivers[0].restless_at = 160.0 + F64(restless_after[0])
+  if kind == :car {
+    traffic.drivers[1].restless_at = 160.0 + F64(restless_after[1])
+  }
+
+  expect stay_apart(traffic)
 }
 
 test "on a well marked road, vehicles keep apart and turn both ways" {
   set_time_limit(2m)
-  var traffic = Traffic(100, each(1, 2))
+  var traffic = Traffic(100, each(1..=12))
   var road = plan.road_before_work([])
   var turns = Set<roads.Turn>()
   for now in 0..120 * 30 {
