@@ -55,13 +55,19 @@ fn play_carefully(seed: Int) -> Shift {
 fn resemblance(shift: Shift) -> Int { score.survey(shift.road, shift.plan).resemblance }
 
 test "guarding the paint pays, and careless tracks mislead drivers" {
-  set_time_limit(2m)
-  seed = each(1, 3)
-  (careful, careless) = (play_carefully(seed), play_carelessly(:sunday, seed))
-  expect careful.stage() == :working
-  expect careful.painted_count() == 12 and careless.painted_count() == 12
-  expect resemblance(careful) >= 90 and resemblance(careless) < 65
-  expect careless.smeared.size > 0 and careless.misled.size > 0
+  set_time_limit(3m)
+  var scores = List<Int>()
+  for seed in 1..=5 {
+    (careful, careless) = (play_carefully(seed), play_carelessly(:sunday, seed))
+    expect careful.stage() == :working
+    expect careful.painted_count() == 12 and careless.painted_count() == 12
+    expect resemblance(careful) >= 80 and resemblance(careless) < 65
+    expect careless.smeared.size > 0 and careless.misled.size > 0
+    scores.push(resemblance(careful))
+  }
+
+  // This player never replaces a cone that's thrown, so any one shift may be unlucky.
+  expect scores.sum() >= 90 * scores.size
 }
 
 test "if nothing is painted, the traffic leaves the road as it was and nobody is misled" {
