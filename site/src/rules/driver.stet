@@ -29,25 +29,25 @@ pub data Driver {
 }
 
 pub fn Driver.steer(edit self, own: Vehicle, road: Pavement, around: Street) {
-  claim @course.follows_paint_on(road, own, old @wish(own), around)
+  claim @course.follows_paint_on(road, own, old @wish(own, around), around)
 
-  @course = helm.choose_course(own, @wish(own), road, around)
-  if @is_restless(own) { @restless_at = none }
+  wish = @wish(own, around)
+  if @lane_change(own, around) is not none { @restless_at = none }
+  @course = helm.choose_course(own, wish, road, around)
 }
 
 // The offset that the driver would make for if there were nothing to go by.
-pub fn Driver.wish(self, own: Vehicle) -> F64 {
+pub fn Driver.wish(self, own: Vehicle, around: Street) -> F64 {
   var wish = @course.steering.aim
   if own.kind == :bicycle and @course.lane is none { wish = helm.rightmost(:bicycle) - 2.0 }
-  if @is_restless(own) {
-    wish += if wish < 48.0 { 44.0 } else { -34.0 }
-  }
-
-  wish
+  wish + (@lane_change(own, around) else 0.0)
 }
 
-fn Driver.is_restless(self, own: Vehicle) -> Bool {
-  @restless_at is some(along) and own.pose.along >= along
+// How far to the right a restless driver moves over, once there's nobody on that side.
+fn Driver.lane_change(self, own: Vehicle, around: Street) -> F64? {
+  if own.pose.along < try @restless_at { return none }
+  (side, distance) = if @course.steering.aim < 48.0 { (1.0, 44.0) } else { (-1.0, 34.0) }
+  if lookout.is_flanked(own, side, around) { none } else { side * distance }
 }
 
 fn distance_to_signal(own: Vehicle) -> F64 {
@@ -117,16 +117,23 @@ pub spec fn turns_by_arrow(from: Pose, to: Pose, road: Pavement) -> Bool {
 }
 
 // Where the driver means to be in a tick. Whether to turn is settled on passing the signal.
-pub fn Driver.next_pose(self, own: Vehicle, road: Pavement, light: Light) -> Pose {
+pub fn Driver.next_pose(self, own: Vehicle, road: Pavement, around: Street, light: Light) -> Pose {
   claim @would_take(own, result) and turns_by_arrow(own.pose, result, road)
 
   var next = own.pose.advanced(own.kind, @course.steering, @speed)
   is_passing_signal = own.pose.along < roads.signal_line <= next.along
-  if is_passing_signal and @wants_to_turn { next.route.turn = allowed_turn(next, road, light) }
+  if is_passing_signal and @wants_to_turn {
+    turn = sight.arrow_at(road, next.route.arm, next.offset)
+    if is_safe(turn, own, around, light) { next.route.turn = turn }
+  }
+
   next
 }
 
-fn allowed_turn(pose: Pose, road: Pavement, light: Light) -> Turn {
-  turn = sight.arrow_at(road, pose.route.arm, pose.offset)
-  if turn == :left and light != :green_with_left_turn { :straight } else { turn }
+fn is_safe(turn: Turn, own: Vehicle, around: Street, light: Light) -> Bool {
+  match turn {
+    :straight => true
+    :left => light == :green_with_left_turn
+    :right => not lookout.is_flanked(own, 1.0, around)
+  }
 }

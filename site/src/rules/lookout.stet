@@ -8,6 +8,9 @@ const stride = 4.0
 const cone_range = 148.0
 const vehicle_range = 60.0
 
+// A vehicle is alongside another until there's this much road between them.
+const flank_range = 30.0
+
 // Drivers give a cone more room than they have to, so that they seldom need an emergency stop.
 const cone_berth = street.clearance + 1.5
 
@@ -81,5 +84,18 @@ pub fn vehicle_ahead(own: Vehicle, steering: Steering, around: Street, ignored: 
   first_on_path(own, steering, vehicle_range, there => {
     (id, _) = try near.first_where(((_, theirs)) => there.overlaps(theirs))
     Obstacle.vehicle(id)
+  })
+}
+
+// Whether someone is alongside and going the same way. `side` is 1 for right and -1 for left.
+pub fn is_flanked(own: Vehicle, side: F64, around: Street) -> Bool {
+  here = own.pose.body
+  around.vehicles.any(other => {
+    theirs = other.pose.body
+    across = here.beside(theirs.center) * side - here.half_width
+    ahead = here.ahead(theirs.center).abs() - here.half_length
+    here.heading.dot(theirs.heading) > 0.0
+      and 0.0 < across < theirs.half_width + flank_range
+      and ahead < theirs.half_length + flank_range
   })
 }

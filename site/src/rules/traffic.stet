@@ -170,7 +170,12 @@ fn Traffic.drive(edit self, index: Int, edit road: Pavement, now: u32) {
   spec old_mind = old @drivers[index]
   claim is_a_tick_on(was, old_mind, @street.vehicles[index], @drivers[index], now)
   claim if is_turn_to_look(was, now) {
-    @drivers[index].course.follows_paint_on(old road, was, old_mind.wish(was), old @street)
+    @drivers[index].course.follows_paint_on(
+      old road,
+      was,
+      old_mind.wish(was, old @street),
+      old @street,
+    )
   }
 
   // There's only an emergency stop if the street refused the move.
@@ -190,7 +195,7 @@ fn Traffic.drive(edit self, index: Int, edit road: Pavement, now: u32) {
   edit mind = @drivers[index]
   if (Int(now) + own.id) % ticks_between_looks == 0 { mind.steer(own, road, @street) }
   var held_by = mind.set_speed(own, @street, light)
-  next = mind.next_pose(own, road, light)
+  next = mind.next_pose(own, road, @street, light)
   if not @street.drive(index, next, edit road, now) {
     // This is an emergency stop, for a cone that the driver misjudged.
     mind.speed = 0.0
