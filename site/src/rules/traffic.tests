@@ -100,6 +100,21 @@ test "a driver stands for a second before honking at a cone, and for three befor
   expect seen[1] is (3, :threw_cone(_))
 }
 
+test "a roadblock doesn't last just because its cones are nudged" {
+  var traffic = lone(:car, 60.0), road = Pavement()
+  for y in [372.0, 400.0, 428.0, 456.0] { traffic.put_cone(Vector(100.0, y), none) }
+  for now in 0..30 * 30 {
+    if now % 60 == 0 {
+      nudge = Vector(0.0, if now % 120 == 0 { 1.0 } else { -1.0 })
+      for i, cone in copy traffic.street.cones.on_road { traffic.put_cone(cone + nudge, i) }
+    }
+
+    _ = traffic.advance(edit road, u32(now))
+  }
+
+  expect traffic.street.cones.on_truck > 6
+}
+
 test "a driver turns where there's an arrow, and not where it's only planned" {
   var traffic = lone(:car, 71.0, wants_to_turn: true), road = plan.road_before_work([])
   expect journey(edit traffic, edit road).any(place => place.y > 700.0)
