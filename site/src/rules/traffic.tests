@@ -115,6 +115,35 @@ test "a roadblock doesn't last just because its cones are nudged" {
   expect traffic.street.cones.on_truck > 6
 }
 
+// The player shifts every cone, this many ticks after the driver has first had to stop.
+type Meddling { tick: u8, x: i8, y: i8 }
+
+test "however cones are shuffled, nobody stands at them for over three seconds between throws" (
+  kind: Kind,
+  meddlings: List<Meddling>,
+) {
+  var traffic = lone(kind, 60.0), road = Pavement(), since_stop = 0, ticks_still = 0
+  for y in 360..=472 by 16 { traffic.put_cone(Vector(100.0, F64(y)), none) }
+  for now in 0..15 * 30 {
+    incidents = traffic.advance(edit road, u32(now))
+    own = traffic.street.vehicles[0]
+
+    // From here on it might stop for the signal.
+    if own.pose.along > -220.0 { break }
+    is_still = own.last_body.stride_to(own.pose.body) < 0.001
+    if is_still { ticks_still += 1 }
+    expect ticks_still <= 3 * 30 + 1
+    if incidents.any(incident => incident is :threw_cone(_)) { ticks_still = 0 }
+
+    if is_still or since_stop > 0 { since_stop += 1 }
+    meddling = meddlings.first_where(one => Int(one.tick) + 1 == since_stop) else continue
+    for i, cone in copy traffic.street.cones.on_road {
+      spot = cone + Vector(F64(meddling.x), F64(meddling.y)) / 4.0
+      if traffic.street.refusal(spot, i) is none { traffic.put_cone(spot, i) }
+    }
+  }
+}
+
 test "a driver turns where there's an arrow, and not where it's only planned" {
   var traffic = lone(:car, 71.0, wants_to_turn: true), road = plan.road_before_work([])
   expect journey(edit traffic, edit road).any(place => place.y > 700.0)
