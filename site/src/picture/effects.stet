@@ -27,7 +27,7 @@ pub fn remarks(pen: Pen, shown: Shift, share: F64) {
   for index, own in shown.traffic.street.vehicles {
     mind = shown.traffic.drivers[index]
     at = own.last_body.center.blend(own.pose.body.center, share)
-    if mind.held_by is some(:cone(_)) and mind.waited >= traffic.honks_after {
+    if mind.held_by is some(:cone(_)) and mind.lost_to_cones >= traffic.honks_after {
       bubble(pen, "HONK!", "#ffc824", at + Vector(F64(mind.waited % 2), 0.0))
     } else if shown.is_misled(index) {
       bubble(pen, "?", "#ffffff", at)

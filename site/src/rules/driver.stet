@@ -24,6 +24,8 @@ pub data Driver {
   // What has brought the driver to a stop, and for how many ticks.
   held_by: Obstacle? = none,
   waited: Int = 0,
+  // How long they've stood at any cones since they last threw one. Moving a cone doesn't reset it.
+  lost_to_cones: Int = 0,
   // When vehicles all wait for each other, one of them is waved past this one.
   waved_past: Int? = none,
 }
@@ -100,6 +102,7 @@ fn stopping_speed(room: F64) -> F64 { min(room, (2.0 * braking * room).sqrt()) }
 pub fn Driver.wait_for(edit self, obstacle: Obstacle?) {
   @waited = if obstacle is not none and obstacle == @held_by { @waited + 1 } else { 0 }
   @held_by = obstacle
+  if obstacle is some(:cone(_)) { @lost_to_cones += 1 }
 }
 
 // Whether `to` is one tick on, by this driver's course and at their speed. Its turn may be new.

@@ -61,7 +61,7 @@ test "guarding the paint pays, and careless tracks mislead drivers" {
     (careful, careless) = (play_carefully(seed), play_carelessly(:sunday, seed))
     expect careful.stage() == :working
     expect careful.painted_count() == 12 and careless.painted_count() == 12
-    expect resemblance(careful) >= 80 and resemblance(careless) < 65
+    expect resemblance(careless) < 65 <= resemblance(careful)
     expect careless.smeared.size > 0 and careless.misled.size > 0
     scores.push(resemblance(careful))
   }

@@ -178,6 +178,10 @@ fn Traffic.drive(edit self, index: Int, edit road: Pavement, now: u32) {
     )
   }
 
+  // Each tick that's spent at a cone counts toward throwing one.
+  claim @drivers[index].lost_to_cones
+    == old_mind.lost_to_cones + (if @drivers[index].held_by is some(:cone(_)) { 1 } else { 0 })
+
   // There's only an emergency stop if the street refused the move.
   claim @drivers[index].would_take(was, @street.vehicles[index].pose) or Street.drive returned false
   claim driver.turns_by_arrow(was.pose, @street.vehicles[index].pose, old road)
@@ -223,22 +227,26 @@ fn Traffic.lose_patience(edit self, index: Int) -> Incident? {
   claim identical(@drivers, (old @drivers).with_item_at(index, @drivers[index]))
   claim identical(@street.vehicles, old @street.vehicles)
 
-  // A driver only throws the cone that's holding them up, and only after three seconds.
+  // A driver throws the cone that's holding them up, as soon as they've lost three seconds.
+  spec mind = old @drivers[index]
+  spec has_had_enough =
+    mind.held_by is some(:cone(_)) and mind.lost_to_cones >= 3 * ticks.per_second
+  claim (result is some(:threw_cone(_))) == has_had_enough
+  claim @drivers[index].lost_to_cones == if has_had_enough { 0 } else { mind.lost_to_cones }
   claim if result is some(:threw_cone(cone)) {
-    old @drivers[index].held_by == :cone(cone)
-      and old @drivers[index].waited >= 3 * ticks.per_second
-      and any at, spot in old @street.cones.on_road {
-        spot == cone and identical(@street.cones.on_road, (old @street.cones.on_road).without(at))
-      }
+    mind.held_by == :cone(cone) and any at, spot in old @street.cones.on_road {
+      spot == cone and identical(@street.cones.on_road, (old @street.cones.on_road).without(at))
+    }
   } else {
     identical(@street.cones, old @street.cones)
   }
 
-  waited = @drivers[index].waited
+  (waited, lost) = (@drivers[index].waited, @drivers[index].lost_to_cones)
   match try @drivers[index].held_by {
-    :cone(_) if waited == honks_after => :honked(@street.vehicles[index].kind)
-    :cone(cone) if waited >= throws_after => {
-      @street.put_back_cone(try @street.cones.on_road.find(cone))
+    :cone(_) if lost == honks_after => :honked(@street.vehicles[index].kind)
+    :cone(cone) if lost >= throws_after => {
+      @street.put_back_cone(@street.cones.on_road.find(cone) else panic("it was there this tick"))
+      @drivers[index].lost_to_cones = 0
       :threw_cone(cone)
     }
     :vehicle(id) if waited >= ticks_between_looks and @is_deadlocked(index) => {
