@@ -28,3 +28,16 @@ test "a painter is drawn leaving for a job, which is tagged in that painter's co
   wait(1s)
   expect color(tab, 286.0, 504.0) != pink and color(tab, 176.0, 360.0) == pink
 }
+
+test "a line that's left half painted counts down while it's wet" {
+  set_time_limit(2m)
+  tab = open_game()
+  play.click(tab, 60.0, 360.0)
+  wait(5s)
+  tab.click("Call the drone")
+  tab.click("Finish")
+  expect play.text(tab, "#painted") == "0 of 12" and color(tab, 10.0, 362.5).r > 230
+
+  // This is on the countdown's ring.
+  expect color(tab, 182.0, 371.0).r > 200
+}
