@@ -40,6 +40,33 @@ test "a marking that's called off halfway is still to paint, and its paint is we
   expect crew.status(left_arrow, 0) == :unpainted and crew.has_wet_paint(0)
 }
 
+type Step = send(Name) | call_off | down_tools | wait(ticks: u8)
+
+// The page outlines a marking unless it's unpainted or dry.
+test "whatever the orders, a marking that nobody's sent to is outlined just while it has wet paint" (
+  steps: List<Step>,
+) {
+  markings = plan.Plan([Arm.west]).markings
+  var crew = Crew(markings.size), road = Pavement(), now: u32 = 0
+  for step in steps {
+    match step {
+      :send(name) => crew.send(name, left_arrow)
+      :call_off => crew.call_off(left_arrow)
+      :down_tools => crew.down_tools()
+      :wait(ticks) => for _ in 0..ticks {
+        crew.advance(markings, [], edit road, now)
+        now += 1
+      }
+    }
+
+    white = road.layers[Int(pavement.Pigment.white)]
+    is_wet = markings[left_arrow].points.any(point => white.is_wet(plan.cell_of(point), now))
+    status = crew.status(left_arrow, now)
+    expect status is :ordered(_) or is_wet == (status is not :unpainted | :dry)
+    expect crew.has_wet_paint(now) == is_wet
+  }
+}
+
 test "nobody paints under a bus, or walks through it" {
   markings = plan.Plan([Arm.west]).markings
   bus = Vehicle(0, :bus, Pose(:bus, Route { arm: :west }, -200.0, 28.0))
