@@ -47,7 +47,7 @@ pub fn outlines(pen: Pen, shown: Shift) {
   for index, marking in shown.plan.markings {
     match shown.status(index) {
       :ordered(name) => outline(pen, marking.bounds, people.color_of(name))
-      :wet(_) => outline(pen, marking.bounds, wet_color)
+      :wet(_) | :wet_in_part(_) => outline(pen, marking.bounds, wet_color)
       :unpainted | :dry => {}
     }
   }
@@ -64,7 +64,7 @@ pub fn badges(pen: Pen, shown: Shift) {
   }
 
   for index, marking in shown.plan.markings {
-    if shown.status(index) is :wet(left) { countdown(pen, marking.bounds.middle(), left) }
+    if shown.status(index) is :wet(left) | :wet_in_part(left) { countdown(pen, marking.bounds.middle(), left) }
   }
 }
 

@@ -14,7 +14,13 @@ data Progress { sprayed: Int = 0, has_full_coat: Bool = false, dries_at: u32 = 0
 
 pub data Order { marking: Int, painter: Name }
 
-pub type Status = unpainted | ordered(Name) | wet(ticks_left: Int) | dry
+// A marking that's left half done is wet in part, and then it's unpainted again.
+pub type Status =
+  | unpainted
+  | ordered(Name)
+  | wet_in_part(ticks_left: Int)
+  | wet(ticks_left: Int)
+  | dry
 
 pub type Crew {
   pub readonly painters: List<Painter>,
@@ -45,8 +51,12 @@ pub fn Crew.status(self, marking: Int, now: u32) -> Status {
   }
 
   done = @progress[marking]
-  if not done.has_full_coat { return :unpainted }
-  if now < done.dries_at { :wet(done.dries_at - now) } else { :dry }
+  match (done.has_full_coat, now < done.dries_at) {
+    (false, false) => :unpainted
+    (false, true) => :wet_in_part(done.dries_at - now)
+    (true, true) => :wet(done.dries_at - now)
+    (true, false) => :dry
+  }
 }
 
 // This counts half-finished markings too.

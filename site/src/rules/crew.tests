@@ -37,7 +37,8 @@ test "a marking that's called off halfway is still to paint, and its paint is we
   crew.send(:rosa, left_arrow)
   while not crew.has_wet_paint(0) { crew.advance(markings, [], edit road, 0) }
   crew.call_off(left_arrow)
-  expect crew.status(left_arrow, 0) == :unpainted and crew.has_wet_paint(0)
+  expect crew.status(left_arrow, 0) == :wet_in_part(420) and crew.has_wet_paint(0)
+  expect crew.status(left_arrow, 420) == :unpainted
 }
 
 type Step = send(Name) | call_off | down_tools | wait(ticks: u8)

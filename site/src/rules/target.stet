@@ -35,7 +35,7 @@ fn work_at(spot: Vector, current: Shift, chosen: Name?) -> Target? {
   marking = try current.marking_near(spot, marking_reach)
   if chosen is some(name) { return :job(marking, name) }
   match current.status(marking) {
-    :unpainted => :job(marking, current.crew.best_for(spot))
+    :unpainted | :wet_in_part(_) => :job(marking, current.crew.best_for(spot))
     :ordered(_) => :order(marking)
     :wet(_) | :dry => none
   }

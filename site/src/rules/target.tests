@@ -11,3 +11,11 @@ test "a finished marking takes a cone, unless a painter is picked to touch it up
   current.knock_off()
   expect at(on_center_line, current, :rosa) == :road
 }
+
+test "a half-painted marking is a job again as soon as it's called off" {
+  var current = Shift(:sunday, 1)
+  current.send(:otis, 0)
+  while not current.crew.has_wet_paint(current.now) { _ = current.advance() }
+  current.call_off(0)
+  expect at(on_center_line, current, none) == :job(0, :otis)
+}
