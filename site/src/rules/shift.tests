@@ -1,3 +1,4 @@
+import ./bands { add_band }
 import ./plan { Marking }
 import ./roads
 import ./score
@@ -77,6 +78,21 @@ test "if nothing is painted, the traffic leaves the road as it was and nobody is
   play_out(edit shift)
   expect shift.road == plan.road_before_work(shift.order.repaved())
   expect shift.smeared.size == 0 and shift.misled.size == 0
+}
+
+test "a cyclist whom a green track draws into the traffic has been led astray" {
+  var shift = Shift(:sunday, 1)
+  add_band(edit shift.road, :green, 74, 78)
+  loop {
+    _ = shift.advance()
+    expect shift.stage() == :working
+    for index, own in shift.traffic.street.vehicles {
+      if own.kind == :bicycle and shift.traffic.drivers[index].course.steering.aim == 76.0 {
+        expect shift.misled.has(own.id)
+        return
+      }
+    }
+  }
 }
 
 test "knocking off stops the painters, but the picture waits until the paint is dry" {
