@@ -1,4 +1,5 @@
 import ./bands { add_band }
+import ./helm
 import ./plan { Marking }
 import ./roads
 import ./score
@@ -93,6 +94,27 @@ test "a cyclist whom a green track draws into the traffic has been led astray" {
       }
     }
   }
+}
+
+test "whoever follows a stray line is misled, unless the finished road would give them that lane too" {
+  set_time_limit(2m)
+  offset = each(10, 30, 46, 60, 70, 78, 88, 100)
+  var shift = Shift(:sunday, 1), followers = 0
+  add_band(edit shift.road, :green, offset, offset + 4)
+  for _ in 0..20 * 30 {
+    _ = shift.advance()
+    for index, own in shift.traffic.street.vehicles {
+      lane = shift.traffic.drivers[index].course.lane else continue
+
+      // Along here, the plan has both the motorists' lanes and the cyclists'.
+      if own.pose.route.arm != :west or not -315.0 < own.pose.along < -290.0 { continue }
+      planned = helm.lanes_for(own, shift.plan.finished)
+      expect shift.is_misled(index) == planned.all(one => (one.middle - lane.middle).abs() > 10.0)
+      followers += 1
+    }
+  }
+
+  expect followers > 0
 }
 
 test "knocking off stops the painters, but the picture waits until the paint is dry" {
