@@ -4,12 +4,15 @@ import ./pavement { Pavement, Pigment }
 import ./roads { Arm }
 import ./stencil { Bounds, Stencil }
 import ./vector { Vector }
+import ./vehicle { Kind }
 
 // The markings that aren't to be repainted have worn down to this depth.
 const worn_depth = 70
 
-// The offsets of the two lanes and the bike lane.
-pub const lane_middles = [25.0, 71.0, 102.0]
+// The offsets of the lanes that are meant for this kind of vehicle.
+pub fn lane_middles(kind: Kind) -> List<F64> {
+  if kind == :bicycle { [102.0] } else { [25.0, 71.0] }
+}
 
 pub table Pattern | label: Str    | pigment: Pigment {
   center_line     | "center line" | :yellow

@@ -81,10 +81,11 @@ pub fn Shift.advance(edit self) -> List<Incident> {
   incidents
 }
 
-// Whether stray paint has this driver following a lane that isn't in the plan.
+// Whether stray paint has this driver following a lane that the plan doesn't give them.
 pub fn Shift.is_misled(self, index: Int) -> Bool {
   lane = @traffic.drivers[index].course.lane else return false
-  plan.lane_middles.all(middle => (middle - lane.middle).abs() > 10.0)
+  kind = @traffic.street.vehicles[index].kind
+  plan.lane_middles(kind).all(middle => (middle - lane.middle).abs() > 10.0)
     and not lane.is_marked_on(@plan.finished)
 }
 
