@@ -1,4 +1,4 @@
-import test_tabs { wait }
+import test_tabs { css, wait }
 import ./play { open_game, text }
 
 with test_tabs
@@ -31,4 +31,14 @@ test "the help stops the clock, and leaves the game paused only if it was" {
   tab.click("Help")
   tab.press("escape")
   expect tab.is_visible("Resume")
+}
+
+test "in a narrow window, the road scrolls to where the keyboard points" {
+  set_time_limit(2m)
+  tab = open_game()
+  tab.resize(480, 800)
+  tab.press("p")
+  for _ in 0..20 { tab.press("right") }
+  road = tab.bounding_box(css("#road"))
+  expect road.x + road.width * 780.0 / 1080.0 < 480.0
 }
