@@ -42,3 +42,20 @@ test "in a narrow window, the road scrolls to where the keyboard points" {
   road = tab.bounding_box(css("#road"))
   expect road.x + road.width * 780.0 / 1080.0 < 480.0
 }
+
+test "in any window, the keyboard's pointer stays in sight all the way to each edge of the map" {
+  set_time_limit(3m)
+  (width, height) = each((320, 320), (860, 400), (900, 300))
+  tab = open_game()
+  tab.press("p")
+  tab.resize(width, height)
+  for (key, presses, x, y) in [
+    ("right", 44, 1068.0, 360.0), ("down", 29, 1068.0, 708.0), ("left", 89, 0.0, 708.0),
+    ("up", 59, 0.0, 0.0),
+  ] {
+    for _ in 0..presses { tab.press(key) }
+    road = tab.bounding_box(css("#road"))
+    expect 0.0 <= road.x + road.width * x / 1080.0 < F64(width)
+    expect 0.0 <= road.y + road.height * y / 720.0 < F64(height)
+  }
+}
