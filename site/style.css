@@ -46,6 +46,9 @@ h1 {
 
 .stage { overflow: hidden; border-radius: 0.75rem }
 
+.map { position: relative; overflow: clip }
+#pointer { position: absolute; scroll-margin: 3rem }
+
 #road { display: block; width: 100%; max-width: none; aspect-ratio: 3 / 2; touch-action: none }
 #road.can-grab { cursor: grab }
 
@@ -191,5 +194,6 @@ main [role=tablist] { justify-content: center; border: 0; box-shadow: none }
 }
 
 @media (max-width: 44rem) {
-  #road { width: 43rem; touch-action: manipulation }
+  .map { width: 43rem }
+  #road { touch-action: manipulation }
 }

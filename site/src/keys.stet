@@ -32,6 +32,7 @@ pub fn press(event: KeyEvent) {
       // Enter goes to whatever has the focus, and should now act on the road.
       Window.focus("road")
       hand.nudge(direction * nudge_distance)
+      Window.scroll_into_view("pointer")
     }
     :cone => if hand.spot is some(spot) { game.put_cone(spot, none) }
     :choose(name) => hand.choose(name)

@@ -38,9 +38,14 @@ test "in a narrow window, the road scrolls to where the keyboard points" {
   tab = open_game()
   tab.resize(480, 800)
   tab.press("p")
+
+  // A mouse that's resting on the road mustn't take the pointer back as the road slides under it.
+  play.point(tab, 540.0, 360.0)
   for _ in 0..20 { tab.press("right") }
   road = tab.bounding_box(css("#road"))
   expect road.x + road.width * 780.0 / 1080.0 < 480.0
+  tab.press("c")
+  expect play.shows_cone(tab, 780.0, 361.0)
 }
 
 test "in any window, the keyboard's pointer stays in sight all the way to each edge of the map" {

@@ -55,6 +55,20 @@ fn on_map(event: PointerEvent) -> Vector {
 }
 
 pub view Stage() {
+  live spot = hand.spot else roads.center
+
+  <div class="map">
+    <Road/>
+    // The canvas draws the pointer. This only gives the keyboard something to scroll to.
+    <span
+      id="pointer"
+      style.left="{100.0 * @spot.x / F64(grid.width)}%"
+      style.top="{100.0 * @spot.y / F64(grid.height)}%"
+    ></span>
+  </div>
+}
+
+view Road() {
   <canvas
     id="road"
     role="application"
