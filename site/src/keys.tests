@@ -64,3 +64,11 @@ test "in any window, the keyboard's pointer stays in sight all the way to each e
     expect 0.0 <= road.y + road.height * y / 720.0 < F64(height)
   }
 }
+
+test "holding the pause key leaves the game paused" {
+  set_time_limit(2m)
+  tab = open_game()
+  tab.key_down("p")
+  tab.key_repeat("p")
+  expect tab.is_visible("Resume")
+}
