@@ -72,3 +72,23 @@ test "holding the pause key leaves the game paused" {
   tab.key_repeat("p")
   expect tab.is_visible("Resume")
 }
+
+test "a key that's held acts once, except that an arrow keeps going" {
+  set_time_limit(2m)
+  tab = open_game()
+  tab.press("p")
+  play.point(tab, 1000.0, 360.0)
+  tab.key_down("left")
+  for _ in 0..3 { tab.key_repeat("left") }
+  tab.key_up("left")
+  tab.press("c")
+  expect play.shows_cone(tab, 952.0, 360.0)
+
+  for key in ["enter", "c", "x", "1", "2", "p"] {
+    tab.key_down(key)
+    shown = tab.screen()
+    tab.key_repeat(key)
+    tab.key_up(key)
+    expect tab.screen() == shown
+  }
+}
