@@ -27,7 +27,9 @@ var listener = shortcuts.Listener()
 
 pub fn press(event: KeyEvent) {
   if not game.is_on_shift { return }
-  match @listener.press(event, @commands) else return {
+  move = @listener.press(event, @commands) else return
+  if event.repeat and move is not :nudge(_) { return }
+  match move {
     :nudge(direction) => {
       // Enter goes to whatever has the focus, and should now act on the road.
       Window.focus("road")
