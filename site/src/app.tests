@@ -79,6 +79,14 @@ test "the sound stays off after a reload" {
   expect tab.attribute("Sound", "aria-pressed") == "false"
 }
 
+test "a reload in the middle of a shift asks first" {
+  set_time_limit(2m)
+  tab = open_game()
+  play.click(tab, 60.0, 360.0)
+  tab.reload()
+  expect tab.browser_messages() == ["Leave site?"]
+}
+
 test "on a phone the page fits, and taps set out cones and send painters" {
   set_time_limit(2m)
   tab = open_briefing()
