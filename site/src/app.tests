@@ -87,6 +87,40 @@ test "a reload in the middle of a shift asks first" {
   expect tab.browser_messages() == ["Leave site?"]
 }
 
+// Two shifts in a row, and whether there's a shift or an unsaved picture to lose after each step.
+table Step     | has_work: Bool {
+  choose       | false
+  start        | true
+  pause        | true
+  finish       | true
+  save         | false
+  try_again    | false
+  start_again  | true
+  finish_again | true
+}
+
+test "leaving the page asks first just when there's something to lose" {
+  set_time_limit(3m)
+  last = each(Step.all)
+  tab = open_briefing()
+  for step in Step.all[..Int(last) + 1] {
+    match step {
+      :choose => tab.click("Lunch hour")
+      :start | :start_again => tab.click("Start the shift")
+      :pause => tab.click("Pause")
+      :finish | :finish_again => play.finish(tab)
+      :save => play.save_picture(tab)
+      :try_again => {
+        wait(1s)
+        tab.click("Try again")
+      }
+    }
+  }
+
+  tab.reload()
+  expect tab.browser_messages().has("Leave site?") == last.has_work
+}
+
 test "on a phone the page fits, and taps set out cones and send painters" {
   set_time_limit(2m)
   tab = open_briefing()

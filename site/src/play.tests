@@ -54,3 +54,10 @@ pub fn finish(tab: BrowserTab) {
   tab.click("Finish")
   expect becomes_true(15s, () => tab.is_visible("Try again"))
 }
+
+pub fn save_picture(tab: BrowserTab) {
+  tab.click("Save the picture")
+
+  // The browser encodes the picture in real time, which the page's simulated clock doesn't measure.
+  while tab.is_disabled("Save the picture") { wait(100ms) }
+}

@@ -49,10 +49,7 @@ test "one clean marking of twelve scores 8%, and the picture shows just that one
 
   tab.click(css("[role=tab]", text: "The plan"))
   expect print_color(tab, 390.0, 371.0).r > 230
-  tab.click("Save the picture")
-
-  // The browser encodes the picture in real time, which the page's simulated clock doesn't measure.
-  while tab.is_disabled("Save the picture") { wait(100ms) }
+  play.save_picture(tab)
   expect tab.downloads().size == 1
   expect tab.downloads()[0].body[1..4] == "PNG".bytes
 }
