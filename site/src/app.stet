@@ -1,5 +1,6 @@
 // Wet Paint Ahead: a game about repainting an intersection without closing it.
 import icons { Icon }
+import router
 import widgets/dialog
 import widgets/toasts
 import ./briefing { Briefing }
@@ -19,6 +20,12 @@ import ./stage { Stage }
 // painter's is wet.
 claim never uses Layer.set_depth except [crew.work, tire.Film.press, plan.lay_dry]
 claim never uses Layer.coat except [crew.work]
+
+task protect_work {
+  run while game.phase != :briefing and not report.is_picture_saved
+
+  await router.ask_before_leaving("Leave, and lose this shift's picture?")
+}
 
 view Page() {
   <div class="game dark" on.keydown={keys.press(event)}>

@@ -25,13 +25,19 @@ fn develop(canvas: HTMLCanvasElement, print: Print) {
   }
 }
 
+// The number of the last shift whose picture was saved.
+var saved_shift: Int? = none
+pub live is_picture_saved = @saved_shift == game.shift_number
+
 action save_picture() {
   skip if running
 
+  pictured = game.shift_number
   canvas = document.create_element("canvas")
   develop(canvas, :aerial)
   if await canvas.blob("image/png") is some(image) {
     Files.download(File([image], "wet-paint-ahead.png", type: "image/png"))
+    @saved_shift = pictured
   } else {
     toasts.show("This browser couldn't save the picture.", kind: :error)
   }
