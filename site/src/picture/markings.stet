@@ -64,7 +64,9 @@ pub fn badges(pen: Pen, shown: Shift) {
   }
 
   for index, marking in shown.plan.markings {
-    if shown.status(index) is :wet(left) | :wet_in_part(left) { countdown(pen, marking.bounds.middle(), left) }
+    if shown.status(index) is :wet(left) | :wet_in_part(left) {
+      countdown(pen, marking.bounds.middle(), left)
+    }
   }
 }
 
