@@ -60,6 +60,9 @@ pub fn Layer.coat(edit self, cell: Cell, now: u32) {
   claim @depth(cell) == fresh_depth
   claim every tick: u32 { @is_wet(cell, tick) == (tick < now + drying_time) }
   claim every other: Cell { other == cell or @depth(other) == (old self).depth(other) }
+  claim every other: Cell {
+    other == cell or every tick: u32 { @is_wet(other, tick) == (old self).is_wet(other, tick) }
+  }
 
   @set_depth(cell, fresh_depth)
   if edit @tiles.get(cell.tile) is some(tile) { tile.dries_at[cell.index] = now + drying_time }

@@ -68,6 +68,9 @@ pub fn Shift.advance(edit self) -> List<Incident> {
   claim Traffic.advance.calls.size == 1
   claim before Traffic.advance(_, road, now) { identical(road, old @road) and now == old @now }
 
+  // Each coat's drying time starts at this tick.
+  claim before pavement.Layer.coat(_, _, now) { now == old @now }
+
   incidents = @traffic.advance(edit @road, @now)
   @crew.advance(@plan.markings, @traffic.street.vehicles, edit @road, @now)
   for index in 0..@traffic.drivers.size {
