@@ -9,11 +9,22 @@ It's written in Stet, whose pages are experimental. It has only been tried in Ch
     stet test           # needs Chromium
     stet release        # writes the site to site/dist
 
+## Questions for the owner
+
+The brief doesn't settle these. Each says what the game does today.
+
+- **Should a driver throw a cone while the light is red?** One that's set just in front of a waiting car is thrown after 3 seconds, though Help says to use the red lights. The wait could count only on green.
+- **Should one open lane always be enough?** A lane is 46 pixels wide and a bus wants 57 between cones, so a bus throws cones that stand on both of its lane's lines. Drivers could pass closer.
+- **May vehicles pass through each other?** Among cones, two that are deadlocked overlap as one squeezes past, about once in a busy shift and for up to a few seconds. Others may graze, and a painter who's caught between two may be under one for half a second. They could reverse, or stop for painters.
+- **Should a shift outlast a reload?** The browser asks first, but only the best scores and the sound setting are kept. Try again and Next discard an unsaved picture without asking.
+- **Should a fresh coat erase another color's tracks?** It all but hides them, yet they still count as stray, which costs a careless shift up to a point.
+- **Should a phone be able to put a cone on chalk?** A tap there sends a painter. A mouse can drag a cone there, and a keyboard has C, though it only points in steps of 12 pixels.
+
 ## How to play
 
 - **Click the road** to set out a cone. Drag a cone to move it, or click it to put it back.
 - **Click a chalk outline** to send the less busy painter, and again to call that off. Pick Rosa or Otis first to choose who goes, or to touch up a finished marking.
-- **Guard the paint for 14 seconds.** Leave a lane open, since a driver who's walled in honks and then throws a cone back on the truck.
+- **Guard the paint for 14 seconds.** Leave a lane open, since a driver who's walled in honks and then throws a cone back on the truck. Moving the cones doesn't restart that wait.
 - **Call the drone** when you're done, or it comes when time runs out. Either way it waits for the paint to dry.
 
 You can move cones and give orders while paused. Help lists the keys. On a phone, a swipe scrolls the road, so cones are moved by tapping.
@@ -27,27 +38,28 @@ The brief's rules are kept in site/src/rules, which has no vars or views. The pr
 **A tire can print only paint that it has picked up** (tire.stet, traffic.stet, shift.stet).
 - Proved of a tire: it starts clean, picks up paint only where it's wet, and has never printed more of a color than it has picked up.
 - Proved of a whole tick of traffic: each color's total, on the road and the tires together, never rises, and only falls when a vehicle leaves.
-- Proved of a shift: no tick or move of the player's adds to that total, unless a painter has an order in that color. A painter sprays only inside the marking and in its color, and a coat is wet for just the drying time.
+- Proved of a shift: no tick or move of the player's adds to that total, unless a painter has an order in that color. A painter sprays only inside the marking and in its color, and a coat is wet for just the drying time, from the tick when it's sprayed.
 - Checked by the compiler, for the whole page: only a tire, a painter and laying out a new shift set the paint on a cell, and only a painter lays a wet coat.
 - Only tested: that each kind of vehicle does pick paint up, where its prints land, how they fade, how much a painter sprays, and that the drying time is 14 seconds.
 
-**Drivers steer by the markings actually on the road** (paint_ahead.stet, sight.stet, helm.stet, traffic.stet). Their code is given the paint, and never the plan. All of this goes for bicycles, cars and buses.
+**Drivers steer by the markings actually on the road** (paint_ahead.stet, sight.stet, helm.stet, traffic.stet). Their code is given the paint, and never the plan. All of this goes for bicycles, cars and buses, except that only cars turn.
 - Proved of what they see: a driver goes by the row ahead that has the most streaks of paint running along the road, and gets each streak's color, place and width right. A motorist's lane is midway between two lines, or half a lane beside one, and a cyclist's is down the middle of a green streak. No lane on that row is missed.
 - Proved of what they choose: each time that it's a driver's turn to look, they aim for the middle of such a lane, unless every one is too near an edge for their vehicle, too far from where they wish to be, or judged blocked by a cone. That takes a real cone nearby. Between looks, their course doesn't change.
 - Proved of how they move: in each tick, a vehicle moves by its own driver's course and speed, or else stays put because the check below refused the move. At any speed up to its top one, and within 1,000 pixels of the road's middle, a move takes the front axle toward its aim and never past it, apart from rounding. A driver only decides to turn where the road is white at an arrow's shaft, and at its tip on that side.
-- Only tested: how far ahead and how often they look, the sizes that make a line or a lane, where they wish to be and how far a lane draws them, which of several lanes they take, whether a nearby cone really blocks a lane, their speed, the shape of each route, the rest of an arrow's shape, and that they do turn. On bare asphalt they keep to their own half of the road.
+- Only tested: how far ahead and how often they look, the sizes that make a line or a lane, where they wish to be and how far a lane draws them, which of several lanes they take, whether a nearby cone really blocks a lane, their speed, that a move is as long as that speed, the shape of each route, the rest of an arrow's shape, and that they do turn. On bare asphalt they keep to their own half of the road. A car doesn't decide to turn right, or to change lanes on a whim, with someone on that side of it.
 
 **Drivers never drive through a cone** (street.stet, traffic.stet). This is checked on every move, and a move that fails the check doesn't happen.
 - Proved: whatever the drivers and the player try, every vehicle's rectangle has its full length and width, and stays at least 11 pixels from the middle of every cone. None of its corners goes more than 8 pixels in a move. Any move that passes the check is made.
-- Proved: traffic only takes a cone off the road by a throw that's reported to the page. A driver only throws the cone that they're waiting for, once their count of that wait reaches 3 seconds.
-- Only tested: that the wait is counted rightly, that vehicles are clear of cones in the frames between moves too, that drivers find a way round, that nobody vanishes in view, and that nobody is stuck for good.
+- Proved: traffic only takes a cone off the road by a throw that's reported to the page. Each tick that a driver is held up by a cone is counted, and they throw the one that they're waiting for just when that count reaches 3 seconds.
+- Only tested: that the 11 pixels are true ones, since they're measured by a heading that's taken to have a length of 1. Also that only a throw resets a driver's count, that vehicles are clear of cones in the frames between moves too, that drivers find a way round, that nobody vanishes in view, and that nobody is stuck for good.
 
 **Cones on the road and on the truck always add up to the same number** (cones.stet).
-- Proved: they add up to ten, and the truck never has fewer than none.
+- Proved: they add up to the supply, and the truck never has fewer than none.
+- Only tested: that the supply is ten, and that the page shows them all.
 
 It's also proved that each vehicle has its own driver and an id that no other has, and that of two crossing roads, one always has a red light. So is the score's formula: more stray paint never raises it, and it's 100 just when coverage is full and nothing is stray. Measuring those two from the road is only tested.
 
-The painters, the clock, the controls and what the page draws are only tested. No test checks what the sounds are like. Vehicles brake for each other, but two that are deadlocked may overlap as one squeezes past.
+The painters, the clock, the controls and what the page draws are only tested. No test checks what the sounds are like. It's also only tested that drivers stop at a red light, and that vehicles keep apart on a well marked road with no cones.
 
 ## The code
 
