@@ -257,6 +257,50 @@ test "a driver waits short of the stop bar while the light is red" {
   expect body.point(body.half_length, 0.0).x.is_near(352.0, 1.0)
 }
 
+// One car comes from the west in the outer lane, and has stopped at the red light by 19 seconds.
+// Its light turns green at 28.
+fn waiting_at_red(cones: [Vector]) -> Traffic {
+  var traffic = lone(:car, 71.0), road = plan.road_before_work([])
+  for now in 12 * 30..19 * 30 { _ = traffic.advance(edit road, u32(now)) }
+  nose = traffic.street.vehicles[0].pose.body.point(25.0, 0.0)
+  expect nose.distance_to(Vector(352.0, 431.0)) < 1.0
+  for cone in cones { traffic.put_cone(cone, none) }
+
+  traffic
+}
+
+fn wall_at(x: F64) -> List<Vector> { [372.0, 400.0, 428.0, 456.0].map(y => Vector(x, y)) }
+
+// `ticks_still` is how long the vehicle had stood where it was.
+data Outburst { incident: Incident, tick: Int, ticks_still: Int }
+
+// The first two things that a lone driver does about cones, from 19 seconds on.
+fn outbursts(take traffic: Traffic) -> List<Outburst> {
+  var road = plan.road_before_work([]), seen = List<Outburst>(), ticks_still = 0
+  for tick in 19 * 30..60 * 30 {
+    incidents = traffic.advance(edit road, u32(tick))
+    own = traffic.street.vehicles[0]
+    ticks_still = if own.last_body.stride_to(own.pose.body) < 0.001 { ticks_still + 1 } else { 0 }
+    for incident in incidents { seen.push(Outburst { incident, tick, ticks_still }) }
+    if seen.size == 2 { break }
+  }
+
+  seen
+}
+
+test "cones in front of a waiting car stand through the red" {
+  [honk, throw] = outbursts(waiting_at_red(wall_at(372.0))) else panic("it's walled in")
+  expect honk.incident == :honked(:car) and honk.tick + 1 == 29 * 30
+  expect throw.incident is :threw_cone(_) and throw.tick + 1 == 31 * 30
+}
+
+test "a driver who's walled in beyond the intersection throws a cone whatever the light" {
+  [honk, throw] = outbursts(waiting_at_red(wall_at(700.0))) else panic("it's walled in")
+  expect honk.incident == :honked(:car) and honk.ticks_still == 30
+  expect throw.incident is :threw_cone(_) and throw.ticks_still == 90
+  expect signals.light(:west, u32(throw.tick)) is :amber | :red
+}
+
 // Adds a vehicle from the west, at its top speed.
 fn join(edit traffic: Traffic, kind: Kind, along: F64, offset: F64) {
   course = Course { steering: Steering { aim: offset } }
