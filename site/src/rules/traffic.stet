@@ -77,6 +77,12 @@ pub fn Traffic.advance(edit self, edit road: Pavement, now: u32) -> List<Inciden
   // No cone leaves the road unless a driver is seen to throw it.
   claim @street.cones.on_truck == old @street.cones.on_truck + throws_in(result)
 
+  // Nobody who's short of their stop line throws a cone, unless their signal is green.
+  claim never uses Street.put_back_cone except [Traffic.lose_patience]
+  claim every Traffic.lose_patience(traffic, index) returned incident {
+    incident is none or is_free_to_go(traffic.street.vehicles[index], now)
+  }
+
   if @rng.below(60 * ticks.per_second) < @per_minute { @add_at_random() }
   incidents = @drive_all(edit road, now)
   @see_off()
@@ -89,6 +95,11 @@ spec fn is_a_tick_on(was: Vehicle, old_mind: Driver, own: Vehicle, mind: Driver,
   (own.id, own.kind) == (was.id, was.kind)
     and (is_turn_to_look(was, now) or identical(mind.course, old_mind.course))
     and (mind.would_take(was, own.pose) or (identical(own.pose, was.pose) and mind.speed == 0.0))
+}
+
+spec fn is_free_to_go(own: Vehicle, now: u32) -> Bool {
+  driver.has_passed_signal(own)
+    or signals.light(own.pose.route.arm, now) is :green | :green_with_left_turn
 }
 
 spec fn is_turn_to_look(own: Vehicle, now: u32) -> Bool {

@@ -301,6 +301,39 @@ test "a driver who's walled in beyond the intersection throws a cone whatever th
   expect signals.light(:west, u32(throw.tick)) is :amber | :red
 }
 
+test "wherever a driver is walled in, only time on green or past the stop line runs their patience out" (
+  kind: Kind,
+  arm: Arm,
+  wall: i8,
+  start: u8,
+) {
+  var traffic = lone(kind, 60.0, arm: arm), road = Pavement(), counted = 0
+  for offset in 0..=112 by 16 {
+    traffic.put_cone(arm.point(roads.signal_line + F64(wall), F64(offset)), none)
+  }
+
+  for now in 6 * u32(start)..6 * u32(start) + 60 * 30 {
+    incidents = traffic.advance(edit road, now)
+    own = traffic.street.vehicles[0]
+    nose = (own.pose.body.point(kind.length / 2.0, 0.0) - roads.center).dot(arm.heading)
+    counts = own.last_body.stride_to(own.pose.body) < 0.001
+      and (nose > roads.signal_line + 1.0 or signals.light(arm, now) is not (:red | :amber))
+    if counts { counted += 1 }
+    if counted == 90 {
+      expect incidents is [:threw_cone(_)]
+      return
+    }
+
+    expect if counts and counted == 30 {
+      incidents == [:honked(kind)]
+    } else {
+      incidents.is_empty()
+    }
+  }
+
+  panic("it never threw a cone")
+}
+
 // Adds a vehicle from the west, at its top speed.
 fn join(edit traffic: Traffic, kind: Kind, along: F64, offset: F64) {
   course = Course { steering: Steering { aim: offset } }
