@@ -13,7 +13,6 @@ It's written in Stet, whose pages are experimental. It has only been tried in Ch
 
 The brief doesn't settle these. Each says what the game does today.
 
-- **Should a driver throw a cone while the light is red?** One that's set just in front of a waiting car is thrown after 3 seconds, though Help says to use the red lights. The wait could count only on green.
 - **Should one open lane always be enough?** A lane is 46 pixels wide and a bus wants 57 between cones, so a bus throws cones that stand on both of its lane's lines. Drivers could pass closer.
 - **May vehicles pass through each other?** Among cones, two that are deadlocked overlap as one squeezes past, about once in a busy shift and for up to a few seconds. Others may graze, and a painter who's caught between two may be under one for half a second. They could reverse, or stop for painters.
 - **Should a shift outlast a reload?** The browser asks first, but only the best scores and the sound setting are kept. Try again and Next discard an unsaved picture without asking.
@@ -24,7 +23,7 @@ The brief doesn't settle these. Each says what the game does today.
 
 - **Click the road** to set out a cone. Drag a cone to move it, or click it to put it back.
 - **Click a chalk outline** to send the less busy painter, and again to call that off. Pick Rosa or Otis first to choose who goes, or to touch up a finished marking.
-- **Guard the paint for 14 seconds.** Leave a lane open, since a driver who's walled in honks and then throws a cone back on the truck. Moving the cones doesn't restart that wait.
+- **Guard the paint for 14 seconds.** Leave a lane open, since a driver who's walled in honks and then throws a cone back on the truck. That takes 3 seconds, and moving the cones doesn't restart them. Short of the stop line they only count while the driver's signal is green, so a cone in front of a waiting car stands through the red.
 - **Call the drone** when you're done, or it comes when time runs out. Either way it waits for the paint to dry.
 
 You can move cones and give orders while paused. Help lists the keys. On a phone, a swipe scrolls the road, so cones are moved by tapping.
@@ -50,8 +49,8 @@ The brief's rules are kept in site/src/rules, which has no vars or views. The pr
 
 **Drivers never drive through a cone** (street.stet, traffic.stet). This is checked on every move, and a move that fails the check doesn't happen.
 - Proved: whatever the drivers and the player try, every vehicle's rectangle has its full length and width, and stays at least 11 pixels from the middle of every cone. None of its corners goes more than 8 pixels in a move. Any move that passes the check is made.
-- Proved: traffic only takes a cone off the road by a throw that's reported to the page. Each tick that a driver is held up by a cone is counted, and they throw the one that they're waiting for just when that count reaches 3 seconds.
-- Only tested: that the 11 pixels are true ones, since they're measured by a heading that's taken to have a length of 1. Also that only a throw resets a driver's count, that vehicles are clear of cones in the frames between moves too, that drivers find a way round, that nobody vanishes in view, and that nobody is stuck for good.
+- Proved: traffic only takes a cone off the road by a throw that's reported to the page. Each tick that a driver is held up by a cone is counted, unless they're short of their stop line on red or amber, which holds the count. They throw the one that they're waiting for just when that count reaches 3 seconds. No driver who's short of their stop line honks or throws unless their signal is green.
+- Only tested: that the 11 pixels are true ones, since they're measured by a heading that's taken to have a length of 1. Also where a vehicle is when it has passed its stop line, that only a throw resets a driver's count, that vehicles are clear of cones in the frames between moves too, that drivers find a way round, that nobody vanishes in view, and that nobody is stuck for good.
 
 **Cones on the road and on the truck always add up to the same number** (cones.stet).
 - Proved: they add up to the supply, and the truck never has fewer than none.

@@ -2,7 +2,6 @@
 import browser
 import math { pi }
 import ../rules/shift { Shift }
-import ../rules/traffic
 import ../rules/vector { Vector }
 import ./equipment
 import ./shapes { Pen, caption, disc, slab }
@@ -27,7 +26,7 @@ pub fn remarks(pen: Pen, shown: Shift, share: F64) {
   for index, own in shown.traffic.street.vehicles {
     mind = shown.traffic.drivers[index]
     at = own.last_body.center.blend(own.pose.body.center, share)
-    if mind.held_by is some(:cone(_)) and mind.lost_to_cones >= traffic.honks_after {
+    if shown.traffic.is_honking(index, shown.now) {
       bubble(pen, "HONK!", "#ffc824", at + Vector(F64(mind.waited % 2), 0.0))
     } else if shown.is_misled(index) {
       bubble(pen, "?", "#ffffff", at)

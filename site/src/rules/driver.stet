@@ -24,7 +24,7 @@ pub data Driver {
   // What has brought the driver to a stop, and for how many ticks.
   held_by: Obstacle? = none,
   waited: Int = 0,
-  // How long they've stood at any cones since they last threw one. Moving a cone doesn't reset it.
+  // How long they've minded any cones since they last threw one. Moving a cone doesn't reset it.
   lost_to_cones: Int = 0,
   // When vehicles all wait for each other, one of them is waved past this one.
   waved_past: Int? = none,
@@ -99,10 +99,16 @@ pub fn Driver.set_speed(edit self, own: Vehicle, around: Street, light: Light) -
 
 fn stopping_speed(room: F64) -> F64 { min(room, (2.0 * braking * room).sqrt()) }
 
-pub fn Driver.wait_for(edit self, obstacle: Obstacle?) {
+pub fn Driver.wait_for(edit self, obstacle: Obstacle?, own: Vehicle, now: u32) {
   @waited = if obstacle is not none and obstacle == @held_by { @waited + 1 } else { 0 }
   @held_by = obstacle
-  if obstacle is some(:cone(_)) { @lost_to_cones += 1 }
+  if @minds_a_cone(own, now) { @lost_to_cones += 1 }
+}
+
+// A driver doesn't mind waiting at a cone while their signal would have stopped them anyway.
+pub fn Driver.minds_a_cone(self, own: Vehicle, now: u32) -> Bool {
+  @held_by is some(:cone(_))
+    and (has_passed_signal(own) or signals.light(own.pose.route.arm, now) is not (:red | :amber))
 }
 
 // Whether `to` is one tick on, by this driver's course and at their speed. Its turn may be new.

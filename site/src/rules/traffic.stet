@@ -15,7 +15,7 @@ import ./vehicle { Kind, Pose, Steering, Vehicle }
 
 // A driver who can't get round a cone honks, and then throws it back on the truck. That's why the
 // road can't be closed.
-pub const honks_after = ticks.per_second
+const honks_after = ticks.per_second
 const throws_after = 3 * ticks.per_second
 
 // Drivers take turns to look at the markings, since that's most of a tick's work.
@@ -77,11 +77,9 @@ pub fn Traffic.advance(edit self, edit road: Pavement, now: u32) -> List<Inciden
   // No cone leaves the road unless a driver is seen to throw it.
   claim @street.cones.on_truck == old @street.cones.on_truck + throws_in(result)
 
-  // Nobody who's short of their stop line throws a cone, unless their signal is green.
+  // Only a driver who loses patience throws one, and they go by this tick's signals.
   claim never uses Street.put_back_cone except [Traffic.lose_patience]
-  claim every Traffic.lose_patience(traffic, index) returned incident {
-    incident is none or is_free_to_go(traffic.street.vehicles[index], now)
-  }
+  claim before Traffic.lose_patience(_, _, tick) { tick == now }
 
   if @rng.below(60 * ticks.per_second) < @per_minute { @add_at_random() }
   incidents = @drive_all(edit road, now)
@@ -145,7 +143,7 @@ fn Traffic.drive_all(edit self, edit road: Pavement, now: u32) -> List<Incident>
     }
 
     @drive(index, edit road, now)
-    if @lose_patience(index) is some(incident) { incidents.push(incident) }
+    if @lose_patience(index, now) is some(incident) { incidents.push(incident) }
   }
 
   incidents
@@ -189,9 +187,14 @@ fn Traffic.drive(edit self, index: Int, edit road: Pavement, now: u32) {
     )
   }
 
-  // Each tick that's spent at a cone counts toward throwing one.
-  claim @drivers[index].lost_to_cones
-    == old_mind.lost_to_cones + (if @drivers[index].held_by is some(:cone(_)) { 1 } else { 0 })
+  // Each tick that's spent at a cone counts toward throwing one, except that red and amber hold the
+  // count of a driver who's short of their stop line.
+  claim if @drivers[index].held_by is some(:cone(_))
+      and is_free_to_go(@street.vehicles[index], now) {
+    @drivers[index].lost_to_cones == old_mind.lost_to_cones + 1
+  } else {
+    @drivers[index].lost_to_cones == old_mind.lost_to_cones
+  }
 
   // There's only an emergency stop if the street refused the move.
   claim @drivers[index].would_take(was, @street.vehicles[index].pose) or Street.drive returned false
@@ -218,7 +221,7 @@ fn Traffic.drive(edit self, index: Int, edit road: Pavement, now: u32) {
       @street.cones.on_road.min_by(cone => next.body.gap_to(cone)).map(cone => Obstacle.cone(cone))
   }
 
-  mind.wait_for(held_by)
+  mind.wait_for(held_by, @street.vehicles[index], now)
 }
 
 // Drivers treat a green light as red until the cross traffic has cleared the intersection.
@@ -231,17 +234,26 @@ fn Traffic.light_for(self, arm: Arm, now: u32) -> Light {
   if is_blocked { :red } else { signals.light(arm, now) }
 }
 
-fn Traffic.lose_patience(edit self, index: Int) -> Incident? {
+pub fn Traffic.is_honking(self, index: Int, now: u32) -> Bool {
+  mind = @drivers[index]
+  mind.minds_a_cone(@street.vehicles[index], now) and mind.lost_to_cones >= honks_after
+}
+
+fn Traffic.lose_patience(edit self, index: Int, now: u32) -> Incident? {
   require 0 <= index < @drivers.size
   claim identical(@drivers[index].course, old @drivers[index].course)
   claim identical(@drivers[index].speed, old @drivers[index].speed)
   claim identical(@drivers, (old @drivers).with_item_at(index, @drivers[index]))
   claim identical(@street.vehicles, old @street.vehicles)
 
+  // Nobody who's short of their stop line honks or throws a cone, unless their signal is green.
+  claim result is none or is_free_to_go(@street.vehicles[index], now)
+
   // A driver throws the cone that's holding them up, as soon as they've lost three seconds.
   spec mind = old @drivers[index]
-  spec has_had_enough =
-    mind.held_by is some(:cone(_)) and mind.lost_to_cones >= 3 * ticks.per_second
+  spec has_had_enough = mind.held_by is some(:cone(_))
+    and is_free_to_go(old @street.vehicles[index], now)
+    and mind.lost_to_cones >= 3 * ticks.per_second
   claim (result is some(:threw_cone(_))) == has_had_enough
   claim @drivers[index].lost_to_cones == if has_had_enough { 0 } else { mind.lost_to_cones }
   claim if result is some(:threw_cone(cone)) {
@@ -254,6 +266,7 @@ fn Traffic.lose_patience(edit self, index: Int) -> Incident? {
 
   (waited, lost) = (@drivers[index].waited, @drivers[index].lost_to_cones)
   match try @drivers[index].held_by {
+    :cone(_) if not @drivers[index].minds_a_cone(@street.vehicles[index], now) => none
     :cone(_) if lost == honks_after => :honked(@street.vehicles[index].kind)
     :cone(cone) if lost >= throws_after => {
       @street.put_back_cone(@street.cones.on_road.find(cone) else panic("it was there this tick"))

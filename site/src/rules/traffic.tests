@@ -118,20 +118,20 @@ test "a roadblock doesn't last just because its cones are nudged" {
 // The player shifts every cone, this many ticks after the driver has first had to stop.
 type Meddling { tick: u8, x: i8, y: i8 }
 
-test "however cones are shuffled, nobody stands at them for over three seconds between throws" (
+test "however cones are shuffled, nobody stands at them for over three seconds of green between throws" (
   kind: Kind,
   meddlings: List<Meddling>,
 ) {
   var traffic = lone(kind, 60.0), road = Pavement(), since_stop = 0, ticks_still = 0
   for y in 360..=472 by 16 { traffic.put_cone(Vector(100.0, F64(y)), none) }
-  for now in 0..15 * 30 {
+  for now in 0..35 * 30 {
     incidents = traffic.advance(edit road, u32(now))
     own = traffic.street.vehicles[0]
 
     // From here on it might stop for the signal.
     if own.pose.along > -220.0 { break }
     is_still = own.last_body.stride_to(own.pose.body) < 0.001
-    if is_still { ticks_still += 1 }
+    if is_still and signals.light(:west, u32(now)) is not (:red | :amber) { ticks_still += 1 }
     expect ticks_still <= 3 * 30 + 1
     if incidents.any(incident => incident is :threw_cone(_)) { ticks_still = 0 }
 
@@ -324,6 +324,7 @@ test "wherever a driver is walled in, only time on green or past the stop line r
       return
     }
 
+    expect traffic.is_honking(0, now) == (counts and counted >= 30)
     expect if counts and counted == 30 {
       incidents == [:honked(kind)]
     } else {
