@@ -8,10 +8,16 @@ fn play_out(edit shift: Shift) {
   while shift.stage() != :over { _ = shift.advance() }
 }
 
-// Orders every marking at once, and leaves the cones on the truck.
-fn play_carelessly(order: WorkOrder, seed: Int) -> Shift {
+fn with_everything_ordered(order: WorkOrder, seed: Int) -> Shift {
   var shift = Shift(order, seed)
   for i in 0..shift.plan.markings.size { shift.send(Name.all[i % 2], i) }
+
+  shift
+}
+
+// Orders every marking at once, and leaves the cones on the truck.
+fn play_carelessly(order: WorkOrder, seed: Int) -> Shift {
+  var shift = with_everything_ordered(order, seed)
   play_out(edit shift)
   shift
 }
@@ -140,4 +146,13 @@ test "the painters stop when the time runs out" {
 test "even in the rush hour, the painters can get to every marking in time" {
   set_time_limit(2m)
   expect play_carelessly(:rush, 1).is_all_painted()
+}
+
+test "no two vehicles overlap, even when tracks have muddled the lanes" {
+  set_time_limit(3m)
+  var shift = with_everything_ordered(each(WorkOrder.sunday, WorkOrder.rush), 10)
+  while shift.stage() != :over {
+    _ = shift.advance()
+    expect traffic.are_all_apart(shift.traffic)
+  }
 }

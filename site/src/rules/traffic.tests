@@ -393,6 +393,14 @@ test "wherever a car turns or changes lanes, it keeps clear of a vehicle in anot
   expect stay_apart(traffic)
 }
 
+pub fn are_all_apart(traffic: Traffic) -> Bool {
+  for i, own in traffic.street.vehicles {
+    if traffic.street.vehicles[..i].any(other => own.pose.body.overlaps(other.pose.body)) { return false }
+  }
+
+  true
+}
+
 test "on a well marked road, vehicles keep apart and turn both ways" {
   set_time_limit(2m)
   var traffic = Traffic(100, each(1..=12))
@@ -400,10 +408,8 @@ test "on a well marked road, vehicles keep apart and turn both ways" {
   var turns = Set<roads.Turn>()
   for now in 0..120 * 30 {
     _ = traffic.advance(edit road, u32(now))
-    for i, own in traffic.street.vehicles {
-      turns.add(own.pose.route.turn)
-      expect not traffic.street.vehicles[..i].any(other => own.pose.body.overlaps(other.pose.body))
-    }
+    for own in traffic.street.vehicles { turns.add(own.pose.route.turn) }
+    expect are_all_apart(traffic)
   }
 
   expect turns.size == 3
