@@ -1,3 +1,4 @@
+import random { Rng }
 import ./bands { add_band }
 import ./helm
 import ./plan { Marking }
@@ -154,5 +155,25 @@ test "no two vehicles overlap, even when tracks have muddled the lanes" {
   while shift.stage() != :over {
     _ = shift.advance()
     expect traffic.are_all_apart(shift.traffic)
+  }
+}
+
+test "wherever cones are moved in a shift, no two vehicles overlap, and the road empties after it" {
+  set_time_limit(4m)
+  var shift = with_everything_ordered(each(WorkOrder.all), 1), rng = random.new(1)
+  while shift.stage() != :over {
+    if shift.now % 45 == 0 { move_a_cone(edit shift, edit rng) }
+    _ = shift.advance()
+    expect traffic.are_all_apart(shift.traffic)
+  }
+
+  traffic.expect_to_empty(shift.traffic, shift.road, shift.now)
+}
+
+fn move_a_cone(edit shift: Shift, edit rng: Rng) {
+  moved: Int? = if shift.traffic.street.cones.on_truck == 0 { rng.below(10) } else { none }
+  loop {
+    spot = Vector(1080.0 * rng.float(), 720.0 * rng.float())
+    if shift.traffic.street.refusal(spot, moved) is none { return shift.put_cone(spot, moved) }
   }
 }

@@ -23,6 +23,11 @@ pub type Street { pub readonly cones: Cones, pub readonly vehicles: List<Vehicle
     every cone in @cones.on_road { is_clear(vehicle.pose.body, cone) }
   }
 
+  // No vehicle overlaps another.
+  claim every later, own in @vehicles {
+    every earlier in 0..later { not own.pose.body.overlaps(@vehicles[earlier].pose.body) }
+  }
+
 // However `is_clear` measures its gap, no cone is ever under a vehicle.
 pub proof fn no_cone_is_run_over(street: Street) {
   claim every own in street.vehicles {

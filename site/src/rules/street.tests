@@ -64,3 +64,33 @@ test "bodies overlap when they cross, and not when they only pass" {
   expect not car.overlaps(Body { ..car, center: Vector(39.0, 0.0), heading: Vector(0.0, 1.0) })
   expect not car.overlaps(Body { ..car, center: Vector(5.0, 27.0) })
 }
+
+// Which side of the line from `from` to `to` a point is on. It's positive on the right.
+fn side_of(from: Vector, to: Vector, point: Vector) -> F64 { (to - from).right().dot(point - from) }
+
+// Whether two outlines share any road, worked out from their edges and not from `overlaps`.
+fn share_road(one: Body, other: Body) -> Bool {
+  (ours, theirs) = (one.corners(), other.corners())
+  for i, a in ours {
+    for j, c in theirs {
+      (b, d) = (ours[(i + 1) % 4], theirs[(j + 1) % 4])
+      if side_of(a, b, c) * side_of(a, b, d) < 0.0 and side_of(c, d, a) * side_of(c, d, b) < 0.0 {
+        return true
+      }
+    }
+  }
+
+  one.gap_to(other.center) < 0.0 or other.gap_to(one.center) < 0.0
+}
+
+// The street's claim takes `overlaps` at its word.
+test "bodies overlap just when they share some road" (kinds: [Kind; 2], x: i8, y: i8, angles: [u8; 2]) {
+  bodies = List.filled_by(2, i => Body {
+    center: Vector(F64(x) + 0.3, F64(y) + 0.3) * (F64(i) / 2.0),
+    heading: Vector(1.0, 0.0).turned(F64(angles[i]) + F64(i) / 100.0),
+    half_length: kinds[i].length / 2.0,
+    half_width: kinds[i].width / 2.0,
+  })
+
+  expect bodies[0].overlaps(bodies[1]) == share_road(bodies[0], bodies[1])
+}

@@ -401,6 +401,23 @@ pub fn are_all_apart(traffic: Traffic) -> Bool {
   true
 }
 
+// Stops the arrivals and leaves the cones alone. Everyone has to drive off the map, keeping apart.
+pub fn expect_to_empty(take traffic: Traffic, take road: Pavement, from: u32) {
+  traffic.per_minute = 0
+  for now in from..from + 180 * 30 {
+    in_view = traffic.street.vehicles.filter_map(own => {
+      if own.pose.body.corners().any(grid.is_on_map) { own.id } else { none }
+    })
+
+    _ = traffic.advance(edit road, now)
+    expect are_all_apart(traffic)
+    expect in_view.all(id => traffic.street.vehicles.any(own => own.id == id))
+    if traffic.drivers.is_empty() { return }
+  }
+
+  panic("someone is stuck")
+}
+
 test "on a well marked road, vehicles keep apart and turn both ways" {
   set_time_limit(2m)
   var traffic = Traffic(100, each(1..=12))
