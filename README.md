@@ -14,7 +14,6 @@ It's written in Stet, whose pages are experimental. It has only been tried in Ch
 The brief doesn't settle these. Each says what the game does today.
 
 - **Should one open lane always be enough?** A lane is 46 pixels wide and a bus wants 57 between cones, so a bus throws cones that stand on both of its lane's lines. Drivers could pass closer.
-- **May vehicles pass through each other?** Among cones, two that are deadlocked overlap as one squeezes past, about once in a busy shift and for up to a few seconds. Others may graze, and a painter who's caught between two may be under one for half a second. They could reverse, or stop for painters.
 - **Should a shift outlast a reload?** The browser asks first, but only the best scores and the sound setting are kept. Try again and Next discard an unsaved picture without asking.
 - **Should a fresh coat erase another color's tracks?** It all but hides them, yet they still count as stray, which costs a careless shift up to a point.
 - **Should a phone be able to put a cone on chalk?** A tap there sends a painter. A mouse can drag a cone there, and a keyboard has C, though it only points in steps of 12 pixels.
@@ -44,13 +43,18 @@ The brief's rules are kept in site/src/rules, which has no vars or views. The pr
 **Drivers steer by the markings actually on the road** (paint_ahead.stet, sight.stet, helm.stet, traffic.stet). Their code is given the paint, and never the plan. All of this goes for bicycles, cars and buses, except that only cars turn.
 - Proved of what they see: a driver goes by the row ahead that has the most streaks of paint running along the road, and gets each streak's color, place and width right. A motorist's lane is midway between two lines, or half a lane beside one, and a cyclist's is down the middle of a green streak. No lane on that row is missed.
 - Proved of what they choose: each time that it's a driver's turn to look, they aim for the middle of such a lane, unless every one is too near an edge for their vehicle, too far from where they wish to be, or judged blocked by a cone. That takes a real cone nearby. Between looks, their course doesn't change.
-- Proved of how they move: in each tick, a vehicle moves by its own driver's course and speed, or else stays put because the check below refused the move. At any speed up to its top one, and within 1,000 pixels of the road's middle, a move takes the front axle toward its aim and never past it, apart from rounding. A driver only decides to turn where the road is white at an arrow's shaft, and at its tip on that side.
+- Proved of how they move: in each tick, a vehicle moves by its own driver's course and speed, or backs up by one move if they're giving way, or else stays put because the check below refused the move. At any speed up to its top one, and within 1,000 pixels of the road's middle, a move forward takes the front axle toward its aim and never past it, apart from rounding. A driver only decides to turn where the road is white at an arrow's shaft, and at its tip on that side.
 - Only tested: how far ahead and how often they look, the sizes that make a line or a lane, where they wish to be and how far a lane draws them, which of several lanes they take, whether a nearby cone really blocks a lane, their speed, that a move is as long as that speed, the shape of each route, the rest of an arrow's shape, and that they do turn. On bare asphalt they keep to their own half of the road. A car doesn't decide to turn right, or to change lanes on a whim, with someone on that side of it.
 
-**Drivers never drive through a cone** (street.stet, traffic.stet). This is checked on every move, and a move that fails the check doesn't happen.
-- Proved: whatever the drivers and the player try, every vehicle's rectangle has its full length and width, and stays at least 11 pixels from the middle of every cone. None of its corners goes more than 8 pixels in a move. Any move that passes the check is made.
+**Drivers never drive through a cone** (street.stet, traffic.stet). This is checked on every move, forward or backward, and a move that fails the check doesn't happen.
+- Proved: whatever the drivers and the player try, every vehicle's rectangle has its full length and width, and stays at least 11 pixels from the middle of every cone. None of its corners goes more than 8 pixels in a move. Any move that passes this check and the next is made.
 - Proved: traffic only takes a cone off the road by a throw that's reported to the page. Each tick that a driver is held up by a cone is counted, unless they're short of their stop line on red or amber, which holds the count. They throw the one that they're waiting for just when that count reaches 3 seconds. No driver who's short of their stop line honks or throws unless their signal is green.
-- Only tested: that the 11 pixels are true ones, since they're measured by a heading that's taken to have a length of 1. Also where a vehicle is when it has passed its stop line, that only a throw resets a driver's count, that vehicles are clear of cones in the frames between moves too, that drivers find a way round, that nobody vanishes in view, and that nobody is stuck for good.
+- Only tested: that the 11 pixels are true ones, since they're measured by a heading that's taken to have a length of 1. Also where a vehicle is when it has passed its stop line, that only a throw resets a driver's count, that vehicles are clear of cones in the frames between moves too, and that drivers find a way round.
+
+**No vehicle overlaps another** (street.stet, standoff.stet). This too is checked on every move and every arrival. When drivers are all waiting for each other, the one with the least way to go backs up the way that they came, or else in a straight line, and lets the other go first. A cone behind them counts as one in front does.
+- Proved: whatever the drivers and the player try, no two vehicles' rectangles overlap after any move.
+- Only tested: that the formula for an overlap is right, who backs up, when and where to, and that traffic still flows. So is it that nobody vanishes in view, and that nobody is stuck for good, wherever cones are left.
+- Not checked: the frames that are drawn between ticks, in which two rectangles can graze.
 
 **Cones on the road and on the truck always add up to the same number** (cones.stet).
 - Proved: they add up to the supply, and the truck never has fewer than none.
@@ -58,7 +62,7 @@ The brief's rules are kept in site/src/rules, which has no vars or views. The pr
 
 It's also proved that each vehicle has its own driver and an id that no other has, and that of two crossing roads, one always has a red light. So is the score's formula: more stray paint never raises it, and it's 100 just when coverage is full and nothing is stray. Measuring those two from the road is only tested.
 
-The painters, the clock, the controls and what the page draws are only tested. No test checks what the sounds are like. It's also only tested that drivers stop at a red light, and that vehicles keep apart on a well marked road with no cones.
+The painters, the clock, the controls and what the page draws are only tested. No test checks what the sounds are like. It's also only tested that drivers stop at a red light.
 
 ## The code
 

@@ -40,6 +40,10 @@ pub fn Body.blend(self, next: Body, share: F64) -> Body {
   Body { ..next, center: @center.blend(next.center, share), heading }
 }
 
+pub fn Body.grown_by(self, margin: F64) -> Body {
+  Body { ..self, half_length: @half_length + margin, half_width: @half_width + margin }
+}
+
 pub fn Body.overlaps(self, other: Body) -> Bool {
   not @has_side_that_parts(other) and not other.has_side_that_parts(self)
 }

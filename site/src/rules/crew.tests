@@ -80,3 +80,11 @@ test "nobody paints under a bus, or walks through it" {
 
   expect road == Pavement()
 }
+
+test "a painter steps aside for a vehicle that's backing toward them" {
+  var car = Vehicle(0, :car, Pose(:car, Route { arm: :west }, -300.0, 28.0))
+  var worker = Painter { name: :rosa, position: car.pose.body.point(-45.0, 2.0) }
+  expect not worker.dodge([car])
+  car.pose = car.pose.backed(:car, [], 2)
+  expect worker.dodge([car])
+}

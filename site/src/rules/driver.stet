@@ -1,4 +1,5 @@
 // One driver's decisions: where to steer, when to turn and how fast to go.
+import ./body { Body }
 import ./helm { Course }
 import ./lookout { Obstacle }
 import ./pavement { Pavement }
@@ -14,6 +15,13 @@ const braking = 0.22
 const creeping_speed = 1.2
 const swerving_speed = 2.8
 
+// A move that's any shorter than this may be lost in rounding.
+const standstill = 0.001
+
+// A driver's way is this much wider all round than their vehicle, which covers its corners' sweep
+// from one place to the next.
+const leeway = 3.0
+
 pub data Driver {
   vehicle_id: Int,
   course: Course,
@@ -26,8 +34,12 @@ pub data Driver {
   waited: Int = 0,
   // How long they've minded any cones since they last threw one. Moving a cone doesn't reset it.
   lost_to_cones: Int = 0,
-  // When vehicles all wait for each other, one of them is waved past this one.
-  waved_past: Int? = none,
+  // Each place that the vehicle has moved on from, and how many moves it still has to back up by.
+  trail: List<Pose> = [],
+  steps_back: Int = 0,
+  // How often the driver has given way, and the ids of those whom they won't cut off again.
+  retreats: Int = 0,
+  gives_way_to: List<Int> = [],
 }
 
 pub fn Driver.steer(edit self, own: Vehicle, road: Pavement, around: Street) {
@@ -59,7 +71,13 @@ fn distance_to_signal(own: Vehicle) -> F64 {
 pub fn has_passed_signal(own: Vehicle) -> Bool { distance_to_signal(own) < -1.0 }
 
 // Each thing to stop for, with how far the driver can go and still leave it some room.
-fn Driver.stops(self, own: Vehicle, around: Street, light: Light) -> List<(Obstacle, F64)> {
+fn Driver.stops(
+  self,
+  own: Vehicle,
+  around: Street,
+  light: Light,
+  kept_clear: [(Int, Body)],
+) -> List<(Obstacle, F64)> {
   var stops = List<(Obstacle, F64)>()
   to_signal = distance_to_signal(own)
   can_stop = to_signal >= @speed * @speed / (2.0 * braking) - 12.0
@@ -71,7 +89,7 @@ fn Driver.stops(self, own: Vehicle, around: Street, light: Light) -> List<(Obsta
     stops.push((cone.obstacle, cone.distance - 12.0))
   }
 
-  if lookout.vehicle_ahead(own, @course.steering, around, @waved_past) is some(other) {
+  if lookout.vehicle_ahead(own, @course.steering, around, kept_clear) is some(other) {
     stops.push((other.obstacle, other.distance - 16.0))
   }
 
@@ -90,11 +108,22 @@ fn speed_limit(own: Vehicle, steering: Steering) -> F64 {
 }
 
 // Returns what the driver has had to stop for, if anything.
-pub fn Driver.set_speed(edit self, own: Vehicle, around: Street, light: Light) -> Obstacle? {
+pub fn Driver.set_speed(
+  edit self,
+  own: Vehicle,
+  around: Street,
+  light: Light,
+  kept_clear: [(Int, Body)],
+) -> Obstacle? {
+  if @is_backing() {
+    @speed = 0.0
+    return none
+  }
+
   @speed = speed_limit(own, @course.steering).clamp(@speed - 2.0 * braking, @speed + acceleration)
-  (obstacle, room) = try @stops(own, around, light).min_by(stop => stop.1)
+  (obstacle, room) = try @stops(own, around, light, kept_clear).min_by(stop => stop.1)
   @speed = min(@speed, stopping_speed(max(room, 0.0)))
-  if room <= 0.0 { obstacle } else { none }
+  if room < standstill { obstacle } else { none }
 }
 
 fn stopping_speed(room: F64) -> F64 { min(room, (2.0 * braking * room).sqrt()) }
@@ -111,10 +140,48 @@ pub fn Driver.minds_a_cone(self, own: Vehicle, now: u32) -> Bool {
     and (has_passed_signal(own) or signals.light(own.pose.route.arm, now) is not (:red | :amber))
 }
 
+pub fn Driver.give_way_to(edit self, id: Int, take trail: List<Pose>, steps: Int) {
+  (@trail, @steps_back, @held_by) = (trail, steps, none)
+  @retreats += 1
+  if not @gives_way_to.has(id) { @gives_way_to.push(id) }
+}
+
+pub fn Driver.go_before(edit self, id: Int) {
+  @gives_way_to.retain(other => other != id)
+  @held_by = none
+}
+
+pub fn Driver.is_backing(self) -> Bool { @steps_back > 0 }
+
+// The road that the driver needs next, whether that's ahead or behind.
+pub fn Driver.way(self, own: Vehicle) -> List<Body> {
+  places = if @is_backing() {
+    List.filled_by(@steps_back + 1, steps => own.pose.backed(own.kind, @trail, steps).body)
+  } else {
+    lookout.way_ahead(own, @course.steering)
+  }
+
+  places.map(place => place.grown_by(leeway))
+}
+
+// Keeps the trail up to date, after a move from `from`.
+pub fn Driver.leave(edit self, from: Pose) {
+  if @is_backing() {
+    _ = @trail.pop()
+    @steps_back -= 1
+  } else if @speed >= standstill {
+    @trail.push(from)
+  }
+}
+
 // Whether `to` is one tick on, by this driver's course and at their speed. Its turn may be new.
 pub spec fn Driver.would_take(self, own: Vehicle, to: Pose) -> Bool {
   next = own.pose.advanced(own.kind, @course.steering, @speed)
   identical(to, Pose { ..next, route: Route { arm: next.route.arm, turn: to.route.turn } })
+}
+
+pub spec fn Driver.would_back(self, own: Vehicle, to: Pose) -> Bool {
+  identical(to, own.pose.backed(own.kind, @trail, 1))
 }
 
 // A driver only decides to turn where an arrow on the road points that way.
@@ -127,8 +194,10 @@ pub spec fn turns_by_arrow(from: Pose, to: Pose, road: Pavement) -> Bool {
 
 // Where the driver means to be in a tick. Whether to turn is settled on passing the signal.
 pub fn Driver.next_pose(self, own: Vehicle, road: Pavement, around: Street, light: Light) -> Pose {
-  claim @would_take(own, result) and turns_by_arrow(own.pose, result, road)
+  claim if @is_backing() { @would_back(own, result) } else { @would_take(own, result) }
+  claim turns_by_arrow(own.pose, result, road)
 
+  if @is_backing() { return own.pose.backed(own.kind, @trail, 1) }
   var next = own.pose.advanced(own.kind, @course.steering, @speed)
   is_passing_signal = own.pose.along < roads.signal_line <= next.along
   if is_passing_signal and @wants_to_turn {

@@ -68,16 +68,31 @@ pub fn cone_ahead(own: Vehicle, steering: Steering, around: Street) -> Sighting?
   })
 }
 
-pub fn vehicle_ahead(own: Vehicle, steering: Steering, around: Street, ignored: Int?) -> Sighting? {
+// Each place that the vehicle will be in, from here to as far ahead as its driver looks for others.
+pub fn way_ahead(own: Vehicle, steering: Steering) -> List<Body> {
+  var pose = own.pose, way: List<Body> = [own.pose.body]
+  while pose.along < own.pose.along + vehicle_range {
+    pose = pose.advanced(own.kind, steering, stride)
+    way.push(pose.body)
+  }
+
+  way
+}
+
+// `kept_clear` is road that the driver leaves to others, each piece with that vehicle's id.
+pub fn vehicle_ahead(
+  own: Vehicle,
+  steering: Steering,
+  around: Street,
+  kept_clear: [(Int, Body)],
+) -> Sighting? {
   here = own.pose.body
-  var near = List<(Int, Body)>()
+  var near: List<(Int, Body)> = kept_clear
   for other in around.vehicles {
     theirs = other.pose.body
     is_near = here.gap_to(theirs.center) < vehicle_range + theirs.half_length
     is_behind = here.ahead(theirs.point(theirs.half_length, 0.0)) < -here.half_length / 2.0
-    if other.id != own.id and ignored != other.id and is_near and not is_behind {
-      near.push((other.id, theirs))
-    }
+    if other.id != own.id and is_near and not is_behind { near.push((other.id, theirs)) }
   }
 
   if near.is_empty() { return none }
@@ -85,6 +100,15 @@ pub fn vehicle_ahead(own: Vehicle, steering: Steering, around: Street, ignored: 
     (id, _) = try near.first_where(((_, theirs)) => there.overlaps(theirs))
     Obstacle.vehicle(id)
   })
+}
+
+// What the vehicle at this index would have run into, had it moved there.
+pub fn obstacle_at(there: Body, index: Int, around: Street) -> Obstacle? {
+  if around.vehicle_under(there, index) is some(other) {
+    return :vehicle(around.vehicles[other].id)
+  }
+
+  Obstacle.cone(try around.cones.on_road.min_by(cone => there.gap_to(cone)))
 }
 
 // Whether someone is alongside and going the same way. `side` is 1 for right and -1 for left.

@@ -29,7 +29,8 @@ pub data Painter {
 fn danger_zone(other: Vehicle) -> Body {
   here = other.pose.body
   lead = 4.0 * here.center.distance_to(other.last_body.center)
-  Body { ..here, center: here.point(lead, 0.0), half_length: here.half_length + lead }
+  center = here.point(if other.is_backing() { -lead } else { lead }, 0.0)
+  Body { ..here, center, half_length: here.half_length + lead }
 }
 
 // Steps out of the way of a vehicle, and returns false if there was no need.

@@ -60,6 +60,20 @@ pub fn Route.point(self, along: F64, offset: F64) -> Vector {
   @arm.point(-radius, @pivot()) + heading.right() * (offset - @pivot()) + heading * beyond_bend
 }
 
+// The `along` and the `offset` of a point, which undoes `point`.
+pub fn Route.locate(self, point: Vector) -> (F64, F64) {
+  along = (point - center).dot(@arm.heading)
+  offset = (point - center).dot(@arm.heading.right())
+  (start, end) = @bend()
+  if @turn == :straight or along <= start { return (along, offset) }
+
+  // From the pivot, x is toward where the bend starts and y is toward where it ends.
+  side = 1.0.copysign(@pivot())
+  spoke = Vector((@pivot() - offset) * side, along - start)
+  if spoke.x <= 0.0 { return (end - spoke.x, @pivot() - spoke.y * side) }
+  (start + spoke.angle() * @pivot().abs(), @pivot() - spoke.length() * side)
+}
+
 // What `along` comes to after driving this distance. It grows faster on the inside of a bend, and
 // only a part of the distance may be in the bend.
 pub fn Route.onward(self, along: F64, offset: F64, distance: F64) -> F64 {

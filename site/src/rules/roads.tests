@@ -22,3 +22,13 @@ test "the road has rounded corners, and ends with the map" {
   expect not is_on_road(Vector(10.0, 475.0)) and not is_on_road(Vector(665.0, 485.0))
   expect not is_on_road(Vector(-1.0, 360.0))
 }
+
+test "a route can tell how far along it any point of the road is" (
+  route: Route,
+  along: i8,
+  offset: u8,
+) {
+  (wanted_along, wanted_offset) = (2.0 * F64(along), F64(offset % 113))
+  (found_along, found_offset) = route.locate(route.point(wanted_along, wanted_offset))
+  expect found_along.is_near(wanted_along, 1e-9) and found_offset.is_near(wanted_offset, 1e-9)
+}

@@ -149,13 +149,17 @@ test "even in the rush hour, the painters can get to every marking in time" {
   expect play_carelessly(:rush, 1).is_all_painted()
 }
 
-test "no two vehicles overlap, even when tracks have muddled the lanes" {
+// `unhindered` is how many would get through the shift if they could drive through each other.
+test "no two vehicles overlap when tracks have muddled the lanes, and traffic still flows" {
   set_time_limit(3m)
-  var shift = with_everything_ordered(each(WorkOrder.sunday, WorkOrder.rush), 10)
+  (order, unhindered) = each((WorkOrder.sunday, 221), (WorkOrder.rush, 534))
+  var shift = with_everything_ordered(order, 10)
   while shift.stage() != :over {
     _ = shift.advance()
     expect traffic.are_all_apart(shift.traffic)
   }
+
+  expect 10 * traffic.count_gone(shift.traffic) >= 9 * unhindered
 }
 
 test "wherever cones are moved in a shift, no two vehicles overlap, and the road empties after it" {

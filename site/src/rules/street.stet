@@ -1,5 +1,5 @@
-// The cones and the vehicles, which are kept apart. Drivers and the player only propose moves, and
-// this file decides whether they happen.
+// The cones and the vehicles, which are all kept apart. Drivers and the player only propose moves,
+// and this file decides whether they happen.
 import ./body { Body }
 import ./cones { Cones }
 import ./pavement { Pavement, pigment_count }
@@ -76,26 +76,39 @@ pub fn Street.put_cone(edit self, spot: Vector, moved: Int?) {
 
 pub fn Street.put_back_cone(edit self, index: Int) { @cones.put_back(index) }
 
-fn Street.has_room_for(self, body: Body) -> Bool {
-  @cones.on_road.all(cone => is_clear(body, cone))
+// The index of a vehicle that this body overlaps. `moved` is the one whose body it would be, if
+// any.
+pub fn Street.vehicle_under(self, body: Body, moved: Int?) -> Int? {
+  claim (result is none)
+    == every index, other in @vehicles { moved == index or not body.overlaps(other.pose.body) }
+
+  for index, other in @vehicles {
+    if moved != index and body.overlaps(other.pose.body) { return index }
+  }
+
+  none
 }
 
-// A vehicle that would appear on a cone stays away.
+fn Street.has_room_for(self, body: Body, moved: Int?) -> Bool {
+  @cones.on_road.all(cone => is_clear(body, cone)) and @vehicle_under(body, moved) is none
+}
+
+// A vehicle that would appear on a cone or another vehicle stays away.
 pub fn Street.admit(edit self, take arrival: Vehicle) -> Bool {
-  if not @has_room_for(arrival.pose.body) { return false }
+  if not @has_room_for(arrival.pose.body, none) { return false }
   @vehicles.push(arrival)
   true
 }
 
 pub fn Street.dismiss(edit self, index: Int) { _ = @vehicles.remove(index) }
 
-// Moves a vehicle and rolls its tires. It stays put if it would come too near a cone, or if the
-// move is so long that it could hop over one.
+// Moves a vehicle and rolls its tires. It stays put if it would overlap another or come too near a
+// cone, or if the move is so long that it could hop over one.
 pub fn Street.drive(edit self, index: Int, next: Pose, edit road: Pavement, now: u32) -> Bool {
   require 0 <= index < @vehicles.size
   spec start = old @vehicles[index].pose
   claim result
-    == (start.body.stride_to(next.body) <= longest_stride and old @has_room_for(next.body))
+    == (start.body.stride_to(next.body) <= longest_stride and old @has_room_for(next.body, index))
   claim identical(@vehicles[index].pose, if result { next } else { start })
   claim if result {
     every i in 0..4 {
@@ -113,7 +126,7 @@ pub fn Street.drive(edit self, index: Int, next: Pose, edit road: Pavement, now:
   }
 
   here = @vehicles[index].pose.body
-  is_allowed = here.stride_to(next.body) <= longest_stride and @has_room_for(next.body)
+  is_allowed = here.stride_to(next.body) <= longest_stride and @has_room_for(next.body, index)
   edit moving = @vehicles[index]
   moving.last_body = here
   if is_allowed {

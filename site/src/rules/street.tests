@@ -84,7 +84,12 @@ fn share_road(one: Body, other: Body) -> Bool {
 }
 
 // The street's claim takes `overlaps` at its word.
-test "bodies overlap just when they share some road" (kinds: [Kind; 2], x: i8, y: i8, angles: [u8; 2]) {
+test "bodies overlap just when they share some road" (
+  kinds: [Kind; 2],
+  x: i8,
+  y: i8,
+  angles: [u8; 2],
+) {
   bodies = List.filled_by(2, i => Body {
     center: Vector(F64(x) + 0.3, F64(y) + 0.3) * (F64(i) / 2.0),
     heading: Vector(1.0, 0.0).turned(F64(angles[i]) + F64(i) / 100.0),

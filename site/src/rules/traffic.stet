@@ -7,6 +7,7 @@ import ./lookout { Obstacle }
 import ./pavement { Layer, Pavement, pigment_count }
 import ./roads { Arm, Route }
 import ./signals { Light }
+import ./standoff
 import ./street { Street }
 import ./ticks
 import ./tire
@@ -83,16 +84,22 @@ pub fn Traffic.advance(edit self, edit road: Pavement, now: u32) -> List<Inciden
 
   if @rng.below(60 * ticks.per_second) < @per_minute { @add_at_random() }
   incidents = @drive_all(edit road, now)
+  standoff.settle_all(edit @drivers, @street.vehicles)
   @see_off()
   incidents
 }
 
 // The driver's course has only changed if it was their turn to look. The vehicle has followed it,
-// or else made an emergency stop.
+// or backed up if they were giving way, or else made an emergency stop.
 spec fn is_a_tick_on(was: Vehicle, old_mind: Driver, own: Vehicle, mind: Driver, now: u32) -> Bool {
   (own.id, own.kind) == (was.id, was.kind)
     and (is_turn_to_look(was, now) or identical(mind.course, old_mind.course))
-    and (mind.would_take(was, own.pose) or (identical(own.pose, was.pose) and mind.speed == 0.0))
+    and (is_drivers_move(was, old_mind, own.pose, mind)
+      or (identical(own.pose, was.pose) and mind.speed == 0.0))
+}
+
+spec fn is_drivers_move(was: Vehicle, old_mind: Driver, to: Pose, mind: Driver) -> Bool {
+  if old_mind.is_backing() { old_mind.would_back(was, to) } else { mind.would_take(was, to) }
 }
 
 spec fn is_free_to_go(own: Vehicle, now: u32) -> Bool {
@@ -197,7 +204,8 @@ fn Traffic.drive(edit self, index: Int, edit road: Pavement, now: u32) {
   }
 
   // There's only an emergency stop if the street refused the move.
-  claim @drivers[index].would_take(was, @street.vehicles[index].pose) or Street.drive returned false
+  claim is_drivers_move(was, old_mind, @street.vehicles[index].pose, @drivers[index])
+    or Street.drive returned false
   claim driver.turns_by_arrow(was.pose, @street.vehicles[index].pose, old road)
   claim identical(@drivers, (old @drivers).with_item_at(index, @drivers[index]))
   claim identical(
@@ -210,15 +218,18 @@ fn Traffic.drive(edit self, index: Int, edit road: Pavement, now: u32) {
 
   own = @street.vehicles[index]
   light = @light_for(own.pose.route.arm, now)
+  kept_clear = standoff.road_left_to_others(index, @drivers, @street.vehicles)
   edit mind = @drivers[index]
   if (Int(now) + own.id) % ticks_between_looks == 0 { mind.steer(own, road, @street) }
-  var held_by = mind.set_speed(own, @street, light)
+  var held_by = mind.set_speed(own, @street, light, kept_clear)
   next = mind.next_pose(own, road, @street, light)
-  if not @street.drive(index, next, edit road, now) {
-    // This is an emergency stop, for a cone that the driver misjudged.
+  from = own.pose
+  if @street.drive(index, next, edit road, now) {
+    mind.leave(from)
+  } else {
+    // This is an emergency stop, for something that the driver misjudged or is backing toward.
     mind.speed = 0.0
-    held_by =
-      @street.cones.on_road.min_by(cone => next.body.gap_to(cone)).map(cone => Obstacle.cone(cone))
+    held_by = lookout.obstacle_at(next.body, index, @street)
   }
 
   mind.wait_for(held_by, @street.vehicles[index], now)
@@ -264,41 +275,17 @@ fn Traffic.lose_patience(edit self, index: Int, now: u32) -> Incident? {
     identical(@street.cones, old @street.cones)
   }
 
-  (waited, lost) = (@drivers[index].waited, @drivers[index].lost_to_cones)
+  if not @drivers[index].minds_a_cone(@street.vehicles[index], now) { return none }
+  lost = @drivers[index].lost_to_cones
   match try @drivers[index].held_by {
-    :cone(_) if not @drivers[index].minds_a_cone(@street.vehicles[index], now) => none
     :cone(_) if lost == honks_after => :honked(@street.vehicles[index].kind)
     :cone(cone) if lost >= throws_after => {
       @street.put_back_cone(@street.cones.on_road.find(cone) else panic("it was there this tick"))
       @drivers[index].lost_to_cones = 0
       :threw_cone(cone)
     }
-    :vehicle(id) if waited >= ticks_between_looks and @is_deadlocked(index) => {
-      (@drivers[index].waved_past, @drivers[index].held_by) = (id, none)
-      none
-    }
     else => none
   }
-}
-
-fn Traffic.blocker_of(self, index: Int) -> Int? {
-  some(:vehicle(id)) = @drivers[index].held_by else return none
-  try @street.vehicles.find_where(other => other.id == id)
-}
-
-// Whether the chain of who's waiting for whom comes back round to this driver.
-fn Traffic.is_deadlocked(self, index: Int) -> Bool {
-  var blocker = @blocker_of(index) else return false
-
-  // Someone who's still before their signal may be waiting for this driver to clear the way.
-  is_ahead = driver.has_passed_signal(@street.vehicles[index])
-  if is_ahead and not driver.has_passed_signal(@street.vehicles[blocker]) { return true }
-  for _ in @drivers {
-    blocker = @blocker_of(blocker) else return false
-    if blocker == index { return true }
-  }
-
-  false
 }
 
 table kind_for(percentile: Int) -> Kind {

@@ -345,16 +345,67 @@ fn join(edit traffic: Traffic, kind: Kind, along: F64, offset: F64) {
   traffic.arrivals += 1
 }
 
-// Runs two vehicles on a well marked road, for as long as the west has a green light.
+// Runs two vehicles on a well marked road, for as long as the west has a green light. They should
+// keep apart by looking, without either having to back up.
 fn stay_apart(take traffic: Traffic) -> Bool {
   var road = plan.road_before_work([])
   for now in 0..10 * 30 {
     _ = traffic.advance(edit road, u32(now))
     [one, other] = traffic.street.vehicles else break
     if one.pose.body.overlaps(other.pose.body) { return false }
+    if one.is_backing() or other.is_backing() { return false }
   }
 
   true
+}
+
+// Two cars are level and beyond the intersection, and each has turned toward the other's lane.
+fn in_a_standoff() -> Traffic {
+  var traffic = Traffic(0, 1), road = Pavement()
+  for (offset, aim) in [(25.0, 71.0), (71.0, 25.0)] {
+    join(edit traffic, :car, 200.0, offset)
+    traffic.drivers[traffic.arrivals - 1].course.steering.aim = aim
+  }
+
+  for now in 0..30 {
+    _ = traffic.advance(edit road, u32(now))
+    if traffic.drivers.any(mind => mind.is_backing()) { return traffic }
+  }
+
+  panic("neither gave way")
+}
+
+test "of two drivers who block each other, one backs up a little and lets the other go first" {
+  var traffic = in_a_standoff(), road = Pavement()
+  expect traffic.drivers.count(mind => mind.is_backing()) == 1
+  loser = traffic.drivers.find_where(mind => mind.is_backing()) else panic("one is")
+  from = traffic.street.vehicles[loser].pose.along
+  var least = from
+  for now in 30..100 {
+    _ = traffic.advance(edit road, u32(now))
+    least = min(least, traffic.street.vehicles[loser].pose.along)
+    expect not traffic.street.vehicles[1 - loser].is_backing()
+  }
+
+  (behind, ahead) = (traffic.street.vehicles[loser].pose, traffic.street.vehicles[1 - loser].pose)
+  expect from - 50.0 < least < from and from < behind.along < ahead.along - 50.0
+}
+
+test "a driver who backs up to a cone stops, and throws it after three seconds" {
+  var traffic = in_a_standoff(), road = Pavement(), ticks_still = 0
+  loser = traffic.drivers.find_where(mind => mind.is_backing()) else panic("one is")
+  cone = traffic.street.vehicles[loser].pose.body.point(-25.0 - 11.5, 0.0)
+  traffic.put_cone(cone, none)
+  for now in 30..10 * 30 {
+    incidents = traffic.advance(edit road, u32(now))
+    own = traffic.street.vehicles[loser]
+    expect own.pose.body.gap_to(cone) >= 11.0
+    if own.last_body == own.pose.body { ticks_still += 1 }
+    if incidents.has(:threw_cone(cone)) { break }
+  }
+
+  expect ticks_still == 3 * 30 and traffic.street.cones.on_truck == 10
+  expect_to_empty(traffic, road, 10 * 30)
 }
 
 test "two restless drivers don't swap lanes through each other" {
@@ -395,10 +446,18 @@ test "wherever a car turns or changes lanes, it keeps clear of a vehicle in anot
 
 pub fn are_all_apart(traffic: Traffic) -> Bool {
   for i, own in traffic.street.vehicles {
-    if traffic.street.vehicles[..i].any(other => own.pose.body.overlaps(other.pose.body)) { return false }
+    if traffic.street.vehicles[..i].any(other => own.pose.body.overlaps(other.pose.body)) {
+      return false
+    }
   }
 
   true
+}
+
+pub fn count_gone(traffic: Traffic) -> Int { traffic.arrivals - traffic.drivers.size }
+
+pub fn with_just(take street: Street, take drivers: List<Driver>) -> Traffic {
+  Traffic { ..Traffic(0, 1), street, arrivals: drivers.size, drivers }
 }
 
 // Stops the arrivals and leaves the cones alone. Everyone has to drive off the map, keeping apart.
@@ -426,7 +485,7 @@ test "on a well marked road, vehicles keep apart and turn both ways" {
   for now in 0..120 * 30 {
     _ = traffic.advance(edit road, u32(now))
     for own in traffic.street.vehicles { turns.add(own.pose.route.turn) }
-    expect are_all_apart(traffic)
+    expect are_all_apart(traffic) and not traffic.drivers.any(mind => mind.is_backing())
   }
 
   expect turns.size == 3

@@ -13,6 +13,8 @@ pub table Kind | length: F64 | width: F64 | wheelbase: F64 | tire_width: TireWid
   bus     | 104.0 | 32.0 | 68.0 | 6 | 3.2
 }
 
+const backing_speed = 1.2
+
 // Where each wheel is, as how far it's ahead of the center and how far to the right.
 fn Kind.wheels(self) -> List<(F64, F64)> {
   (axle, side) = (@wheelbase / 2.0, @width / 2.0 - 2.0)
@@ -71,6 +73,21 @@ pub fn Pose.advanced(self, kind: Kind, steering: Steering, distance: F64) -> Pos
   Pose { route: @route, along, offset, body: body_behind(front, heading, kind) }
 }
 
+// Where backing up by this many moves takes it. `trail` has the places that it came by, oldest
+// first, and beyond those it goes in a straight line.
+pub fn Pose.backed(self, kind: Kind, trail: [Pose], steps: Size) -> Pose {
+  claim result.has_body_of(kind)
+
+  earlier = trail.get(max(trail.size - steps, 0)) else self
+  beyond = backing_speed * F64(max(steps - trail.size, 0))
+  (along, offset) = @route.locate(earlier.body.point(kind.wheelbase / 2.0 - beyond, 0.0))
+
+  // Short of the signal, a turn has to be chosen afresh.
+  route = if along < roads.signal_line { Route { arm: @route.arm } } else { @route }
+  body = body_behind(route.point(along, offset), earlier.body.heading, kind)
+  Pose { route, along, offset, body }
+}
+
 // `last_body` is where it was a tick ago.
 pub data Vehicle { id: Int, kind: Kind, pose: Pose, last_body: Body, tires: List<Tire> }
 
@@ -80,6 +97,8 @@ pub fn Vehicle.new(id: Int, kind: Kind, pose: Pose) -> Vehicle {
   tires = kind.wheel_spots(pose.body).map(spot => Tire(kind.tire_width, spot))
   Vehicle { id, kind, pose, last_body: pose.body, tires }
 }
+
+pub fn Vehicle.is_backing(self) -> Bool { @last_body.ahead(@pose.body.center) < 0.0 }
 
 // A move never takes the front axle away from its aim or past it, apart from rounding. From a pixel
 // off or more, at least a hundredth of the move is toward the aim.

@@ -19,3 +19,29 @@ test "on any route, the front axle goes as far as it's driven, and the heading's
     pose = next
   }
 }
+
+test "a vehicle backs through the places that it came by, and then in a straight line" (
+  kind: Kind,
+  turn: roads.Turn,
+  aim: u8,
+  moves: u8,
+) {
+  var trail = List<Pose>(), pose = Pose(kind, Route { arm: :north, turn }, -180.0, 50.0)
+  for _ in 0..moves % 100 {
+    trail.push(pose)
+    pose = pose.advanced(kind, Steering { aim: F64(6 + aim % 99) }, 3.0)
+  }
+
+  for steps in 1..=trail.size {
+    expect pose.backed(kind, trail, steps).body.stride_to(trail[trail.size - steps].body) < 1e-9
+  }
+
+  straight_back = Body { ..pose.body, center: pose.body.point(-12.0, 0.0) }
+  expect pose.backed(kind, [], 10).body.stride_to(straight_back) < 1e-9
+}
+
+test "a car that backs up over its stop line hasn't chosen a turn" {
+  pose = Pose(:car, Route { arm: :west, turn: :left }, -186.0, 25.0)
+  expect pose.backed(:car, [], 1).route.turn == :left
+  expect pose.backed(:car, [], 2).route.turn == :straight
+}
