@@ -1,5 +1,5 @@
-// These put cones on the middle of the road, where no vehicle can be in the way.
-import test_tabs { css }
+// Most of these put cones on the middle of the road, where no vehicle can be in the way.
+import test_tabs { BrowserTab, becomes_true, css }
 import ./play { open_game, shows_cone, text }
 
 with test_tabs
@@ -61,4 +61,33 @@ test "a drag that's interrupted, or joined by a second finger, moves nothing" {
   expect shows_cone(tab, 900.0, 360.0)
   play.click(tab, 1000.0, 360.0)
   expect text(tab, "#cone-count") == "8 on the truck, 2 on the road"
+}
+
+// The west arrow's chalk, on a phone.
+fn tap_the_arrow(tab: BrowserTab) { play.tap(tab, 290.0, 385.0) }
+
+test "on a phone, Place cones lets a tap put a cone on chalk" {
+  set_time_limit(3m)
+  tab = open_game()
+  tab.resize(390, 800)
+  for part in ["Place cones", css("#road")] {
+    box = tab.bounding_box(part)
+    expect 0.0 <= box.y and box.y + box.height <= 800.0 and 0.0 <= box.x < 390.0
+  }
+
+  // The cone is refused until the queue has gone.
+  tab.tap("Place cones")
+  expect becomes_true(30s, () => {
+    tap_the_arrow(tab)
+    text(tab, "#cone-count") == "9 on the truck, 1 on the road"
+  })
+
+  expect text(tab, ".painter small") == "Waiting for a job | Waiting for a job"
+  tap_the_arrow(tab)
+  expect text(tab, "#cone-count") == "10 on the truck, 0 on the road"
+
+  tab.tap("Place cones")
+  tap_the_arrow(tab)
+  expect tab.has_text(css(".painter"), "the west arrow")
+  expect text(tab, "#cone-count") == "10 on the truck, 0 on the road"
 }

@@ -36,6 +36,11 @@ pub fn click(tab: BrowserTab, x: F64, y: F64) {
   tab.pointer_up()
 }
 
+pub fn tap(tab: BrowserTab, x: F64, y: F64) {
+  tab.finger_down(css("#road"), x * scale(tab), y * scale(tab))
+  tab.finger_up()
+}
+
 // This waits for the next frame first.
 pub fn color(tab: BrowserTab, x: F64, y: F64) -> TestColor {
   wait(250ms)
