@@ -1,6 +1,8 @@
 // Most of these put cones on the middle of the road, where no vehicle can be in the way.
 import test_tabs { BrowserTab, becomes_true, css }
 import ./play { open_game, shows_cone, text }
+import ./rules/plan { Plan }
+import ./rules/roads { Arm }
 
 with test_tabs
 
@@ -90,4 +92,39 @@ test "on a phone, Place cones lets a tap put a cone on chalk" {
   tap_the_arrow(tab)
   expect tab.has_text(css(".painter"), "the west arrow")
   expect text(tab, "#cone-count") == "10 on the truck, 0 on the road"
+}
+
+type Input = mouse | finger | enter
+
+test "while placing cones, every marking takes one or says why not, and no order changes" {
+  set_time_limit(4m)
+  input = each(Input.all)
+  tab = open_game()
+  tab.click("Pause")
+  for (x, y) in [(60.0, 360.0), (100.0, 280.0)] { play.click(tab, x, y) }
+  orders = text(tab, ".painter small")
+  expect orders == "Off to the west bus stop | Off to the west center line"
+
+  tab.click("Place cones")
+  var placed = 0
+  for marking in Plan([Arm.west]).markings {
+    Vector { x, y } = marking.bounds.middle()
+    play.point(tab, x, y)
+    expect text(tab, "#hint") == "Placing cones. Click the road to set one out, even on chalk."
+    match input {
+      :mouse => play.click(tab, x, y)
+      :finger => play.tap(tab, x, y)
+      :enter => tab.press_in(css("#road"), "enter")
+    }
+
+    expect text(tab, ".painter small") == orders
+    if text(tab, "#cone-count") == "9 on the truck, 1 on the road" {
+      placed += 1
+      tab.click("Collect all")
+    } else {
+      expect tab.has_text(css(".toast"), "There's a vehicle in the way.")
+    }
+  }
+
+  expect placed >= 6
 }
