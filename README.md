@@ -16,12 +16,12 @@ The brief doesn't settle these. Each says what the game does today.
 - **Should one open lane always be enough?** A lane is 46 pixels wide and a bus wants 57 between cones, so a bus throws cones that stand on both of its lane's lines. Drivers could pass closer.
 - **Should a shift outlast a reload?** The browser asks first, but only the best scores and the sound setting are kept. Try again and Next discard an unsaved picture without asking.
 - **Should a fresh coat erase another color's tracks?** It all but hides them, yet they still count as stray, which costs a careless shift up to a point.
-- **Should a phone be able to put a cone on chalk?** A tap there sends a painter. A mouse can drag a cone there, and a keyboard has C, though it only points in steps of 12 pixels.
 
 ## How to play
 
 - **Click the road** to set out a cone. Drag a cone to move it, or click it to put it back.
 - **Click a chalk outline** to send the less busy painter, and again to call that off. Pick Rosa or Otis first to choose who goes, or to touch up a finished marking.
+- **Turn on Place cones,** under the road, to put cones on chalk. A click, a tap or Enter then never sends or calls off a painter. It stays on until you press it again, pick a painter or end the shift.
 - **Guard the paint for 14 seconds.** Leave a lane open, since a driver who's walled in honks and then throws a cone back on the truck. That takes 3 seconds, and moving the cones doesn't restart them. Short of the stop line they only count while the driver's signal is green, so a cone in front of a waiting car stands through the red.
 - **Call the drone** when you're done, or it comes when time runs out. Either way it waits for the paint to dry.
 
@@ -62,7 +62,7 @@ The brief's rules are kept in site/src/rules, which has no vars or views. The pr
 
 It's also proved that each vehicle has its own driver and an id that no other has, and that of two crossing roads, one always has a red light. So is the score's formula: more stray paint never raises it, and it's 100 just when coverage is full and nothing is stray. Measuring those two from the road is only tested.
 
-The painters, the clock, the controls and what the page draws are only tested. No test checks what the sounds are like. It's also only tested that drivers stop at a red light.
+It's proved that while Place cones is on, the pointer takes any spot on the road for a cone or a place for one, and no spot for a painter's job. The rest of the controls, the painters, the clock and what the page draws are only tested. No test checks what the sounds are like. It's also only tested that drivers stop at a red light.
 
 ## The code
 

@@ -85,5 +85,18 @@ view Site() {
   } else if game.current.stage() == :drying {
     <p class="banner">"The drone is waiting for the last paint to dry."</p>
   }
-  <p id="hint" role="status">{hand.hint}</p>
+  <div class="under-road">
+    if game.is_on_shift { <ConeToggle/> }
+    <p id="hint" role="status">{hand.hint}</p>
+  </div>
+}
+
+view ConeToggle() {
+  live is_on = hand.tool == :cones
+
+  <button id="place-cones" aria-label="Place cones" aria-pressed={@is_on} on.click={hand.choose(:cones)}>
+    <Icon name={icons.traffic_cone}/>
+    "Place cones"
+    <small>if @is_on { "On" } else { "Off" }</small>
+  </button>
 }

@@ -1,9 +1,8 @@
 // The player's pointer: where it is, what it holds, and what happens when it lets go.
 import ./game
 import ./rules/grid
-import ./rules/painter { Name }
 import ./rules/roads
-import ./rules/target { Target }
+import ./rules/target { Target, Tool }
 import ./rules/vector { Vector }
 
 // A press that moves less than this is a click.
@@ -15,19 +14,20 @@ pub data Grip { from: Vector, held: Target, pointer_id: Int, is_dragged: Bool = 
 
 pub var spot: Vector? = none
 pub var grip: Grip? = none
-
-// The painter who's been picked for the next job.
-pub var chosen: Name? = none
+pub var tool = Tool.usual
 
 pub live pointed_at = if game.is_on_shift and @spot is some(spot) {
-  target.at(spot, game.current, @chosen)
+  target.at(spot, game.current, @tool)
 } else {
   Target.nothing
 }
 
-// Picking the same painter again lets them go.
-pub fn choose(name: Name) {
-  @chosen = if @chosen == name { none } else { name }
+// Picking the same tool again lets it go.
+pub fn choose(picked: Tool) {
+  @tool = if @tool == picked { :usual } else { picked }
+
+  // A press that began on chalk would still send a painter as it ended.
+  if @tool == :cones { @grip = none }
 }
 
 pub fn press(at: Vector, pointer_id: Int) {
@@ -56,7 +56,7 @@ pub fn release(at: Vector, pointer_id: Int) {
 task let_go_between_shifts {
   restart on game.is_on_shift
 
-  (@grip, @chosen) = (none, none)
+  (@grip, @tool) = (none, :usual)
 }
 
 pub fn withdraw() { (@spot, @grip) = (none, none) }
@@ -76,7 +76,7 @@ fn click(clicked: Target, at: Vector) {
     :cone(cone) => game.put_back_cone(cone)
     :job(marking, name) => {
       game.send(name, marking)
-      @chosen = none
+      @tool = :usual
     }
     :order(marking) => game.call_off(marking)
     :road => game.put_cone(at, none)
@@ -108,11 +108,15 @@ fn advice() -> Text? {
     return "The blue chalk outlines show what the work order calls for."
   }
 
+  if @tool == :cones {
+    return "Placing cones. Click the road to set one out, even on chalk."
+  }
+
   if game.current.stage() == :drying {
     return "Tools down. Keep guarding until the last paint is dry."
   }
 
-  if @chosen is some(name) {
+  if @tool is :painter(name) {
     return "Click any marking for {name.label} to paint, even one that only needs touching up."
   }
 

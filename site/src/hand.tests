@@ -1,5 +1,5 @@
 // Most of these put cones on the middle of the road, where no vehicle can be in the way.
-import test_tabs { BrowserTab, becomes_true, css }
+import test_tabs { BrowserTab, css }
 import ./play { open_game, shows_cone, text }
 import ./rules/plan { Plan }
 import ./rules/roads { Arm }
@@ -77,13 +77,11 @@ test "on a phone, Place cones lets a tap put a cone on chalk" {
     expect 0.0 <= box.y and box.y + box.height <= 800.0 and 0.0 <= box.x < 390.0
   }
 
-  // The cone is refused until the queue has gone.
+  // No vehicle is on the arrow as this shift starts.
+  tab.tap("Pause")
   tab.tap("Place cones")
-  expect becomes_true(30s, () => {
-    tap_the_arrow(tab)
-    text(tab, "#cone-count") == "9 on the truck, 1 on the road"
-  })
-
+  tap_the_arrow(tab)
+  expect text(tab, "#cone-count") == "9 on the truck, 1 on the road"
   expect text(tab, ".painter small") == "Waiting for a job | Waiting for a job"
   tap_the_arrow(tab)
   expect text(tab, "#cone-count") == "10 on the truck, 0 on the road"
@@ -127,4 +125,21 @@ test "while placing cones, every marking takes one or says why not, and no order
   }
 
   expect placed >= 6
+}
+
+test "while placing cones, drags are as usual, and a press that began before sends nobody" {
+  set_time_limit(2m)
+  tab = open_game()
+  play.grab(tab, 60.0, 360.0)
+  tab.press_in("Place cones", "space")
+  tab.pointer_up()
+  expect tab.attribute("Place cones", "aria-pressed") == "true"
+  expect text(tab, ".painter small") == "Waiting for a job | Waiting for a job"
+
+  play.grab(tab, 250.0, 560.0)
+  play.drop(tab, 1000.0, 360.0)
+  play.grab(tab, 1000.0, 360.0)
+  play.drop(tab, 940.0, 360.0)
+  expect shows_cone(tab, 940.0, 360.0) and not shows_cone(tab, 1000.0, 360.0)
+  expect tab.attribute("Place cones", "aria-pressed") == "true"
 }

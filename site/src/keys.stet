@@ -37,7 +37,7 @@ pub fn press(event: KeyEvent) {
       Window.scroll_into_view("pointer")
     }
     :cone => if hand.spot is some(spot) { game.put_cone(spot, none) }
-    :choose(name) => hand.choose(name)
+    :choose(name) => hand.choose(:painter(name))
     :collect => game.collect_cones()
     :pause => game.toggle_pause()
   }
@@ -50,6 +50,10 @@ pub view Help(on.close) {
     <p>
       "Drivers only just miss a cone, and cyclists slip through small gaps. "
       "Paint the lines first, since drivers keep to lanes that they can see, and use the red lights."
+    </p>
+    <p>
+      "To put a cone on chalk, turn on "<strong>"Place cones"</strong>
+      ", under the road. Until you turn it off or pick a painter, no click sends one."
     </p>
     <p>"On a keyboard, Enter clicks wherever you're pointing."</p>
     <shortcuts.Sheet commands={@commands}/>

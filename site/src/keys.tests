@@ -23,6 +23,7 @@ test "the help stops the clock, and leaves the game paused only if it was" {
   set_time_limit(2m)
   tab = open_game()
   tab.click("Help")
+  expect tab.has_text(css("dialog"), "turn on Place cones")
   wait(3s)
   tab.press("p")
   tab.click("Back to work")

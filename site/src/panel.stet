@@ -58,9 +58,9 @@ view PainterCard(name: Name) {
   <button
     class="plain painter"
     aria-label={name.label}
-    aria-pressed={hand.chosen == name}
+    aria-pressed={hand.tool == :painter(name)}
     style.color={people.color_of(name)}
-    on.click={hand.choose(name)}
+    on.click={hand.choose(:painter(name))}
   >
     <Icon name={icons.hard_hat}/>
     <strong>{name.label}</strong>

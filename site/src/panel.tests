@@ -36,3 +36,32 @@ test "jobs go to the less busy painter unless one is picked, and a second click 
   play.click(tab, 60.0, 360.0)
   expect text(tab, ".painter small") == "Off to the west bus stop | Off to the west arrow"
 }
+
+test "Place cones leaves an order standing, and lasts until a painter is picked or the shift ends" {
+  set_time_limit(3m)
+  tab = open_game()
+
+  // No vehicle is on the arrow as this shift starts.
+  tab.click("Pause")
+  play.click(tab, 290.0, 385.0)
+  orders = text(tab, ".painter small")
+  expect orders.contains("Off to the west arrow")
+  tab.click("Place cones")
+  expect text(tab, "#place-cones[aria-pressed=true] small") == "On"
+  play.click(tab, 290.0, 385.0)
+  expect text(tab, "#cone-count") == "9 on the truck, 1 on the road"
+  expect text(tab, ".painter small") == orders
+
+  tab.click("Otis")
+  expect text(tab, "#place-cones[aria-pressed=false] small") == "Off"
+  expect tab.attribute("Otis", "aria-pressed") == "true"
+  tab.click("Place cones")
+  expect tab.attribute("Otis", "aria-pressed") == "false"
+  expect tab.attribute("Place cones", "aria-pressed") == "true"
+
+  play.finish(tab)
+  wait(1s)
+  tab.click("Try again")
+  tab.click("Start the shift")
+  expect tab.attribute("Place cones", "aria-pressed") == "false"
+}

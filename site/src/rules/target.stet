@@ -20,20 +20,26 @@ pub type Target =
   | road
   | nothing
 
-// `chosen` is the painter that the player has picked for the next job, if any.
-pub fn at(spot: Vector, current: Shift, chosen: Name?) -> Target {
+// What the player has picked for their clicks: nothing, a painter for the next job, or cones.
+pub type Tool = usual | painter(Name) | cones
+
+pub fn at(spot: Vector, current: Shift, tool: Tool) -> Target {
+  // While cones are being placed, all of the road is for them, and nowhere is a painter's.
+  claim if tool == :cones { result is not (:job(_, _) | :order(_)) }
+  claim if tool == :cones and roads.is_on_road(spot) { result is :road | :cone(_) }
+
   cones = current.traffic.street.cones
   if cones.nearest(spot, cone_reach) is some(index) { return :cone(cones.on_road[index]) }
-  if work_at(spot, current, chosen) is some(work) { return work }
+  if work_at(spot, current, tool) is some(work) { return work }
   if roads.is_on_road(spot) { return :road }
   if truck.gap_to(spot) <= 0.0 { :truck } else { :nothing }
 }
 
 // A finished marking is just road to stand a cone on, unless a painter is picked to touch it up.
-fn work_at(spot: Vector, current: Shift, chosen: Name?) -> Target? {
-  if current.stage() != :working { return none }
+fn work_at(spot: Vector, current: Shift, tool: Tool) -> Target? {
+  if tool == :cones or current.stage() != :working { return none }
   marking = try current.marking_near(spot, marking_reach)
-  if chosen is some(name) { return :job(marking, name) }
+  if tool is :painter(name) { return :job(marking, name) }
   match current.status(marking) {
     :unpainted | :wet_in_part(_) => :job(marking, current.crew.best_for(spot))
     :ordered(_) => :order(marking)

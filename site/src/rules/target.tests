@@ -2,14 +2,14 @@ const on_center_line = Vector(60.0, 360.0)
 
 test "a finished marking takes a cone, unless a painter is picked to touch it up" {
   var current = Shift(:sunday, 1)
-  expect at(on_center_line, current, none) == :job(0, :otis)
+  expect at(on_center_line, current, :usual) == :job(0, :otis)
   current.send(:otis, 0)
-  expect at(on_center_line, current, none) == :order(0)
+  expect at(on_center_line, current, :usual) == :order(0)
   while not current.crew.orders.is_empty() { _ = current.advance() }
-  expect at(on_center_line, current, none) == :road
-  expect at(on_center_line, current, :rosa) == :job(0, :rosa)
+  expect at(on_center_line, current, :usual) == :road
+  expect at(on_center_line, current, :painter(:rosa)) == :job(0, :rosa)
   current.knock_off()
-  expect at(on_center_line, current, :rosa) == :road
+  expect at(on_center_line, current, :painter(:rosa)) == :road
 }
 
 test "a half-painted marking is a job again as soon as it's called off" {
@@ -17,5 +17,5 @@ test "a half-painted marking is a job again as soon as it's called off" {
   current.send(:otis, 0)
   while not current.crew.has_wet_paint(current.now) { _ = current.advance() }
   current.call_off(0)
-  expect at(on_center_line, current, none) == :job(0, :otis)
+  expect at(on_center_line, current, :usual) == :job(0, :otis)
 }
