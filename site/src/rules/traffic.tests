@@ -294,6 +294,12 @@ test "cones in front of a waiting car stand through the red" {
   expect throw.incident is :threw_cone(_) and throw.tick + 1 == 31 * 30
 }
 
+test "a driver who has room creeps round a cone on green, and leaves it standing" {
+  var traffic = waiting_at_red([Vector(390.0, 431.0)]), road = plan.road_before_work([])
+  for now in 19 * 30..40 * 30 { expect traffic.advance(edit road, u32(now)).is_empty() }
+  expect traffic.drivers.is_empty() and traffic.street.cones.on_road == [Vector(390.0, 431.0)]
+}
+
 test "a driver who's walled in beyond the intersection throws a cone whatever the light" {
   [honk, throw] = outbursts(waiting_at_red(wall_at(700.0))) else panic("it's walled in")
   expect honk.incident == :honked(:car) and honk.ticks_still == 30
