@@ -4,6 +4,7 @@ import ./helm
 import ./plan { Marking }
 import ./roads
 import ./score
+import ./vehicle { Steering, Vehicle }
 
 fn play_out(edit shift: Shift) {
   while shift.stage() != :over { _ = shift.advance() }
@@ -35,11 +36,26 @@ fn guard_posts(marking: Marking) -> List<Vector> {
   }
 }
 
-// Cones off a marking, paints it, and waits until it's dry.
+// Whether a vehicle is within 12 pixels of a post, or will be within its next 140, turns included.
+fn is_heading_for(own: Vehicle, post: Vector) -> Bool {
+  var pose = own.pose
+  for _ in 0..=14 {
+    if pose.body.gap_to(post) < 12.0 { return true }
+    pose = pose.advanced(own.kind, Steering { aim: pose.offset }, 10.0)
+  }
+
+  false
+}
+
+// Cones off a marking once nobody's about to drive there, paints it, and waits until it's dry.
 fn paint_carefully(edit shift: Shift, markings: [Int]) {
   for marking in markings {
-    for post in guard_posts(shift.plan.markings[marking]) {
-      while shift.traffic.street.refusal(post, none) == :under_a_vehicle { _ = shift.advance() }
+    posts = guard_posts(shift.plan.markings[marking])
+    while shift.traffic.street.vehicles.any(own => posts.any(post => is_heading_for(own, post))) {
+      _ = shift.advance()
+    }
+
+    for post in posts {
       shift.put_cone(post, none) catch :on_a_cone {}
     }
 
@@ -63,20 +79,18 @@ fn play_carefully(seed: Int) -> Shift {
 
 fn resemblance(shift: Shift) -> Int { score.survey(shift.road, shift.plan).resemblance }
 
-test "guarding the paint pays, and careless tracks mislead drivers" {
+test "guarding the paint pays" {
   set_time_limit(3m)
-  var scores = List<Int>()
-  for seed in 1..=5 {
-    (careful, careless) = (play_carefully(seed), play_carelessly(:sunday, seed))
-    expect careful.stage() == :working
-    expect careful.painted_count() == 12 and careless.painted_count() == 12
-    expect resemblance(careless) < 65 <= resemblance(careful)
-    expect careless.smeared.size > 0 and careless.misled.size > 0
-    scores.push(resemblance(careful))
-  }
+  careful = play_carefully(each(1..=20))
+  expect careful.stage() == :working and careful.painted_count() == 12
+  expect resemblance(careful) >= 90
+}
 
-  // This player never replaces a cone that's thrown, so any one shift may be unlucky.
-  expect scores.sum() >= 90 * scores.size
+test "careless work fails, and its tracks mislead drivers" {
+  set_time_limit(3m)
+  careless = play_carelessly(:sunday, each(1..=5))
+  expect careless.painted_count() == 12 and resemblance(careless) < 65
+  expect careless.smeared.size > 0 and careless.misled.size > 0
 }
 
 test "if nothing is painted, the traffic leaves the road as it was and nobody is misled" {
