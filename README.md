@@ -9,14 +9,6 @@ It's written in Stet, whose pages are experimental. It has only been tried in Ch
     stet test           # needs Chromium
     stet release        # writes the site to site/dist
 
-## Questions for the owner
-
-The brief doesn't settle these. Each says what the game does today.
-
-- **Should one open lane always be enough?** A lane is 46 pixels wide and a bus wants 57 between cones, so a bus throws cones that stand on both of its lane's lines. Drivers could pass closer.
-- **Should a shift outlast a reload?** The browser asks first, but only the best scores and the sound setting are kept. Try again and Next discard an unsaved picture without asking.
-- **Should a fresh coat erase another color's tracks?** It all but hides them, yet they still count as stray, which costs a careless shift up to a point.
-
 ## How to play
 
 - **Click the road** to set out a cone. Drag a cone to move it, or click it to put it back.
@@ -28,6 +20,12 @@ The brief doesn't settle these. Each says what the game does today.
 You can move cones and give orders while paused. Help lists the keys. On a phone, a swipe scrolls the road, so cones are moved by tapping.
 
 The score is how much of the plan is covered, with each marking counting the same, scaled down by the paint that's anywhere else.
+
+A few things may surprise you:
+- Drivers keep the room that they give a cone, so cones on both of a lane's lines close it, to cars as well as buses. A lane is 46 pixels wide, and between cones a car wants 51 and a bus 57.
+- Traffic doesn't stop for painters. They dodge it, and one who's caught between two vehicles may be under one for a moment.
+- A fresh coat doesn't erase another color's tracks. It all but hides them, yet they still count as stray.
+- A shift doesn't outlast a reload. The browser asks first, but only the best scores and the sound setting are kept. Try again and Next don't ask before they discard an unsaved picture.
 
 ## Its rules
 
@@ -49,7 +47,7 @@ The brief's rules are kept in site/src/rules, which has no vars or views. The pr
 **Drivers never drive through a cone** (street.stet, traffic.stet). This is checked on every move, forward or backward, and a move that fails the check doesn't happen.
 - Proved: whatever the drivers and the player try, every vehicle's rectangle has its full length and width, and stays at least 11 pixels from the middle of every cone. None of its corners goes more than 8 pixels in a move. Any move that passes this check and the next is made.
 - Proved: traffic only takes a cone off the road by a throw that's reported to the page. Each tick that a driver is held up by a cone is counted, unless they're short of their stop line on red or amber, which holds the count. They throw the one that they're waiting for just when that count reaches 3 seconds. No driver who's short of their stop line honks or throws unless their signal is green.
-- Only tested: that the 11 pixels are true ones, since they're measured by a heading that's taken to have a length of 1. Also where a vehicle is when it has passed its stop line, that only a throw resets a driver's count, that vehicles are clear of cones in the frames between moves too, and that drivers find a way round.
+- Only tested: that the 11 pixels are true ones, since they're measured by a heading that's taken to have a length of 1. Also where a vehicle is when it has passed its stop line, that only a throw resets a driver's count, that vehicles are clear of cones in the frames between moves too, and that a driver who has room creeps round a cone and leaves it standing.
 
 **No vehicle overlaps another** (street.stet, standoff.stet). This too is checked on every move and every arrival. When drivers are all waiting for each other, the one with the least way to go backs up the way that they came, or else in a straight line, and lets the other go first. A cone behind them counts as one in front does.
 - Proved: whatever the drivers and the player try, no two vehicles' rectangles overlap after any move.
@@ -60,7 +58,7 @@ The brief's rules are kept in site/src/rules, which has no vars or views. The pr
 - Proved: they add up to the supply, and the truck never has fewer than none.
 - Only tested: that the supply is ten, and that the page shows them all.
 
-It's also proved that each vehicle has its own driver and an id that no other has, and that of two crossing roads, one always has a red light. So is the score's formula: more stray paint never raises it, and it's 100 just when coverage is full and nothing is stray. Measuring those two from the road is only tested.
+It's also proved that each vehicle has its own driver and an id that no other has, and that of two crossing roads, one always has a red light. So is the score's formula: more stray paint never raises it, and it's 100 just when coverage is full and nothing is stray. Measuring those two from the road is only tested, and so is that a careful player scores 90 or more, on twenty Sunday mornings.
 
 It's proved that while Place cones is on, the pointer takes any spot on the road for a cone or a place for one, and no spot for a painter's job. The rest of the controls, the painters, the clock and what the page draws are only tested. No test checks what the sounds are like. It's also only tested that drivers stop at a red light.
 

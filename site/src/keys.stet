@@ -49,6 +49,7 @@ pub view Help(on.close) {
     <Steps/>
     <p>
       "Drivers only just miss a cone, and cyclists slip through small gaps. "
+      "But cones on both of a lane's lines close it, to cars as well as buses. "
       "Paint the lines first, since drivers keep to lanes that they can see, and use the red lights."
     </p>
     <p>

@@ -70,3 +70,9 @@ test "a driver who's walled in keeps to their lane" {
   expect course.steering.aim == 25.25
   expect lookout.cone_ahead(car_at(25.0), course.steering, around) is not none
 }
+
+test "cones on both of a lane's lines close it to cars and buses, but not to cyclists" {
+  kind = each(Kind.all)
+  cone = lookout.cone_ahead(vehicle_at(kind, 25.0), Steering { aim: 25.0 }, coned_at([2.0, 48.0]))
+  expect (cone is none) == (kind == :bicycle)
+}
