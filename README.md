@@ -21,7 +21,7 @@ You can move cones and give orders while paused. Help lists the keys. On a phone
 
 The score is how much of the plan is covered, with each marking counting the same, scaled down by the paint that's anywhere else.
 
-A few things may surprise you:
+Some other rules and limits:
 - Drivers keep the room that they give a cone, so cones on both of a lane's lines close it, to cars as well as buses. A lane is 46 pixels wide, and between cones a car wants 51 and a bus 57.
 - Traffic doesn't stop for painters. They dodge it, and one who's caught between two vehicles may be under one for a moment.
 - A fresh coat doesn't erase another color's tracks. It all but hides them, yet they still count as stray.
@@ -49,7 +49,7 @@ The brief's rules are kept in site/src/rules, which has no vars or views. The pr
 - Proved: traffic only takes a cone off the road by a throw that's reported to the page. Each tick that a driver is held up by a cone is counted, unless they're short of their stop line on red or amber, which holds the count. They throw the one that they're waiting for just when that count reaches 3 seconds. No driver who's short of their stop line honks or throws unless their signal is green.
 - Only tested: that the 11 pixels are true ones, since they're measured by a heading that's taken to have a length of 1. Also where a vehicle is when it has passed its stop line, that only a throw resets a driver's count, that vehicles are clear of cones in the frames between moves too, and that a driver who has room creeps round a cone and leaves it standing.
 
-**No vehicle overlaps another** (street.stet, standoff.stet). This too is checked on every move and every arrival. When drivers are all waiting for each other, the one with the least way to go backs up the way that they came, or else in a straight line, and lets the other go first. A cone behind them counts as one in front does.
+**No vehicle overlaps another** (street.stet, standoff.stet). This too is checked on every move and every arrival. When drivers are all waiting for each other, one of them, usually whoever has least far to go, backs up the way that they came, or else in a straight line, and lets the other go first. A cone behind them counts as one in front does.
 - Proved: whatever the drivers and the player try, no two vehicles' rectangles overlap after any move.
 - Only tested: that the formula for an overlap is right, who backs up, when and where to, and that traffic still flows. So is it that nobody vanishes in view, and that nobody is stuck for good, wherever cones are left.
 - Not checked: the frames that are drawn between ticks, in which two rectangles can graze.

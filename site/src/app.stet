@@ -94,9 +94,16 @@ view Site() {
 view ConeToggle() {
   live is_on = hand.tool == :cones
 
-  <button id="place-cones" aria-label="Place cones" aria-pressed={@is_on} on.click={hand.choose(:cones)}>
+  <button
+    id="place-cones"
+    aria-label="Place cones"
+    aria-pressed={@is_on}
+    on.click={hand.choose(:cones)}
+  >
     <Icon name={icons.traffic_cone}/>
     "Place cones"
-    <small>if @is_on { "On" } else { "Off" }</small>
+    <small>
+      if @is_on { "On" } else { "Off" }
+    </small>
   </button>
 }
