@@ -13,8 +13,10 @@ It's written in Stet, whose pages are experimental. It has only been tried in Ch
 
 - **Click the road** to set out a cone. Drag a cone to move it, or click it to put it back.
 - **Click a chalk outline** to send the less busy painter, and again to call that off. Pick Rosa or Otis first to choose who goes, or to touch up a finished marking.
-- **Turn on Place cones,** under the road, to put cones on chalk. A click, a tap or Enter then never sends or calls off a painter. It stays on until you press it again, pick a painter or end the shift.
+- **Turn on Place cones,** under the road, to put cones on chalk. A click, a tap or Enter then never sends or calls off a painter. It stays on until you press it again, pick a painter, turn on Scrub or end the shift.
 - **Guard the paint for 14 seconds.** Leave a lane open, since a driver who's walled in honks and then throws a cone back on the truck. That takes 3 seconds, and moving the cones doesn't restart them. Short of the stop line they only count while the driver's signal is green, so a cone in front of a waiting car stands through the red.
+- **Turn on Scrub,** beside Place cones or with S, to have tracks scrubbed away. Each 60-pixel square with stray paint is outlined, and shows the points that scrubbing it alone would add. A click, a tap or Enter orders a square or calls it off, and never sets out a cone or orders paint. Squares join the markings in a painter's queue, and take about 4 seconds each.
+- **Mind the water.** A shift has 12 loads. Ordering a square sets one aside, and it's used once the scrubbing starts. It comes back if the square is called off, or the shift ends, before then.
 - **Call the drone** when you're done, or it comes when time runs out. Either way it waits for the paint to dry.
 
 You can move cones and give orders while paused. Help lists the keys. On a phone, a swipe scrolls the road, so cones are moved by tapping.
@@ -24,7 +26,11 @@ The score is how much of the plan is covered, with each marking counting the sam
 Some other rules and limits:
 - Drivers keep the room that they give a cone, so cones on both of a lane's lines close it, to cars as well as buses. A lane is 46 pixels wide, and between cones a car wants 51 and a bus 57.
 - Traffic doesn't stop for painters. They dodge it, and one who's caught between two vehicles may be under one for a moment.
-- A fresh coat doesn't erase another color's tracks. It all but hides them, yet they still count as stray.
+- A fresh coat doesn't erase another color's tracks. It all but hides them, yet they still count as stray, and can be scrubbed from under it.
+- Stray paint is a color where the plan doesn't have that color. So a white track on a white marking's chalk isn't stray, and scrubbing leaves it.
+- A painter waits for any part of a square that's under a vehicle. A track that's printed behind them stays, and a square that's ordered again is started afresh, for another load.
+- A pick lasts for one job, whether that's a marking or a square. A click on an ordered square calls it off even if a painter is picked.
+- The first time in a shift that 5 points are lost to tracks, the line under the road suggests Scrub for 10 seconds, unless it's on already or the painters have stopped.
 - A shift doesn't outlast a reload. The browser asks first, but only the best scores and the sound setting are kept. Try again and Next don't ask before they discard an unsaved picture.
 
 ## Its rules
@@ -57,6 +63,10 @@ The brief's rules are kept in site/src/rules, which has no vars or views. The pr
 **Cones on the road and on the truck always add up to the same number** (cones.stet).
 - Proved: they add up to the supply, and the truck never has fewer than none.
 - Only tested: that the supply is ten, and that the page shows them all.
+
+**Scrubbing takes away only stray paint, and only in the ordered square.** It never harms a marking, and never lowers the score.
+
+**Loads left, set aside and used always add up to 12,** and no paint is scrubbed without a load used for it.
 
 It's also proved that each vehicle has its own driver and an id that no other has, and that of two crossing roads, one always has a red light. So is the score's formula: more stray paint never raises it, and it's 100 just when coverage is full and nothing is stray. Measuring those two from the road is only tested, and so is that a careful player scores 90 or more, on twenty Sunday mornings.
 
