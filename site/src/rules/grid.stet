@@ -11,6 +11,9 @@ const tiles_across = width / tile_side
 pub type CellIndex = Int where 0 <= it < tile_area
 pub data Cell { tile: Int, index: CellIndex }
 
+pub fn Cell.x(self) -> Int { @tile % tiles_across * tile_side + @index % tile_side }
+pub fn Cell.y(self) -> Int { @tile / tiles_across * tile_side + @index / tile_side }
+
 // This is none for a point that's off the map.
 pub fn cell_at(point: Vector) -> Cell? {
   if not is_on_map(point) { return none }

@@ -66,6 +66,11 @@ pub fn Plan.new(repaved: [Arm]) -> Plan {
   Plan { markings, finished }
 }
 
+// Paint is stray where the plan doesn't have its color.
+pub fn Plan.is_stray(self, pigment: Int, cell: grid.Cell) -> Bool {
+  @finished.layers[pigment].depth(cell) == 0
+}
+
 // The arms that were repaved are bare, and the others have their old markings.
 pub fn road_before_work(repaved: [Arm]) -> Pavement {
   var road = Pavement()

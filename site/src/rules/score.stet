@@ -2,6 +2,7 @@
 import ./grid { Cell }
 import ./pavement { Pavement, opacity }
 import ./plan { Marking, Plan }
+import ./squares { Square }
 
 pub type Percent = Int where 0 <= it <= 100
 
@@ -26,11 +27,29 @@ pub proof fn stray_paint_never_helps(coverage: Percent, planned: u32, less: u32,
     <= score_for(coverage, planned, less).resemblance
 }
 
-// Each marking counts the same, so that an arrow matters as much as a long line.
 pub fn survey(road: Pavement, wanted: Plan) -> Score {
-  coverage = wanted.markings.sum(marking => coverage_of(marking, road)) / wanted.markings.size
-  planned = 100 * wanted.markings.sum(marking => marking.points.size)
-  score_for(coverage, u32(planned), u32(stray_paint(road, wanted.finished)))
+  score_for(coverage(road, wanted), u32(planned_paint(wanted)), u32(stray_paint(road, wanted)))
+}
+
+// For each square that has stray paint, the points that scrubbing it alone would add to the score,
+// before that's rounded.
+pub fn gains(road: Pavement, wanted: Plan) -> Map<Square, F64> {
+  (covered, planned) = (F64(coverage(road, wanted)), F64(planned_paint(wanted)))
+  by_square = stray_by_square(road, wanted)
+  weighed = planned + 2.0 * F64(by_square.values().sum())
+  var points = Map<Square, F64>()
+  for square, stray in by_square {
+    points[square] = covered * planned / (weighed - 2.0 * F64(stray)) - covered * planned / weighed
+  }
+
+  points
+}
+
+fn planned_paint(wanted: Plan) -> Int { 100 * wanted.markings.sum(marking => marking.points.size) }
+
+// Each marking counts the same, so that an arrow matters as much as a long line.
+fn coverage(road: Pavement, wanted: Plan) -> Int {
+  wanted.markings.sum(marking => coverage_of(marking, road)) / wanted.markings.size
 }
 
 fn coverage_of(marking: Marking, road: Pavement) -> Int {
@@ -39,20 +58,36 @@ fn coverage_of(marking: Marking, road: Pavement) -> Int {
     / marking.points.size
 }
 
-// Adds up the opacity of all the paint that's where the plan doesn't have its color.
-fn stray_paint(road: Pavement, finished: Pavement) -> Int {
+// Adds up the opacity of all the stray paint.
+fn stray_paint(road: Pavement, wanted: Plan) -> Int {
   var total = 0
   for pigment, layer in road.layers {
     for tile, paint in layer.tiles {
       for index, depth in paint.depths {
-        if depth > 0 and finished.layers[pigment].depth(Cell { tile, index }) == 0 {
-          total += opacity(depth)
-        }
+        if depth > 0 and wanted.is_stray(pigment, Cell { tile, index }) { total += opacity(depth) }
       }
     }
   }
 
   total
+}
+
+// The same for each square that has any. That's slower, so a survey does without it.
+fn stray_by_square(road: Pavement, wanted: Plan) -> Map<Square, Int> {
+  var totals = Map<Square, Int>()
+  for pigment, layer in road.layers {
+    for tile, paint in layer.tiles {
+      for index, depth in paint.depths {
+        if depth == 0 { continue }
+        cell = Cell { tile, index }
+        if wanted.is_stray(pigment, cell) {
+          totals.get_or_insert(Square.around(cell), 0) += opacity(depth)
+        }
+      }
+    }
+  }
+
+  totals
 }
 
 pub table Grade | letter: Str | remark: Str {

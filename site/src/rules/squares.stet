@@ -1,0 +1,20 @@
+// The map is divided into squares, from its top left, and tracks are scrubbed a square at a time.
+import ./grid { Cell }
+import ./stencil { Bounds }
+import ./vector { Vector }
+
+pub const side = 60
+
+// A square is named by its top left corner.
+pub data Square { x: Int, y: Int }
+
+// This is none for a point that's off the map.
+pub fn Square.at(point: Vector) -> Square? { Square.around(try grid.cell_at(point)) }
+
+pub fn Square.around(cell: Cell) -> Square {
+  Square { x: cell.x() / side * side, y: cell.y() / side * side }
+}
+
+pub fn Square.bounds(self) -> Bounds {
+  Bounds { low: Vector(F64(@x), F64(@y)), high: Vector(F64(@x + side), F64(@y + side)) }
+}
