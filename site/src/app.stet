@@ -12,13 +12,14 @@ import ./report { Prints, Report }
 import ./rules/crew
 import ./rules/pavement { Layer }
 import ./rules/plan
+import ./rules/scrubbing
 import ./rules/tire
 import ./sound
 import ./stage { Stage }
 
 // Nothing on the page puts paint on a road but a painter, a tire, or laying out a new shift. Only a
-// painter's is wet.
-claim never uses Layer.set_depth except [crew.work, tire.Film.press, plan.lay_dry]
+// painter's is wet. Scrubbing only takes paint away.
+claim never uses Layer.set_depth except [crew.work, tire.Film.press, plan.lay_dry, scrubbing.wipe]
 claim never uses Layer.coat except [crew.work]
 
 task protect_work {

@@ -74,7 +74,7 @@ fn describe(activity: Activity, queue: [Int]) -> Text {
   match activity {
     :spraying => "Painting the {marking}{rest}"
     :giving_way => "Held up by traffic{rest}"
-    :walking | :resting => "Off to the {marking}{rest}"
+    :walking | :resting | :scrubbing => "Off to the {marking}{rest}"
   }
 }
 

@@ -19,6 +19,12 @@ pub fn cell_at(point: Vector) -> Cell? {
   if not is_on_map(point) { return none }
   x = point.x.floor().to_int_clamped(0, width - 1)
   y = point.y.floor().to_int_clamped(0, height - 1)
+  cell_at_pixel(x, y)
+}
+
+pub fn cell_at_pixel(x: Int, y: Int) -> Cell {
+  require 0 <= x < width, 0 <= y < height
+
   Cell {
     tile: y / tile_side * tiles_across + x / tile_side,
     index: y % tile_side * tile_side + x % tile_side,

@@ -1,4 +1,5 @@
-// A painter walks to a marking and sprays it. Traffic doesn't stop for painters, so they dodge it.
+// A painter walks to a marking and sprays it, or to a square and scrubs it. Traffic doesn't stop
+// for painters, so they dodge it.
 import ./body { Body }
 import ./roads
 import ./vector { Vector }
@@ -16,7 +17,7 @@ pub table Name | label: Str | from_curb: F64 {
   otis         | "Otis"     | 27.0
 }
 
-pub type Activity = resting | walking | spraying | giving_way
+pub type Activity = resting | walking | spraying | scrubbing | giving_way
 
 pub data Painter {
   name: Name,

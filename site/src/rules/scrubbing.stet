@@ -1,0 +1,57 @@
+// A square is scrubbed in short strokes, one to a tick. They go across it and back in rows, so the
+// painter can walk along with them.
+import ./grid { Cell }
+import ./painter { Painter }
+import ./pavement { Pavement, pigment_count }
+import ./plan { Plan }
+import ./squares { Square }
+import ./vector { Vector }
+import ./vehicle { Vehicle }
+
+const stroke_width = 2
+const stroke_height = 15
+const strokes_a_row = squares.side / stroke_width
+pub const stroke_count = strokes_a_row * (squares.side / stroke_height)
+
+pub type Stroke = Int where 0 <= it < stroke_count
+
+fn cells_in(square: Square, stroke: Stroke) -> List<Cell> {
+  (row, step) = (stroke / strokes_a_row, stroke % strokes_a_row)
+  column = if row % 2 == 0 { step } else { strokes_a_row - 1 - step }
+  (x, y) = (square.x + column * stroke_width, square.y + row * stroke_height)
+  List.filled_by(stroke_width * stroke_height, i => {
+    grid.cell_at_pixel(x + i % stroke_width, y + i / stroke_width)
+  })
+}
+
+// Walks up to a stroke, and returns true if it's within reach and no vehicle is over any of it.
+pub fn get_ready(
+  edit worker: Painter,
+  square: Square,
+  stroke: Stroke,
+  vehicles: [Vehicle],
+) -> Bool {
+  points = cells_in(square, stroke).map(cell => Vector(F64(cell.x()) + 0.5, F64(cell.y()) + 0.5))
+  middle = points[0].blend(points[points.size - 1], 0.5)
+  worker.activity = :giving_way
+  if worker.position.distance_to(middle) > painter.reach - 6.0 { worker.walk(middle, vehicles) }
+  if worker.position.distance_to(middle) > painter.reach { return false }
+  if points.any(point => vehicles.any(other => other.pose.body.gap_to(point) < 0.0)) {
+    return false
+  }
+
+  worker.activity = :scrubbing
+  worker.face(middle - worker.position)
+  true
+}
+
+// Takes all the stray paint off the cells of one stroke.
+pub fn wipe(square: Square, stroke: Stroke, wanted: Plan, edit road: Pavement) {
+  for cell in cells_in(square, stroke) {
+    for pigment in 0..pigment_count {
+      if road.layers[pigment].depth(cell) > 0 and wanted.is_stray(pigment, cell) {
+        road.layers[pigment].set_depth(cell, 0)
+      }
+    }
+  }
+}
