@@ -3,6 +3,7 @@ import widgets/dialog
 import widgets/toasts
 import ./picture/effects { Flight }
 import ./records
+import ./rules/crew { Job }
 import ./rules/painter { Name }
 import ./rules/score { Score }
 import ./rules/shift { Shift }
@@ -139,5 +140,5 @@ pub fn send(name: Name, marking: Int) {
   sound.order()
 }
 
-pub fn call_off(marking: Int) { @current.call_off(marking) }
+pub fn call_off(job: Job) { @current.call_off(job) }
 pub fn label_of(marking: Int) -> Text { @current.plan.markings[marking].label() }

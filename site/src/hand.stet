@@ -78,7 +78,7 @@ fn click(clicked: Target, at: Vector) {
       game.send(name, marking)
       @tool = :usual
     }
-    :order(marking) => game.call_off(marking)
+    :order(job) => game.call_off(job)
     :road => game.put_cone(at, none)
     :truck | :nothing => {}
   }
@@ -96,7 +96,8 @@ fn drop(held: Target, at: Vector) {
 pub live hint: Text = match @pointed_at {
   :cone(_) => "Drag this cone to move it, or click to put it back on the truck."
   :job(marking, name) => "Click to send {name.label} to paint the {game.label_of(marking)}."
-  :order(marking) => "Click to call off the {game.label_of(marking)}."
+  :order(:paint(marking)) => "Click to call off the {game.label_of(marking)}."
+  :order(:scrub(_)) => "Click to call off this square."
   :truck => "Drag a cone from the truck to the road."
   :road => advice() else "Click to set out a cone."
   :nothing =>

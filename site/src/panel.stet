@@ -4,6 +4,7 @@ import ./game
 import ./hand
 import ./picture/people
 import ./rules/cones
+import ./rules/crew { Job }
 import ./rules/painter { Activity, Name }
 import ./rules/ticks
 
@@ -68,13 +69,15 @@ view PainterCard(name: Name) {
   </button>
 }
 
-fn describe(activity: Activity, queue: [Int]) -> Text {
-  marking = game.label_of(queue.first() else return "Waiting for a job")
+fn describe(activity: Activity, queue: [Job]) -> Text {
+  job = queue.first() else return "Waiting for a job"
   rest = if queue.size > 1 { ", then {queue.size - 1} more" } else { "" }
-  match activity {
-    :spraying => "Painting the {marking}{rest}"
-    :giving_way => "Held up by traffic{rest}"
-    :walking | :resting | :scrubbing => "Off to the {marking}{rest}"
+  match (activity, job) {
+    (:giving_way, _) => "Held up by traffic{rest}"
+    (:spraying, :paint(marking)) => "Painting the {game.label_of(marking)}{rest}"
+    (_, :paint(marking)) => "Off to the {game.label_of(marking)}{rest}"
+    (:scrubbing, :scrub(_)) => "Scrubbing a square{rest}"
+    (_, :scrub(_)) => "Off to scrub a square{rest}"
   }
 }
 

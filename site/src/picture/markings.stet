@@ -53,11 +53,11 @@ pub fn outlines(pen: Pen, shown: Shift) {
   }
 }
 
-// A marking that's ordered shows its place in its painter's queue, and a wet one counts down.
+// A job that's ordered shows its place in its painter's queue, and a wet marking counts down.
 pub fn badges(pen: Pen, shown: Shift) {
   for name in Name.all {
-    for place, index in shown.crew.queue_of(name) {
-      at = shown.plan.markings[index].bounds.middle()
+    for place, job in shown.crew.queue_of(name) {
+      at = shown.bounds_of(job).middle()
       shapes.slab(pen, people.color_of(name), at.x - 9.0, at.y - 8.0, 18.0, 16.0, radius: 4.0)
       caption(pen, "#1b1d23", "{place + 1}", at, 11)
     }

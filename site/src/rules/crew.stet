@@ -1,18 +1,27 @@
-// The two painters, what each has been told to paint, and how far every marking has got. A marking
-// is known by its index in the plan.
+// The two painters, what each has been told to paint or scrub, and how far every marking has got. A
+// marking is known by its index in the plan.
 import ./grid
 import ./painter { Name, Painter }
 import ./pavement { Pavement, pigment_count }
-import ./plan { Marking }
+import ./plan { Marking, Plan }
+import ./scrubbing { Stroke }
+import ./squares { Square }
 import ./vector { Vector }
 import ./vehicle { Vehicle }
+import ./water { Water }
 
 const cells_a_tick = 16
 
 // `sprayed` counts the points of the coat that's under way.
 data Progress { sprayed: Int = 0, has_full_coat: Bool = false, dries_at: u32 = 0 }
 
-pub data Order { marking: Int, painter: Name }
+pub type Job = paint(marking: Int) | scrub(Square)
+
+// `strokes` counts those that have been made on a square.
+pub data Order { job: Job, painter: Name, strokes: Stroke = 0 }
+
+// A square's load is only set aside until its first stroke.
+fn Order.holds_a_load(self) -> Bool { @job is :scrub(_) and @strokes == 0 }
 
 // A marking that's left half done is wet in part, and then it's unpainted again.
 pub type Status =
@@ -27,7 +36,10 @@ pub type Crew {
   // These are done from first to last.
   pub readonly orders: List<Order> = [],
   progress: List<Progress>,
+  pub readonly water: Water = Water(),
+  pub readonly squares_scrubbed: Int = 0,
 }
+  claim @water.set_aside == @orders.count(order => order.holds_a_load())
 
 pub fn Crew.new(marking_count: Size) -> Crew {
   Crew {
@@ -39,17 +51,20 @@ pub fn Crew.new(marking_count: Size) -> Crew {
   }
 }
 
-pub fn Crew.queue_of(self, name: Name) -> List<Int> {
-  claim every marking in result { @orders.has(Order { marking, painter: name }) }
+pub fn Crew.queue_of(self, name: Name) -> List<Job> {
+  claim every job in result {
+    any order in @orders { order.job == job and order.painter == name }
+  }
 
-  @orders.filter(order => order.painter == name).map(order => order.marking)
+  @orders.filter(order => order.painter == name).map(order => order.job)
+}
+
+pub fn Crew.painter_of(self, job: Job) -> Name? {
+  @orders.first_where(order => order.job == job)?.painter
 }
 
 pub fn Crew.status(self, marking: Int, now: u32) -> Status {
-  if @orders.first_where(order => order.marking == marking) is some(found) {
-    return :ordered(found.painter)
-  }
-
+  if @painter_of(:paint(marking)) is some(name) { return :ordered(name) }
   done = @progress[marking]
   match (done.has_full_coat, now < done.dries_at) {
     (false, false) => :unpainted
@@ -74,43 +89,81 @@ pub fn Crew.best_for(self, spot: Vector) -> Name {
 
 // This replaces any earlier order for the same marking.
 pub fn Crew.send(edit self, name: Name, marking: Int) {
-  @call_off(marking)
-  @orders.push(Order { marking, painter: name })
+  @call_off(:paint(marking))
+  @orders.push(Order { job: :paint(marking), painter: name })
 }
 
-pub fn Crew.call_off(edit self, marking: Int) { @orders.retain(order => order.marking != marking) }
+// Returns false if no load is left. An earlier order for the same square stands.
+pub fn Crew.send_to_scrub(edit self, name: Name, square: Square) -> Bool {
+  if @painter_of(:scrub(square)) is not none { return true }
+  if @water.left == 0 { return false }
+  @water.set_one_aside()
+  @orders.push(Order { job: :scrub(square), painter: name })
+  true
+}
 
-pub fn Crew.down_tools(edit self) { @orders.clear() }
+pub fn Crew.call_off(edit self, job: Job) {
+  @water.put_back(@orders.count(order => order.job == job and order.holds_a_load()))
+  @orders.retain(order => order.job != job)
+}
+
+pub fn Crew.down_tools(edit self) {
+  @water.put_back(@water.set_aside)
+  @orders.clear()
+}
 
 pub spec fn Crew.has_order_in(self, pigment: Int, markings: [Marking]) -> Bool {
   any order in @orders {
-    markings.get(order.marking) is some(marking) and Int(marking.pattern.pigment) == pigment
+    order.job is :paint(index)
+      and markings.get(index) is some(marking)
+      and Int(marking.pattern.pigment) == pigment
   }
 }
 
-pub fn Crew.advance(
-  edit self,
-  markings: [Marking],
-  vehicles: [Vehicle],
-  edit road: Pavement,
-  now: u32,
-) {
+pub fn Crew.advance(edit self, wanted: Plan, vehicles: [Vehicle], edit road: Pavement, now: u32) {
+  // Only an order for paint adds any, and without an order for a square, nothing else is touched.
   claim every pigment in 0..pigment_count {
-    (old self).has_order_in(pigment, markings)
-      or identical(road.layers[pigment], (old road).layers[pigment])
+    (was, left) = ((old road).layers[pigment], road.layers[pigment])
+    (old self).has_order_in(pigment, wanted.markings)
+      or identical(left, was)
+      or (left.total() <= was.total() and any order in old @orders { order.job is :scrub(_) })
   }
 
   for name in Name.all {
-    job = @queue_of(name).first()
+    first = @orders.find_where(order => order.painter == name)
     edit worker = @painters[Int(name)]
     if worker.dodge(vehicles) { continue }
-    if job is some(marking) {
-      is_done =
-        work(edit worker, markings[marking], edit @progress[marking], vehicles, edit road, now)
-      if is_done { @call_off(marking) }
-    } else {
+    at = first else {
       worker.rest(vehicles)
+      continue
     }
+
+    Order { job, strokes, .. } = @orders[at]
+    match job {
+      :paint(index) => {
+        marking = wanted.markings[index]
+        is_done = work(edit worker, marking, edit @progress[index], vehicles, edit road, now)
+        if is_done { @call_off(job) }
+      }
+      :scrub(square) => if scrubbing.get_ready(edit worker, square, strokes, vehicles) {
+        @scrub(at, square, wanted, edit road)
+      }
+    }
+  }
+}
+
+// Makes the next stroke of the order at this index. The first one uses its load.
+fn Crew.scrub(edit self, at: Int, square: Square, wanted: Plan, edit road: Pavement) {
+  proved require 0 <= at < @orders.size and @orders[at].job == :scrub(square)
+
+  stroke = @orders[at].strokes
+  if stroke == 0 { @water.use_one() }
+  scrubbing.wipe(square, stroke, wanted, edit road)
+  if stroke + 1 < scrubbing.stroke_count {
+    @orders[at].strokes += 1
+  } else {
+    _ = @orders.remove(at)
+    @squares_scrubbed += 1
   }
 }
 

@@ -1,3 +1,4 @@
+import ./pavement { Pigment }
 import ./roads { Arm, Route }
 import ./vehicle { Pose }
 
@@ -8,7 +9,7 @@ test "on an empty road the painters reproduce the plan exactly, and then leave t
   var crew = Crew(whole.markings.size), road = Pavement(), now: u32 = 0
   for i, marking in whole.markings { crew.send(crew.best_for(marking.bounds.middle()), i) }
   while not crew.orders.is_empty() or crew.has_wet_paint(now) {
-    crew.advance(whole.markings, [], edit road, now)
+    crew.advance(whole, [], edit road, now)
     now += 1
   }
 
@@ -21,22 +22,22 @@ test "on an empty road the painters reproduce the plan exactly, and then leave t
 }
 
 test "a marking is unpainted, ordered, wet and then dry" {
-  markings = plan.Plan([Arm.west]).markings
-  var crew = Crew(markings.size), road = Pavement()
+  west = Plan([Arm.west])
+  var crew = Crew(west.markings.size), road = Pavement()
   expect crew.status(left_arrow, 0) == :unpainted
   crew.send(:rosa, left_arrow)
   crew.send(:otis, left_arrow)
   expect crew.status(left_arrow, 0) == :ordered(:otis) and crew.queue_of(:rosa).is_empty()
-  while not crew.orders.is_empty() { crew.advance(markings, [], edit road, 100) }
+  while not crew.orders.is_empty() { crew.advance(west, [], edit road, 100) }
   expect crew.status(left_arrow, 110) == :wet(410) and crew.status(left_arrow, 520) == :dry
 }
 
 test "a marking that's called off halfway is still to paint, and its paint is wet" {
-  markings = plan.Plan([Arm.west]).markings
-  var crew = Crew(markings.size), road = Pavement()
+  west = Plan([Arm.west])
+  var crew = Crew(west.markings.size), road = Pavement()
   crew.send(:rosa, left_arrow)
-  while not crew.has_wet_paint(0) { crew.advance(markings, [], edit road, 0) }
-  crew.call_off(left_arrow)
+  while not crew.has_wet_paint(0) { crew.advance(west, [], edit road, 0) }
+  crew.call_off(:paint(left_arrow))
   expect crew.status(left_arrow, 0) == :wet_in_part(420) and crew.has_wet_paint(0)
   expect crew.status(left_arrow, 420) == :unpainted
 }
@@ -47,21 +48,21 @@ type Step = send(Name) | call_off | down_tools | wait(ticks: u8)
 test "whatever the orders, a marking that nobody's sent to is outlined just while it has wet paint" (
   steps: List<Step>,
 ) {
-  markings = plan.Plan([Arm.west]).markings
-  var crew = Crew(markings.size), road = Pavement(), now: u32 = 0
+  west = Plan([Arm.west])
+  var crew = Crew(west.markings.size), road = Pavement(), now: u32 = 0
   for step in steps {
     match step {
       :send(name) => crew.send(name, left_arrow)
-      :call_off => crew.call_off(left_arrow)
+      :call_off => crew.call_off(:paint(left_arrow))
       :down_tools => crew.down_tools()
       :wait(ticks) => for _ in 0..ticks {
-        crew.advance(markings, [], edit road, now)
+        crew.advance(west, [], edit road, now)
         now += 1
       }
     }
 
     white = road.layers[Int(pavement.Pigment.white)]
-    is_wet = markings[left_arrow].points.any(point => white.is_wet(plan.cell_of(point), now))
+    is_wet = west.markings[left_arrow].points.any(point => white.is_wet(plan.cell_of(point), now))
     status = crew.status(left_arrow, now)
     expect status is :ordered(_) or is_wet == (status is not :unpainted | :dry)
     expect crew.has_wet_paint(now) == is_wet
@@ -69,12 +70,12 @@ test "whatever the orders, a marking that nobody's sent to is outlined just whil
 }
 
 test "nobody paints under a bus, or walks through it" {
-  markings = plan.Plan([Arm.west]).markings
+  west = Plan([Arm.west])
   bus = Vehicle(0, :bus, Pose(:bus, Route { arm: :west }, -200.0, 28.0))
-  var crew = Crew(markings.size), road = Pavement()
+  var crew = Crew(west.markings.size), road = Pavement()
   crew.send(:rosa, left_arrow)
   for _ in 0..300 {
-    crew.advance(markings, [bus], edit road, 0)
+    crew.advance(west, [bus], edit road, 0)
     expect bus.pose.body.gap_to(crew.painters[0].position) >= 6.0
   }
 
@@ -87,4 +88,115 @@ test "a painter steps aside for a vehicle that's backing toward them" {
   expect not worker.dodge([car])
   car.pose = car.pose.backed(:car, [], 2)
   expect worker.dodge([car])
+}
+
+const by_the_crosswalk = Square { x: 360, y: 420 }
+
+fn cell(x: Int, y: Int) -> grid.Cell { plan.cell_of(Vector(F64(x), F64(y))) }
+
+// A bicycle's track, which runs on into the next square.
+fn add_green_track(edit road: Pavement, y: Int) {
+  for x in 360..480 { road.layers[Int(Pigment.green)].set_depth(cell(x, y), 20) }
+}
+
+fn loads(crew: Crew) -> (Int, Int, Int) { (crew.water.left, crew.water.set_aside, crew.water.used) }
+
+test "a green track goes from under a fresh coat, which stays as thick and dries as soon" {
+  west = Plan([Arm.west])
+  var crew = Crew(west.markings.size), road = Pavement(), now: u32 = 0
+  for y in [461, 462] { add_green_track(edit road, y) }
+  for point in west.markings[7].points { road.coat(plan.cell_of(point), :white, 0) }
+  expect road.color_at(cell(390, 462)) == :white and road.color_at(cell(366, 462)) == :green
+
+  white = copy road.layers[Int(Pigment.white)]
+  expect crew.send_to_scrub(:rosa, by_the_crosswalk)
+  while not crew.orders.is_empty() {
+    crew.advance(west, [], edit road, now)
+    now += 1
+  }
+
+  for x in 360..480 {
+    for y in [461, 462] {
+      expect road.depth(cell(x, y), :green) == if x < 420 { 0 } else { 20 }
+    }
+  }
+
+  expect road.layers[Int(Pigment.white)] == white and white.is_wet(cell(390, 462), now)
+  expect not crew.has_wet_paint(now) and loads(crew) == (11, 0, 1) and crew.squares_scrubbed == 1
+}
+
+test "a square takes four seconds once its painter is there, which is when its load is used" {
+  west = Plan([Arm.west])
+  var crew = Crew(west.markings.size), road = Pavement(), ticks = 0
+  name = each(Name.all)
+  _ = crew.send_to_scrub(name, each(by_the_crosswalk, Square { x: 0, y: 240 }))
+  while crew.painters[Int(name)].activity != :scrubbing {
+    expect loads(crew) == (11, 1, 0)
+    crew.advance(west, [], edit road, 0)
+  }
+
+  while not crew.orders.is_empty() {
+    expect loads(crew) == (11, 0, 1)
+    crew.advance(west, [], edit road, 0)
+    ticks += 1
+  }
+
+  expect 119 <= ticks <= 130
+}
+
+test "a track that's printed behind the painter stays, until the square is ordered again" {
+  west = Plan([Arm.west])
+  var crew = Crew(west.markings.size), road = Pavement()
+  _ = crew.send_to_scrub(:rosa, by_the_crosswalk)
+  while crew.orders[0].strokes < 60 { crew.advance(west, [], edit road, 0) }
+  for y in [425, 465] { add_green_track(edit road, y) }
+  while not crew.orders.is_empty() { crew.advance(west, [], edit road, 0) }
+  expect [425, 465].map(y => road.depth(cell(400, y), :green)) == [20, 0]
+
+  _ = crew.send_to_scrub(:otis, by_the_crosswalk)
+  while not crew.orders.is_empty() { crew.advance(west, [], edit road, 0) }
+  expect road.depth(cell(400, 425), :green) == 0
+  expect loads(crew) == (10, 0, 2) and crew.squares_scrubbed == 2
+}
+
+test "nobody scrubs under a bus or walks through it, and the work goes on once it has left" {
+  west = Plan([Arm.west])
+  bus = Vehicle(0, :bus, Pose(:bus, Route { arm: :west }, -116.0, 102.0))
+  var crew = Crew(west.markings.size), road = Pavement()
+  for y in [425, 462] { add_green_track(edit road, y) }
+
+  // The bus stands on the lower half of the square, and Rosa comes from above.
+  crew.painters[0].position = Vector(340.0, 400.0)
+  _ = crew.send_to_scrub(:rosa, by_the_crosswalk)
+  for _ in 0..300 {
+    crew.advance(west, [bus], edit road, 0)
+    expect bus.pose.body.gap_to(crew.painters[0].position) >= 6.0
+  }
+
+  for x in 360..420 {
+    expect [425, 462].map(y => road.depth(cell(x, y), :green)) == [0, 20]
+  }
+
+  for _ in 0..120 { crew.advance(west, [], edit road, 0) }
+  expect crew.squares_scrubbed == 1 and road.depth(cell(400, 462), :green) == 0
+}
+
+test "squares and markings share a queue, and count alike toward being busy" {
+  west = Plan([Arm.west])
+  var crew = Crew(west.markings.size), road = Pavement()
+  _ = crew.send_to_scrub(:rosa, by_the_crosswalk)
+  expect crew.best_for(crew.painters[0].position) == :otis
+  crew.send(:rosa, left_arrow)
+  _ = crew.send_to_scrub(:rosa, Square { x: 0, y: 240 })
+  for finished in 0..3 {
+    jobs: List<Job> = [
+      :scrub(by_the_crosswalk),
+      :paint(left_arrow),
+      :scrub(Square { x: 0, y: 240 }),
+    ]
+    expect crew.queue_of(:rosa) == jobs[finished..]
+    while crew.orders.size == 3 - finished { crew.advance(west, [], edit road, 0) }
+  }
+
+  expect crew.squares_scrubbed == 2 and crew.status(left_arrow, 0) is :wet(_)
 }

@@ -45,6 +45,10 @@ pub fn gains(road: Pavement, wanted: Plan) -> Map<Square, F64> {
   points
 }
 
+pub fn has_stray_paint(square: Square, road: Pavement, wanted: Plan) -> Bool {
+  stray_by_square(road, wanted).has(square)
+}
+
 fn planned_paint(wanted: Plan) -> Int { 100 * wanted.markings.sum(marking => marking.points.size) }
 
 // Each marking counts the same, so that an arrow matters as much as a long line.

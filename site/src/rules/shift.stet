@@ -1,8 +1,11 @@
 // One whole game: the road, the traffic, the crew and the clock.
-import ./crew { Crew, Status }
+import ./crew { Crew, Job, Status }
 import ./painter { Name }
 import ./pavement { Pavement, pigment_count }
 import ./plan { Plan }
+import ./score
+import ./squares { Square }
+import ./stencil { Bounds }
 import ./ticks
 import ./traffic { Incident, Traffic }
 import ./vector { Vector }
@@ -13,6 +16,8 @@ const head_start = 24 * ticks.per_second
 
 // The picture waits for the last paint to dry, so stopping early doesn't save any guarding.
 pub type Stage = working | drying | over
+
+pub type ScrubRefusal = tools_down | nothing_to_scrub | out_of_water
 
 // The page can only read these fields, so each of its changes goes through a method.
 pub type Shift {
@@ -72,7 +77,7 @@ pub fn Shift.advance(edit self) -> List<Incident> {
   claim before pavement.Layer.coat(_, _, now) { now == old @now }
 
   incidents = @traffic.advance(edit @road, @now)
-  @crew.advance(@plan.markings, @traffic.street.vehicles, edit @road, @now)
+  @crew.advance(@plan, @traffic.street.vehicles, edit @road, @now)
   for index in 0..@traffic.drivers.size {
     own = @traffic.street.vehicles[index]
     if own.tires.any(tire => tire.has_touched_wet_paint()) { @smeared.add(own.id) }
@@ -101,11 +106,24 @@ pub fn Shift.send(edit self, name: Name, marking: Int) {
   if @stage() == :working { @crew.send(name, marking) }
 }
 
-pub fn Shift.call_off(edit self, marking: Int) { @crew.call_off(marking) }
+pub fn Shift.send_to_scrub(edit self, name: Name, square: Square) {
+  if @stage() != :working { fail ScrubRefusal.tools_down }
+  if not score.has_stray_paint(square, @road, @plan) { fail ScrubRefusal.nothing_to_scrub }
+  if not @crew.send_to_scrub(name, square) { fail ScrubRefusal.out_of_water }
+}
+
+pub fn Shift.call_off(edit self, job: Job) { @crew.call_off(job) }
 pub fn Shift.put_cone(edit self, spot: Vector, moved: Int?) { @traffic.put_cone(spot, moved) }
 pub fn Shift.put_back_cone(edit self, index: Int) { @traffic.put_back_cone(index) }
 
 pub fn Shift.status(self, marking: Int) -> Status { @crew.status(marking, @now) }
+
+pub fn Shift.bounds_of(self, job: Job) -> Bounds {
+  match job {
+    :paint(marking) => @plan.markings[marking].bounds
+    :scrub(square) => square.bounds()
+  }
+}
 
 pub fn Shift.painted_count(self) -> Int {
   List.filled_by(@plan.markings.size, i => @status(i)).count(status => status is :wet(_) | :dry)

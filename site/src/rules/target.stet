@@ -1,4 +1,5 @@
 // What the player is pointing at, which decides what a click does.
+import ./crew { Job }
 import ./painter { Name }
 import ./roads
 import ./shift { Shift }
@@ -15,7 +16,7 @@ const marking_reach = 6.0
 pub type Target =
   | cone(Vector)
   | job(marking: Int, painter: Name)
-  | order(marking: Int)
+  | order(Job)
   | truck
   | road
   | nothing
@@ -42,7 +43,7 @@ fn work_at(spot: Vector, current: Shift, tool: Tool) -> Target? {
   if tool is :painter(name) { return :job(marking, name) }
   match current.status(marking) {
     :unpainted | :wet_in_part(_) => :job(marking, current.crew.best_for(spot))
-    :ordered(_) => :order(marking)
+    :ordered(_) => :order(:paint(marking))
     :wet(_) | :dry => none
   }
 }

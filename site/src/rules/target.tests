@@ -4,7 +4,7 @@ test "a finished marking takes a cone, unless a painter is picked to touch it up
   var current = Shift(:sunday, 1)
   expect at(on_center_line, current, :usual) == :job(0, :otis)
   current.send(:otis, 0)
-  expect at(on_center_line, current, :usual) == :order(0)
+  expect at(on_center_line, current, :usual) == :order(:paint(0))
   while not current.crew.orders.is_empty() { _ = current.advance() }
   expect at(on_center_line, current, :usual) == :road
   expect at(on_center_line, current, :painter(:rosa)) == :job(0, :rosa)
@@ -16,6 +16,6 @@ test "a half-painted marking is a job again as soon as it's called off" {
   var current = Shift(:sunday, 1)
   current.send(:otis, 0)
   while not current.crew.has_wet_paint(current.now) { _ = current.advance() }
-  current.call_off(0)
+  current.call_off(:paint(0))
   expect at(on_center_line, current, :usual) == :job(0, :otis)
 }
