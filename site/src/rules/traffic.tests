@@ -1,6 +1,8 @@
 import ./bands { add_band }
+import ./crew { Crew }
 import ./pavement { Pigment }
-import ./plan
+import ./plan { Plan }
+import ./score
 
 // A street with just one vehicle, which is about to come onto the map.
 fn lone(kind: Kind, offset: F64, wants_to_turn: Bool = false, arm: Arm = :west) -> Traffic {
@@ -191,6 +193,29 @@ test "a later driver follows the tracks that an earlier one printed" {
   var first = lone(:car, 60.0), second = lone(:car, 48.0)
   expect y_at(journey(edit first, edit road), 400.0) == 420.0
   expect y_at(journey(edit second, edit road), 400.0).is_near(420.0, 1.0)
+}
+
+test "once the tracks that led a car astray are scrubbed, the next drives as if they never were" {
+  wanted = Plan([Arm.west])
+  var clean = copy wanted.finished, road = copy wanted.finished
+
+  // These are a car's, and veer from the outer lane toward the inner one.
+  for x in 0..240 {
+    for across in [-13, -12, -11, -10, 9, 10, 11, 12] {
+      cell = plan.cell_of(Vector(F64(x), F64(431 - x / 6 + across)))
+      if road.depth(cell, :white) == 0 { road.layers[Int(Pigment.white)].set_depth(cell, 20) }
+    }
+  }
+
+  var first = lone(:car, 71.0), misled = lone(:car, 71.0), next = lone(:car, 71.0)
+  usual = journey(edit first, edit clean)
+  expect y_at(usual, 240.0).is_near(431.0, 1.0)
+    and y_at(journey(edit misled, edit road), 240.0) < 408.0
+
+  var painters = Crew(wanted.markings.size)
+  for square, _ in score.gains(road, wanted) { expect painters.send_to_scrub(:rosa, square) }
+  while not painters.orders.is_empty() { painters.advance(wanted, [], edit road, 0) }
+  expect journey(edit next, edit road) == usual
 }
 
 test "every kind of vehicle prints the color that it crossed, in line with its wheels and nowhere else" {
