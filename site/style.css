@@ -64,9 +64,9 @@ h1 {
 .under-road { display: flex; align-items: start; gap: 0.75rem; margin-top: 0.5rem }
 #hint { flex: 1; align-self: center; margin: 0; color: var(--muted-foreground); text-align: center }
 
-#place-cones { flex: none }
-#place-cones small { width: 2em; color: inherit; font-weight: 800; text-transform: uppercase }
-#place-cones[aria-pressed=true] { border-color: transparent; background: var(--cone); color: var(--ink) }
+.toggle { flex: none }
+.toggle small { width: 2em; color: inherit; font-weight: 800; text-transform: uppercase }
+.toggle[aria-pressed=true] { border-color: transparent; background: var(--cone); color: var(--ink) }
 
 .painter {
   display: grid;
@@ -191,9 +191,9 @@ main [role=tablist] { justify-content: center; border: 0; box-shadow: none }
   .masthead { gap: 0; height: 3.5rem }
   .masthead > button span { position: absolute; width: 1px; overflow: hidden; clip-path: inset(50%) }
   .stage { overflow-x: auto }
-  .under-road { min-height: 3.9rem; margin-bottom: 0.5rem }
-  #hint { align-self: start; font-size: 0.85rem }
-  #place-cones { min-height: 2.75rem }
+  .under-road { flex-wrap: wrap; justify-content: center; row-gap: 0.4rem; margin-bottom: 0.5rem }
+  #hint { flex-basis: 100%; min-height: 2lh; font-size: 0.85rem }
+  .toggle { min-height: 2.75rem }
   .briefing { grid-area: 2 / 1; width: 100%; min-height: 0 }
   .game:has(.briefing) main { grid-row: 3; margin-top: 0.75rem }
   .report { min-height: 0; margin-top: 0.75rem }

@@ -1,10 +1,10 @@
 // Wet Paint Ahead: a game about repainting an intersection without closing it.
-import icons { Icon }
+import icons { Drawing, Icon }
 import router
 import widgets/dialog
 import widgets/toasts
 import ./briefing { Briefing }
-import ./game
+import ./game { RandomSeeds, Seeds }
 import ./hand
 import ./keys { Help }
 import ./panel { Panel }
@@ -21,6 +21,8 @@ import ./stage { Stage }
 // painter's is wet. Scrubbing only takes paint away.
 claim never uses Layer.set_depth except [crew.work, tire.Film.press, plan.lay_dry, scrubbing.wipe]
 claim never uses Layer.coat except [crew.work]
+
+with Seeds = RandomSeeds {}
 
 task protect_work {
   run while game.phase != :briefing and not report.is_picture_saved
@@ -87,24 +89,32 @@ view Site() {
     <p class="banner">"The drone is waiting for the last paint to dry."</p>
   }
   <div class="under-road">
-    if game.is_on_shift { <ConeToggle/> }
+    if game.is_on_shift {
+      <Toggle
+        id="place-cones"
+        label="Place cones"
+        icon={icons.traffic_cone}
+        is_on={hand.tool == :cones}
+        on.click={hand.toggle_cones()}
+      />
+      <Toggle
+        id="scrub"
+        label="Scrub"
+        icon={icons.brush_cleaning}
+        is_on={hand.is_scrubbing}
+        on.click={hand.toggle_scrub()}
+      />
+    }
     <p id="hint" role="status">{hand.hint}</p>
   </div>
 }
 
-view ConeToggle() {
-  live is_on = hand.tool == :cones
-
-  <button
-    id="place-cones"
-    aria-label="Place cones"
-    aria-pressed={@is_on}
-    on.click={hand.choose(:cones)}
-  >
-    <Icon name={icons.traffic_cone}/>
-    "Place cones"
+view Toggle(label: Str, icon: Drawing, is_on: Bool, ...button) {
+  <button class="toggle" aria-label={label} aria-pressed={is_on} ...>
+    <Icon name={icon}/>
+    {label}
     <small>
-      if @is_on { "On" } else { "Off" }
+      if is_on { "On" } else { "Off" }
     </small>
   </button>
 }

@@ -6,7 +6,8 @@ import ./records
 import ./rules/crew { Job }
 import ./rules/painter { Name }
 import ./rules/score { Score }
-import ./rules/shift { Shift }
+import ./rules/shift { ScrubRefusal, Shift }
+import ./rules/squares { Square }
 import ./rules/street { Refusal }
 import ./rules/ticks
 import ./rules/vector { Vector }
@@ -27,14 +28,25 @@ pub var shift_number = 0
 // How far the picture is from the last tick to the next, from 0 to 1.
 pub var tick_share = 0.0
 
-// A survey reads the whole road, so it's only made once a second, and at the end.
+// A survey reads the whole road, so it's only made once a second, after a square, and at the end.
 pub var latest_score = Score {}
 
 pub var flights: List<Flight> = []
 
 pub live is_on_shift = @phase is :playing | :paused
 
-fn new_shift(order: WorkOrder) -> Shift { Shift(order, Random.below(1_000_000)) }
+// A seed decides a shift's traffic, so a test can play a known shift by providing its own.
+pub port Seeds {
+  next() -> Int
+}
+
+pub data RandomSeeds {}
+
+pub RandomSeeds is Seeds {
+  fn next(self) -> Int { Random.below(1_000_000) }
+}
+
+fn new_shift(order: WorkOrder) -> Shift { Shift(order, Seeds.next()) }
 
 task run {
   run while @phase is :briefing | :playing
@@ -51,6 +63,7 @@ task run {
 }
 
 fn tick() {
+  scrubbed = @current.crew.squares_scrubbed
   for incident in @current.advance() {
     match incident {
       :honked(kind) => sound.horn(kind)
@@ -61,7 +74,7 @@ fn tick() {
   @flights.retain(flight => not flight.has_landed(@current.now))
   if @current.crew.has_just_dried(@current.now) { sound.dry() }
   is_over = @current.stage() == :over
-  if is_over or @current.now % ticks.per_second == 0 {
+  if is_over or @current.crew.squares_scrubbed > scrubbed or @current.now % ticks.per_second == 0 {
     @latest_score = score.survey(@current.road, @current.plan)
   }
 
@@ -138,6 +151,23 @@ pub fn collect_cones() {
 pub fn send(name: Name, marking: Int) {
   @current.send(name, marking)
   sound.order()
+}
+
+table scrub_excuse(refusal: ScrubRefusal) -> Str {
+  :tools_down       => "The painters have put their tools down."
+  :nothing_to_scrub => "There's nothing to scrub. That square has no stray paint."
+  :out_of_water     => "There's no water left for another square."
+}
+
+// Returns false if the order is refused.
+pub fn send_to_scrub(name: Name, square: Square) -> Bool {
+  @current.send_to_scrub(name, square) catch refusal {
+    toasts.show(scrub_excuse(refusal), duration: 3s)
+    return false
+  }
+
+  sound.order()
+  true
 }
 
 pub fn call_off(job: Job) { @current.call_off(job) }

@@ -1,6 +1,7 @@
 // The player's pointer: where it is, what it holds, and what happens when it lets go.
 import ./game
 import ./rules/grid
+import ./rules/painter { Name }
 import ./rules/roads
 import ./rules/target { Target, Tool }
 import ./rules/vector { Vector }
@@ -9,12 +10,14 @@ import ./rules/vector { Vector }
 const drag_threshold = 9.0
 
 // A cone that's being dragged stays where it was until it's dropped, so a drag that's interrupted
-// changes nothing.
+// changes nothing. Scrub makes no difference to a drag, so `held` leaves it out.
 pub data Grip { from: Vector, held: Target, pointer_id: Int, is_dragged: Bool = false }
 
 pub var spot: Vector? = none
 pub var grip: Grip? = none
 pub var tool = Tool.usual
+
+pub live is_scrubbing = @tool is :scrub(_)
 
 pub live pointed_at = if game.is_on_shift and @spot is some(spot) {
   target.at(spot, game.current, @tool)
@@ -22,18 +25,26 @@ pub live pointed_at = if game.is_on_shift and @spot is some(spot) {
   Target.nothing
 }
 
-// Picking the same tool again lets it go.
-pub fn choose(picked: Tool) {
-  @tool = if @tool == picked { :usual } else { picked }
+// Picking the same painter again lets them go.
+pub fn pick(name: Name) {
+  @tool = @tool.with_pick(if @tool.picked() == name { none } else { name })
+}
+
+pub fn toggle_cones() {
+  @tool = if @tool == :cones { :usual } else { :cones }
 
   // A press that began on chalk would still send a painter as it ended.
   if @tool == :cones { @grip = none }
 }
 
+pub fn toggle_scrub() {
+  @tool = if @is_scrubbing { @tool.without_scrub() } else { :scrub(@tool.picked()) }
+}
+
 pub fn press(at: Vector, pointer_id: Int) {
   if @grip is not none { return }
   @spot = at
-  @grip = Grip { from: at, held: @pointed_at, pointer_id }
+  @grip = Grip { from: at, held: target.at(at, game.current, @tool.without_scrub()), pointer_id }
 }
 
 pub fn move(to: Vector, pointer_id: Int) {
@@ -50,7 +61,13 @@ pub fn release(at: Vector, pointer_id: Int) {
   if ended.pointer_id != pointer_id { return }
   @grip = none
   if not game.is_on_shift { return }
-  if ended.is_dragged { drop(ended.held, at) } else { click(ended.held, at) }
+  if ended.is_dragged {
+    drop(ended.held, at)
+  } else if @is_scrubbing and ended.held is not :cone(_) {
+    click(target.at(ended.from, game.current, @tool), at)
+  } else {
+    click(ended.held, at)
+  }
 }
 
 task let_go_between_shifts {
@@ -74,10 +91,11 @@ pub fn click_in_place() {
 fn click(clicked: Target, at: Vector) {
   match clicked {
     :cone(cone) => game.put_back_cone(cone)
-    :job(marking, name) => {
+    :job(:paint(marking), name) => {
       game.send(name, marking)
       @tool = :usual
     }
+    :job(:scrub(square), name) => if game.send_to_scrub(name, square) { @tool = :scrub(none) }
     :order(job) => game.call_off(job)
     :road => game.put_cone(at, none)
     :truck | :nothing => {}
@@ -95,7 +113,8 @@ fn drop(held: Target, at: Vector) {
 
 pub live hint: Text = match @pointed_at {
   :cone(_) => "Drag this cone to move it, or click to put it back on the truck."
-  :job(marking, name) => "Click to send {name.label} to paint the {game.label_of(marking)}."
+  :job(:paint(marking), name) => "Click to send {name.label} to paint the {game.label_of(marking)}."
+  :job(:scrub(_), name) => "Click to send {name.label} to scrub this square."
   :order(:paint(marking)) => "Click to call off the {game.label_of(marking)}."
   :order(:scrub(_)) => "Click to call off this square."
   :truck => "Drag a cone from the truck to the road."
@@ -113,6 +132,11 @@ fn advice() -> Text? {
     return "Placing cones. Click the road to set one out, even on chalk."
   }
 
+  if @is_scrubbing and game.current.stage() == :working {
+    return "Scrubbing. Click an outlined square to have its tracks scrubbed away."
+  }
+
+  if @is_scrubbing { return "Tools down. Turn off Scrub to set out cones." }
   if game.current.stage() == :drying {
     return "Tools down. Keep guarding until the last paint is dry."
   }

@@ -9,7 +9,7 @@ import ./rules/vector { Vector }
 
 const nudge_distance = 12.0
 
-type Move = nudge(Vector) | cone | choose(Name) | collect | pause
+type Move = nudge(Vector) | cone | scrub | choose(Name) | collect | pause
 
 live commands: List<Command<Move>> = [
   Command { id: Move.nudge(Vector(-1.0, 0.0)), label: "Point further left", keys: "left" },
@@ -18,6 +18,7 @@ live commands: List<Command<Move>> = [
   Command { id: Move.nudge(Vector(0.0, 1.0)), label: "Point further down", keys: "down" },
   Command { id: Move.cone, label: "Set out a cone, even on chalk", keys: "c" },
   Command { id: Move.collect, label: "Collect all the cones", keys: "x" },
+  Command { id: Move.scrub, label: "Turn Scrub on or off", keys: "s" },
   Command { id: Move.choose(:rosa), label: "Pick Rosa", keys: "1" },
   Command { id: Move.choose(:otis), label: "Pick Otis", keys: "2" },
   Command { id: Move.pause, label: "Pause or resume", keys: "p" },
@@ -37,7 +38,8 @@ pub fn press(event: KeyEvent) {
       Window.scroll_into_view("pointer")
     }
     :cone => if hand.spot is some(spot) { game.put_cone(spot, none) }
-    :choose(name) => hand.choose(:painter(name))
+    :scrub => hand.toggle_scrub()
+    :choose(name) => hand.pick(name)
     :collect => game.collect_cones()
     :pause => game.toggle_pause()
   }

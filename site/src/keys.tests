@@ -86,7 +86,7 @@ test "a key that's held acts once, except that an arrow keeps going" {
   tab.press("c")
   expect play.shows_cone(tab, 952.0, 360.0)
 
-  for key in ["enter", "c", "x", "1", "2", "p"] {
+  for key in ["enter", "c", "x", "1", "2", "s", "p"] {
     tab.key_down(key)
     shown = tab.screen()
     tab.key_repeat(key)

@@ -12,6 +12,7 @@ pub view Panel() {
   <aside class="panel">
     <Progress/>
     <ConeRack/>
+    <WaterTank/>
     <CrewList/>
     <button
       class.go={game.current.is_all_painted()}
@@ -44,6 +45,17 @@ view ConeRack() {
   </section>
 }
 
+view WaterTank() {
+  live water = game.current.crew.water
+
+  <section>
+    <header><h2>"Loads of water"</h2></header>
+    <p id="water" class="muted">
+      "{@water.left} left, {@water.set_aside} set aside, {@water.used} used"
+    </p>
+  </section>
+}
+
 view CrewList() {
   <section>
     <header><h2>"Painters"</h2></header>
@@ -59,9 +71,9 @@ view PainterCard(name: Name) {
   <button
     class="plain painter"
     aria-label={name.label}
-    aria-pressed={hand.tool == :painter(name)}
+    aria-pressed={hand.tool.picked() == name}
     style.color={people.color_of(name)}
-    on.click={hand.choose(:painter(name))}
+    on.click={hand.pick(name)}
   >
     <Icon name={icons.hard_hat}/>
     <strong>{name.label}</strong>

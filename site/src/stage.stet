@@ -43,8 +43,7 @@ fn draw_hand(pen: Pen) {
 
   match hand.pointed_at {
     :cone(cone) => pointer.halo(pen, cone)
-    :job(marking, _) => markings.outline(pen, game.current.bounds_of(:paint(marking)), "#ffffff")
-    :order(job) => markings.outline(pen, game.current.bounds_of(job), "#ffffff")
+    :job(job, _) | :order(job) => markings.outline(pen, game.current.bounds_of(job), "#ffffff")
     :road => pointer.ghost_cone(pen, spot, street.refusal(spot, none) is none)
     :truck | :nothing => if game.is_on_shift { pointer.dot(pen, spot) }
   }

@@ -1,0 +1,142 @@
+// Scrubbing, as a player meets it.
+import test_tabs { BrowserTab, becomes_true, css, wait }
+import ./game { Seeds }
+import ./play { open_game, text }
+import ./rules/plan { Plan }
+import ./rules/roads { Arm }
+
+with test_tabs, Seeds = SeedOne {}
+
+type SeedOne {}
+
+SeedOne is Seeds {
+  fn next(self) -> Int { 1 }
+}
+
+const idle = "Waiting for a job | Waiting for a job"
+const no_cones = "10 on the truck, 0 on the road"
+
+// Sunday morning with seed 1, paused at 2:30. All its markings were ordered at the start, from Rosa
+// and Otis by turns, and no cone was set out.
+fn open_tracked_sunday() -> BrowserTab {
+  tab = open_game()
+  tab.press("p")
+  for i, marking in Plan([Arm.west]).markings {
+    tab.press("{i % 2 + 1}")
+    play.click(tab, marking.bounds.middle().x, marking.bounds.middle().y)
+  }
+
+  tab.press("p")
+  wait(90250ms)
+  tab.press("p")
+  expect text(tab, "#clock, #resemblance, #lost") == "2:30 | 58% | 39%"
+  tab
+}
+
+fn toggles(tab: BrowserTab) -> Text {
+  ["Place cones", "Scrub"]
+    .filter(label => tab.attribute(label, "aria-pressed") == "true")
+    .join(" | ")
+}
+
+// Resumes until the painters are done.
+fn let_them_work(tab: BrowserTab) {
+  tab.press("p")
+  expect becomes_true(100s, () => text(tab, ".painter small") == idle)
+  tab.press("p")
+}
+
+test "a click orders a square, and the water and the score follow the work" {
+  set_time_limit(4m)
+  tab = open_tracked_sunday()
+  tab.click("Scrub")
+
+  // There are only old markings here.
+  play.click(tab, 930.0, 330.0)
+  expect tab.has_text(css(".toast"), "There's nothing to scrub.")
+  expect text(tab, "#cone-count, #water") == "{no_cones} | 12 left, 0 set aside, 0 used"
+
+  play.click(tab, 450.0, 390.0)
+  expect text(tab, "#water") == "11 left, 1 set aside, 0 used"
+  expect tab.has_text(css(".painter"), "Off to scrub a square")
+  tab.press("p")
+  expect becomes_true(30s, () => tab.has_text(css(".painter"), "Scrubbing a square"))
+  tab.press("p")
+  let_them_work(tab)
+  expect text(tab, "#resemblance, #lost, #water") == "61% | 36% | 11 left, 0 set aside, 1 used"
+
+  play.point(tab, 510.0, 390.0)
+  tab.press_in(css("#road"), "enter")
+  let_them_work(tab)
+  expect text(tab, "#resemblance, #cone-count") == "64% | {no_cones}"
+}
+
+test "Scrub keeps a pick and a pick keeps Scrub, but Place cones and Scrub turn each other off" {
+  set_time_limit(2m)
+  tab = open_game()
+  expect toggles(tab) == ""
+  for (target, toggle, picked) in [
+    ("Otis", "", "Otis"), ("Scrub", "Scrub", "Otis"), ("Rosa", "Scrub", "Rosa"),
+    ("Rosa", "Scrub", ""), ("Otis", "Scrub", "Otis"), ("Scrub", "", "Otis"),
+    ("Place cones", "Place cones", ""), ("Scrub", "Scrub", ""), ("Place cones", "Place cones", ""),
+  ] {
+    tab.click(target)
+    expect toggles(tab) == toggle
+    expect text(tab, ".painter[aria-pressed=true] strong") == picked
+  }
+
+  tab.press("s")
+  expect toggles(tab) == "Scrub" and text(tab, ".toggle small") == "Off | On"
+  tab.press("s")
+  expect toggles(tab) == ""
+}
+
+test "with Scrub on, drags are as usual, a click puts a cone back, and no press orders paint" {
+  set_time_limit(2m)
+  tab = open_game()
+  play.grab(tab, 60.0, 360.0)
+  tab.press("s")
+  tab.pointer_up()
+  expect text(tab, ".painter small") == idle
+
+  // These begin on the truck, a cone, the road and the grass.
+  for (x, y, to) in [
+    (250.0, 560.0, 1000.0), (1000.0, 360.0, 950.0), (800.0, 360.0, 900.0), (800.0, 100.0, 850.0),
+  ] {
+    play.grab(tab, x, y)
+    play.drop(tab, to, 360.0)
+  }
+
+  expect [850.0, 900.0, 950.0, 1000.0].map(x => play.shows_cone(tab, x, 360.0))
+    == [false, true, true, false]
+  for x in [900.0, 950.0] { play.click(tab, x, 360.0) }
+  expect text(tab, "#cone-count") == no_cones and toggles(tab) == "Scrub"
+}
+
+test "on a phone, a tap on a track that lies on chalk orders its square and nothing else" {
+  set_time_limit(3m)
+  tab = open_game()
+
+  // If the bike lane is painted now, a cyclist prints its green across the crosswalk's chalk.
+  wait(10s)
+  play.click(tab, 300.0, 462.0)
+  wait(20s)
+  tab.press("p")
+  track = play.color(tab, 385.0, 461.5)
+  expect track.g > track.b + 20 and text(tab, "#painted") == "1 of 12"
+  tab.resize(390, 800)
+  for toggle in ["Place cones", "Scrub"] { tab.tap(toggle) }
+  expect toggles(tab) == "Scrub" and not tab.overflows_horizontally(css("html"))
+  for part in ["Place cones", "Scrub", css("#hint"), css(".stage")] {
+    box = tab.bounding_box(part)
+    expect 0.0 <= box.y and box.y + box.height <= 800.0
+    expect 0.0 <= box.x and box.x + box.width <= 390.0
+  }
+
+  play.tap(tab, 385.0, 462.0)
+  orders = text(tab, ".painter small")
+  expect orders.contains("Off to scrub a square") and orders.contains("Waiting for a job")
+  expect text(tab, "#cone-count, #water") == "{no_cones} | 11 left, 1 set aside, 0 used"
+  tab.tap("Place cones")
+  expect toggles(tab) == "Place cones" and text(tab, ".painter small") == orders
+}
