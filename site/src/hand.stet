@@ -3,11 +3,17 @@ import ./game
 import ./rules/grid
 import ./rules/painter { Name }
 import ./rules/roads
+import ./rules/score
+import ./rules/squares { Square }
 import ./rules/target { Target, Tool }
+import ./rules/ticks
 import ./rules/vector { Vector }
 
 // A press that moves less than this is a click.
 const drag_threshold = 9.0
+
+const scrubbing_advice =
+  "Scrub is on. Squares with stray paint are outlined, and a click orders one."
 
 // A cone that's being dragged stays where it was until it's dropped, so a drag that's interrupted
 // changes nothing. Scrub makes no difference to a drag, so `held` leaves it out.
@@ -18,6 +24,18 @@ pub var grip: Grip? = none
 pub var tool = Tool.usual
 
 pub live is_scrubbing = @tool is :scrub(_)
+
+// What scrubbing each square would add to the score. It's empty while Scrub is off.
+pub var gains = Map<Square, F64>()
+
+live second = game.current.now / ticks.per_second
+
+// This reads the whole road, so it's done once a second. A pause could last longer than that.
+task weigh_squares {
+  restart on @is_scrubbing, @second, game.phase, game.current.crew.squares_scrubbed
+
+  @gains = if @is_scrubbing { score.gains(game.current.road, game.current.plan) } else { Map() }
+}
 
 pub live pointed_at = if game.is_on_shift and @spot is some(spot) {
   target.at(spot, game.current, @tool)
@@ -114,13 +132,19 @@ fn drop(held: Target, at: Vector) {
 pub live hint: Text = match @pointed_at {
   :cone(_) => "Drag this cone to move it, or click to put it back on the truck."
   :job(:paint(marking), name) => "Click to send {name.label} to paint the {game.label_of(marking)}."
-  :job(:scrub(_), name) => "Click to send {name.label} to scrub this square."
+  :job(:scrub(square), name) => offer(square, name)
   :order(:paint(marking)) => "Click to call off the {game.label_of(marking)}."
   :order(:scrub(_)) => "Click to call off this square."
   :truck => "Drag a cone from the truck to the road."
   :road => advice() else "Click to set out a cone."
   :nothing =>
     advice() else "Click the road to set out a cone. Click a blue chalk outline to have it painted."
+}
+
+fn offer(square: Square, name: Name) -> Text {
+  if game.current.crew.water.left == 0 { return "There's no water left for another square." }
+  gain = @gains.get(square) else return scrubbing_advice
+  "Click to send {name.label} to scrub this square, for {gain.to_fixed(1)} points."
 }
 
 fn advice() -> Text? {
@@ -132,10 +156,7 @@ fn advice() -> Text? {
     return "Placing cones. Click the road to set one out, even on chalk."
   }
 
-  if @is_scrubbing and game.current.stage() == :working {
-    return "Scrubbing. Click an outlined square to have its tracks scrubbed away."
-  }
-
+  if @is_scrubbing and game.current.stage() == :working { return scrubbing_advice }
   if @is_scrubbing { return "Tools down. Turn off Scrub to set out cones." }
   if game.current.stage() == :drying {
     return "Tools down. Keep guarding until the last paint is dry."

@@ -12,7 +12,6 @@ pub view Panel() {
   <aside class="panel">
     <Progress/>
     <ConeRack/>
-    <WaterTank/>
     <CrewList/>
     <button
       class.go={game.current.is_all_painted()}
@@ -45,22 +44,17 @@ view ConeRack() {
   </section>
 }
 
-view WaterTank() {
+view CrewList() {
   live water = game.current.crew.water
 
-  <section>
-    <header><h2>"Loads of water"</h2></header>
-    <p id="water" class="muted">
-      "{@water.left} left, {@water.set_aside} set aside, {@water.used} used"
-    </p>
-  </section>
-}
-
-view CrewList() {
   <section>
     <header><h2>"Painters"</h2></header>
     for name in Name.all { <PainterCard name={name}/> }
     <p class="muted">"Pick one for the next job, or the less busy one goes."</p>
+    <p>
+      "Water: "
+      <span id="water">"{@water.left} left, {@water.set_aside} set aside, {@water.used} used"</span>
+    </p>
   </section>
 }
 

@@ -1,5 +1,5 @@
 // Scrubbing, as a player meets it.
-import test_tabs { BrowserTab, becomes_true, css, wait }
+import test_tabs { BrowserTab, TestColor, becomes_true, css, wait }
 import ./game { Seeds }
 import ./play { open_game, text }
 import ./rules/plan { Plan }
@@ -69,6 +69,66 @@ test "a click orders a square, and the water and the score follow the work" {
   tab.press_in(css("#road"), "enter")
   let_them_work(tab)
   expect text(tab, "#resemblance, #cone-count") == "64% | {no_cones}"
+}
+
+// Whether the square has the dark label that its points are written on.
+fn has_label(tab: BrowserTab, x: Int, y: Int) -> Bool {
+  scale = tab.bounding_box(css("#road")).width / 1080.0
+  tab.color_at(css("#road"), (F64(x) + 17.0) * scale, (F64(y) + 5.0) * scale)
+    == TestColor { r: 27, g: 29, b: 35, a: 255 }
+}
+
+fn count_labels(tab: BrowserTab) -> Int {
+  wait(250ms)
+  List.filled_by(18 * 12, i => i).count(i => has_label(tab, i % 18 * 60, i / 18 * 60))
+}
+
+test "while Scrub is on, squares with stray paint show their points, and orders show their place" {
+  set_time_limit(5m)
+  tab = open_tracked_sunday()
+  tab.press("s")
+  expect count_labels(tab) == 41
+  tab.press("2")
+  for (x, y, points) in [(450.0, 390.0, "3.0"), (510.0, 390.0, "2.0"), (570.0, 450.0, "1.4")] {
+    play.point(tab, x, y)
+    expect text(tab, "#hint") == "Click to send Otis to scrub this square, for {points} points."
+  }
+
+  // Otis's badge and outline stay when Scrub is turned off, and the other outlines go.
+  play.click(tab, 450.0, 390.0)
+  play.point(tab, 800.0, 100.0)
+  expect play.color(tab, 510.0, 418.0).g > 110
+  tab.press("s")
+  expect play.color(tab, 510.0, 418.0).g < 80 and not has_label(tab, 480, 360)
+  expect play.color(tab, 462.0, 371.0) == TestColor { r: 98, g: 212, b: 255, a: 255 }
+  expect play.color(tab, 450.0, 418.0).b > 150
+
+  // With less stray paint left, each of the other squares is worth more.
+  tab.press("s")
+  let_them_work(tab)
+  play.point(tab, 510.0, 390.0)
+  expect text(tab, "#hint").ends_with("for 2.2 points.") and count_labels(tab) == 40
+}
+
+test "a square that's called off keeps its load only if the scrubbing has started" {
+  set_time_limit(4m)
+  tab = open_tracked_sunday()
+  tab.press("s")
+  for _ in 0..2 { play.click(tab, 450.0, 390.0) }
+  expect text(tab, ".painter small, #water") == "{idle} | 12 left, 0 set aside, 0 used"
+
+  play.click(tab, 450.0, 390.0)
+  expect text(tab, "#hint") == "Click to call off this square."
+  tab.press("p")
+  expect becomes_true(30s, () => text(tab, "#resemblance") != "58%")
+  tab.press("p")
+  play.click(tab, 450.0, 390.0)
+  expect text(tab, ".painter small, #water") == "{idle} | 11 left, 0 set aside, 1 used"
+  expect text(tab, "#hint").contains("points") and not text(tab, "#hint").contains("3.0")
+
+  play.click(tab, 450.0, 390.0)
+  let_them_work(tab)
+  expect text(tab, "#resemblance, #water") == "61% | 10 left, 0 set aside, 2 used"
 }
 
 test "Scrub keeps a pick and a pick keeps Scrub, but Place cones and Scrub turn each other off" {

@@ -23,7 +23,7 @@ fn animate(canvas: HTMLCanvasElement) {
     canvas.height = scene.height_for(kept.width)
     shown = game.shift_number
     while kept.width == sharp_width(canvas) and shown == game.shift_number {
-      kept.draw(pen, game.current, game.flights, game.tick_share)
+      kept.draw(pen, game.current, game.flights, hand.gains, game.tick_share)
       draw_hand(pen)
       _ = await Window.next_frame()
     }
@@ -43,7 +43,7 @@ fn draw_hand(pen: Pen) {
 
   match hand.pointed_at {
     :cone(cone) => pointer.halo(pen, cone)
-    :job(job, _) | :order(job) => markings.outline(pen, game.current.bounds_of(job), "#ffffff")
+    :job(job, _) | :order(job) => markings.outline_job(pen, game.current, job, "#ffffff")
     :road => pointer.ghost_cone(pen, spot, street.refusal(spot, none) is none)
     :truck | :nothing => if game.is_on_shift { pointer.dot(pen, spot) }
   }

@@ -9,7 +9,7 @@ pub table color_of(name: Name) -> Literal {
   :otis => "#62d4ff"
 }
 
-// `time` is in ticks, and swings the feet and the spray gun.
+// `time` is in ticks, and swings the feet, the spray gun and the brush.
 pub fn draw(pen: Pen, worker: Painter, time: F64) {
   at = worker.position
   swing = (time * 0.8).sin()
@@ -19,6 +19,7 @@ pub fn draw(pen: Pen, worker: Painter, time: F64) {
     slab(pen, "#6b4a2e", step - 3.0, -6.5, 8.0, 5.0, radius: 2.0)
     slab(pen, "#6b4a2e", -step - 3.0, 1.5, 8.0, 5.0, radius: 2.0)
     if worker.activity == :spraying { spray_gun(pen, Vector(16.0, 4.0 * swing)) }
+    if worker.activity == :scrubbing { brush(pen, Vector(17.0 + 2.0 * swing, 0.0)) }
     slab(pen, "#c9ced6", -10.0, -4.5, 7.0, 9.0, radius: 3.0)
     slab(pen, "#d9f23a", -5.0, -10.0, 10.0, 20.0, radius: 5.0)
     disc(pen, shade, 1.0, 0.0, 6.6)
@@ -35,4 +36,13 @@ fn spray_gun(pen: Pen, nozzle: Vector) {
   shapes.line(pen, "#aab1bb", Vector(2.0, 7.0), nozzle, 2.0)
   disc(pen, "rgb(255 255 255 / 0.18)", nozzle.x, nozzle.y, 8.0)
   disc(pen, "rgb(255 255 255 / 0.4)", nozzle.x, nozzle.y, 4.0)
+}
+
+fn brush(pen: Pen, head: Vector) {
+  for side in [-6.0, 0.0, 6.0] {
+    disc(pen, "rgb(190 230 255 / 0.55)", head.x + 3.0, side, 3.5)
+  }
+
+  shapes.line(pen, "#c89b5c", Vector(2.0, 5.0), head, 2.0)
+  slab(pen, "#2f7fd1", head.x - 2.0, head.y - 8.0, 4.0, 16.0, radius: 1.5)
 }

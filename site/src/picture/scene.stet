@@ -4,6 +4,7 @@ import ../rules/grid
 import ../rules/roads { Arm }
 import ../rules/shift { Shift }
 import ../rules/signals
+import ../rules/squares { Square }
 import ./effects { Flight }
 import ./equipment
 import ./ground
@@ -33,7 +34,14 @@ pub fn Scene.new(shown: Shift, width: Int) -> Scene {
 }
 
 // `share` is how far the frame is from the last tick to the next.
-pub fn Scene.draw(edit self, pen: Pen, shown: Shift, flights: [Flight], share: F64) {
+pub fn Scene.draw(
+  edit self,
+  pen: Pen,
+  shown: Shift,
+  flights: [Flight],
+  gains: Map<Square, F64>,
+  share: F64,
+) {
   @paint.refresh(shown.road)
   fit_to_map(pen)
   pen.draw_image(@backdrop.canvas, 0, 0, grid.width, grid.height)
@@ -43,6 +51,13 @@ pub fn Scene.draw(edit self, pen: Pen, shown: Shift, flights: [Flight], share: F
   draw_crew(pen, shown, share)
   draw_cones(pen, shown, flights, share)
   effects.remarks(pen, shown, share)
+  if gains.size > 0 { draw_gains(pen, shown, gains) }
+}
+
+// The numbers are over everything but the cones, which are small enough to be lost under one.
+fn draw_gains(pen: Pen, shown: Shift, gains: Map<Square, F64>) {
+  markings.gains(pen, shown, gains)
+  for spot in shown.traffic.street.cones.on_road { equipment.cone(pen, spot) }
 }
 
 fn draw_traffic(pen: Pen, shown: Shift, share: F64) {
