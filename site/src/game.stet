@@ -102,12 +102,11 @@ pub fn toggle_pause() {
 pub action call_drone() {
   skip if running
 
-  unpainted = @current.plan.markings.size - @current.painted_count()
   earlier = @phase
   @phase = :paused
-  is_sure = unpainted == 0
+  is_sure = @current.is_all_done()
     or await dialog.confirm(
-      "Finish with {unpainted.with_noun("marking", "markings")} still to paint?",
+      "Finish with {work_left()}?",
       detail: "The painters will stop, and the drone takes its picture once the paint is dry.",
       accept: "Finish",
       decline: "Keep working",
@@ -115,6 +114,21 @@ pub action call_drone() {
 
   if is_sure { @current.knock_off() }
   @phase = if is_sure { :playing } else { earlier }
+}
+
+fn work_left() -> Text {
+  unpainted = @current.plan.markings.size - @current.painted_count()
+  squares = @current.crew.orders.count(order => order.job is :scrub(_))
+  var parts = List<Text>()
+  if unpainted > 0 {
+    parts.push("{unpainted.with_noun("marking", "markings")} still to paint")
+  }
+
+  if squares > 0 {
+    parts.push("{squares.with_noun("square", "squares")} still to scrub")
+  }
+
+  parts.join(" and ")
 }
 
 table excuse(refusal: Refusal) -> Str {

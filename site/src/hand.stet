@@ -166,7 +166,7 @@ fn advice() -> Text? {
     return "Click any marking for {name.label} to paint, even one that only needs touching up."
   }
 
-  if game.current.is_all_painted() {
+  if game.current.is_all_done() {
     return "That's everything. Call the drone when you're ready."
   }
 

@@ -14,7 +14,7 @@ pub view Panel() {
     <ConeRack/>
     <CrewList/>
     <button
-      class.go={game.current.is_all_painted()}
+      class.go={game.current.is_all_done()}
       disabled={game.current.stage() != :working}
       on.click={game.call_drone()}
     >

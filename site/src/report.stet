@@ -93,6 +93,9 @@ view Findings() {
       <dt>"Markings painted"</dt>
       <dd id="painted">"{game.current.painted_count()} of {game.current.plan.markings.size}"</dd>
     </div>
+    <div>
+      <dt>"Squares scrubbed"</dt><dd id="scrubbed">"{game.current.crew.squares_scrubbed}"</dd>
+    </div>
     <div><dt>"Vehicles in the paint"</dt><dd id="smeared">"{game.current.smeared.size}"</dd></div>
     <div><dt>"Drivers led astray"</dt><dd id="misled">"{game.current.misled.size}"</dd></div>
     if records.best(game.current.order) is some(best) {

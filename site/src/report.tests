@@ -18,7 +18,8 @@ test "an untouched road scores nothing, and the next shift starts afresh" {
   play.click(tab, 1000.0, 360.0)
   tab.click("Rosa")
   play.finish(tab)
-  expect text(tab, "#score, .stamp, dd") == "0% like the plan | F | 0% | 0% | 0 of 12 | 0 | 0 | 0%"
+  expect text(tab, "#score, .stamp, dd")
+    == "0% like the plan | F | 0% | 0% | 0 of 12 | 0 | 0 | 0 | 0%"
   expect tab.is_disabled("Next: Lunch hour") and tab.is_disabled("Try again")
   wait(1s)
   tab.click("Next: Lunch hour")
@@ -44,7 +45,7 @@ test "one clean marking of twelve scores 8%, and the picture shows just that one
   expect tab.is_disabled("Call the drone")
   expect play.color(tab, 182.0, 371.0).r < 70
   wait(6s)
-  expect text(tab, "#score, dd") == "8% like the plan | 8% | 0% | 1 of 12 | 0 | 0 | 8%"
+  expect text(tab, "#score, dd") == "8% like the plan | 8% | 0% | 1 of 12 | 0 | 0 | 0 | 8%"
   expect print_color(tab, 200.0, 362.5).r > 230 and print_color(tab, 390.0, 371.0).r < 70
 
   tab.click(css("[role=tab]", text: "The plan"))

@@ -72,9 +72,9 @@ test "a click orders a square, and the water and the score follow the work" {
 }
 
 // Whether the square has the dark label that its points are written on.
-fn has_label(tab: BrowserTab, x: Int, y: Int) -> Bool {
-  scale = tab.bounding_box(css("#road")).width / 1080.0
-  tab.color_at(css("#road"), (F64(x) + 17.0) * scale, (F64(y) + 5.0) * scale)
+fn has_label(tab: BrowserTab, x: Int, y: Int, canvas: Str = "#road") -> Bool {
+  scale = tab.bounding_box(css(canvas)).width / 1080.0
+  tab.color_at(css(canvas), (F64(x) + 17.0) * scale, (F64(y) + 5.0) * scale)
     == TestColor { r: 27, g: 29, b: 35, a: 255 }
 }
 
@@ -129,6 +129,54 @@ test "a square that's called off keeps its load only if the scrubbing has starte
   play.click(tab, 450.0, 390.0)
   let_them_work(tab)
   expect text(tab, "#resemblance, #water") == "61% | 10 left, 0 set aside, 2 used"
+  tab.click("Call the drone")
+  expect becomes_true(2s, () => text(tab, "#score, #scrubbed") == "61% like the plan | 1")
+}
+
+test "twelve squares use all the water, and the report counts them and leaves out their notes" {
+  set_time_limit(6m)
+  tab = open_tracked_sunday()
+  tab.press("s")
+  for (x, y) in [
+    (420, 360), (480, 360), (540, 420), (540, 240), (600, 420), (480, 300), (0, 240), (540, 300),
+    (480, 420), (660, 420), (540, 120), (60, 240), (540, 60),
+  ] {
+    expect tab.count(css(".toast")) == 0
+    play.click(tab, F64(x) + 30.0, F64(y) + 30.0)
+  }
+
+  expect tab.has_text(css(".toast"), "There's no water left")
+  expect tab.texts(css(".painter small")).map(card => card.ends_with("then 5 more")) == [true, true]
+  expect text(tab, "#water") == "0 left, 12 set aside, 0 used"
+  let_them_work(tab)
+  expect has_label(tab, 540, 60)
+  tab.click("Call the drone")
+  expect becomes_true(2s, () => tab.is_visible("Try again"))
+  expect text(tab, "#score, #coverage, #scrubbed") == "79% like the plan | 97% | 12"
+  expect not has_label(tab, 540, 60, canvas: "#print")
+}
+
+test "calling the drone with a square still ordered asks first, and the next shift starts afresh" {
+  set_time_limit(4m)
+  tab = open_tracked_sunday()
+  for button in ["Otis", "Scrub"] { tab.click(button) }
+
+  // A refused order doesn't use up the pick.
+  for (x, y) in [(930.0, 330.0), (30.0, 270.0)] {
+    expect tab.attribute("Otis", "aria-pressed") == "true"
+    play.click(tab, x, y)
+  }
+
+  expect text(tab, ".painter small") == "Waiting for a job | Off to scrub a square"
+  expect toggles(tab) == "Scrub" and tab.attribute("Otis", "aria-pressed") == "false"
+  tab.click("Call the drone")
+  expect tab.has_text(css("dialog"), "Finish with 1 square still to scrub?")
+  tab.click("Finish")
+  expect becomes_true(2s, () => text(tab, "#score, #scrubbed") == "58% like the plan | 0")
+  wait(1s)
+  tab.click("Try again")
+  tab.click("Start the shift")
+  expect text(tab, "#water") == "12 left, 0 set aside, 0 used" and toggles(tab) == ""
 }
 
 test "Scrub keeps a pick and a pick keeps Scrub, but Place cones and Scrub turn each other off" {
@@ -199,4 +247,6 @@ test "on a phone, a tap on a track that lies on chalk orders its square and noth
   expect text(tab, "#cone-count, #water") == "{no_cones} | 11 left, 1 set aside, 0 used"
   tab.tap("Place cones")
   expect toggles(tab) == "Place cones" and text(tab, ".painter small") == orders
+  tab.click("Call the drone")
+  expect tab.has_text(css("dialog"), "11 markings still to paint and 1 square still to scrub?")
 }

@@ -131,6 +131,8 @@ pub fn Shift.painted_count(self) -> Int {
 
 pub fn Shift.is_all_painted(self) -> Bool { @painted_count() == @plan.markings.size }
 
+pub fn Shift.is_all_done(self) -> Bool { @is_all_painted() and @crew.orders.is_empty() }
+
 // The marking that's nearest to a spot, if any is within `reach` of it.
 pub fn Shift.marking_near(self, spot: Vector, reach: F64) -> Int? {
   gaps = @plan.markings.map(marking => marking.bounds.gap_to(spot))
