@@ -31,6 +31,9 @@ pub var tick_share = 0.0
 // A survey reads the whole road, so it's only made once a second, after a square, and at the end.
 pub var latest_score = Score {}
 
+// Whether this shift has had 5 points lost to tracks yet.
+pub var has_had_bad_tracks = false
+
 pub var flights: List<Flight> = []
 
 pub live is_on_shift = @phase is :playing | :paused
@@ -76,6 +79,7 @@ fn tick() {
   is_over = @current.stage() == :over
   if is_over or @current.crew.squares_scrubbed > scrubbed or @current.now % ticks.per_second == 0 {
     @latest_score = score.survey(@current.road, @current.plan)
+    if @latest_score.lost_to_tracks() >= 5 { @has_had_bad_tracks = true }
   }
 
   if is_over {
@@ -88,7 +92,7 @@ fn tick() {
 pub fn brief(order: WorkOrder) {
   @current = new_shift(order)
   @shift_number += 1
-  (@phase, @latest_score, @flights) = (:briefing, Score {}, [])
+  (@phase, @latest_score, @has_had_bad_tracks, @flights) = (:briefing, Score {}, false, [])
 }
 
 pub fn start() { @phase = :playing }

@@ -129,7 +129,21 @@ fn drop(held: Target, at: Vector) {
   }
 }
 
+var is_time_to_suggest = false
+
+task suggest_scrub {
+  restart on game.has_had_bad_tracks
+
+  @is_time_to_suggest = game.has_had_bad_tracks
+  await sleep(10s)
+  @is_time_to_suggest = false
+}
+
+live is_suggesting = @is_time_to_suggest and not @is_scrubbing and game.current.stage() == :working
+
+// The suggestion comes first, since a mouse is usually resting on something.
 pub live hint: Text = match @pointed_at {
+  _ if @is_suggesting => "Tire tracks are costing you points. Turn on Scrub to clean some up."
   :cone(_) => "Drag this cone to move it, or click to put it back on the truck."
   :job(:paint(marking), name) => "Click to send {name.label} to paint the {game.label_of(marking)}."
   :job(:scrub(square), name) => offer(square, name)

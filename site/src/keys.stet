@@ -6,6 +6,7 @@ import ./game
 import ./hand
 import ./rules/painter { Name }
 import ./rules/vector { Vector }
+import ./rules/water
 
 const nudge_distance = 12.0
 
@@ -57,6 +58,13 @@ pub view Help(on.close) {
     <p>
       "To put a cone on chalk, turn on "<strong>"Place cones"</strong>
       ", under the road. Until you turn it off or pick a painter, no click sends one."
+    </p>
+    <p>
+      "To get rid of tracks, turn on "<strong>"Scrub"</strong>
+      " and click an outlined square, whose number is the points that you'd gain. "
+      "Click it again to call it off. A square takes a painter about 4 seconds, and one of the shift's "
+      "{water.supply} loads of water, which you get back if you call it off before the work starts. "
+      "Markings are never harmed."
     </p>
     <p>"On a keyboard, Enter clicks wherever you're pointing."</p>
     <shortcuts.Sheet commands={@commands}/>

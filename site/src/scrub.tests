@@ -16,10 +16,8 @@ SeedOne is Seeds {
 const idle = "Waiting for a job | Waiting for a job"
 const no_cones = "10 on the truck, 0 on the road"
 
-// Sunday morning with seed 1, paused at 2:30. All its markings were ordered at the start, from Rosa
-// and Otis by turns, and no cone was set out.
-fn open_tracked_sunday() -> BrowserTab {
-  tab = open_game()
+// Orders all the markings from Rosa and Otis by turns, before any time has passed.
+fn order_everything(tab: BrowserTab) {
   tab.press("p")
   for i, marking in Plan([Arm.west]).markings {
     tab.press("{i % 2 + 1}")
@@ -27,6 +25,12 @@ fn open_tracked_sunday() -> BrowserTab {
   }
 
   tab.press("p")
+}
+
+// Sunday morning with seed 1 and no cones, paused at 2:30, when all its tracks are printed.
+fn open_tracked_sunday() -> BrowserTab {
+  tab = open_game()
+  order_everything(tab)
   wait(90250ms)
   tab.press("p")
   expect text(tab, "#clock, #resemblance, #lost") == "2:30 | 58% | 39%"
@@ -249,4 +253,31 @@ test "on a phone, a tap on a track that lies on chalk orders its square and noth
   expect toggles(tab) == "Place cones" and text(tab, ".painter small") == orders
   tab.click("Call the drone")
   expect tab.has_text(css("dialog"), "11 markings still to paint and 1 square still to scrub?")
+}
+
+test "Scrub is suggested once in each shift, as soon as 5 points are lost to tracks" {
+  set_time_limit(4m)
+  tab = open_game()
+  for _ in 0..2 {
+    order_everything(tab)
+
+    // The mouse is on the truck, which has a hint of its own.
+    play.point(tab, 250.0, 560.0)
+    while ["0%", "1%", "2%", "3%", "4%"].has(text(tab, "#lost")) {
+      expect not text(tab, "#hint").contains("Scrub")
+      wait(1s)
+    }
+
+    expect text(tab, "#hint").contains("Turn on Scrub")
+    wait(8s)
+    expect text(tab, "#hint").contains("Turn on Scrub")
+    wait(2s)
+    expect not becomes_true(10s, () => text(tab, "#hint").contains("Scrub"))
+
+    tab.click("Call the drone")
+    if tab.is_visible("Finish") { tab.click("Finish") }
+    expect becomes_true(15s, () => tab.is_visible("Try again"))
+    wait(1s)
+    for button in ["Try again", "Start the shift"] { tab.click(button) }
+  }
 }
