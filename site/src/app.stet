@@ -22,6 +22,9 @@ import ./stage { Stage }
 claim never uses Layer.set_depth except [crew.work, tire.Film.press, plan.lay_dry, scrubbing.wipe]
 claim never uses Layer.coat except [crew.work]
 
+// Every stroke is made for an order, whose first stroke uses a load.
+claim never uses scrubbing.wipe except [crew.Crew.scrub]
+
 with Seeds = RandomSeeds {}
 
 task protect_work {

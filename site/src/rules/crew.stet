@@ -41,6 +41,10 @@ pub type Crew {
 }
   claim @water.set_aside == @orders.count(order => order.holds_a_load())
 
+  // A load has been used for each square that's finished or begun, and is never given back.
+  claim @water.used >= @squares_scrubbed + @orders.count(order => order.strokes > 0)
+  claim every method { @water.used >= old @water.used }
+
 pub fn Crew.new(marking_count: Size) -> Crew {
   Crew {
     painters: [
@@ -95,6 +99,10 @@ pub fn Crew.send(edit self, name: Name, marking: Int) {
 
 // Returns false if no load is left. An earlier order for the same square stands.
 pub fn Crew.send_to_scrub(edit self, name: Name, square: Square) -> Bool {
+  // A new order starts from its first stroke, so it can't ride on an earlier one's load.
+  claim identical(self, old self)
+    or identical(@orders, old @orders + [Order { job: :scrub(square), painter: name, strokes: 0 }])
+
   if @painter_of(:scrub(square)) is not none { return true }
   if @water.left == 0 { return false }
   @water.set_one_aside()
@@ -155,6 +163,15 @@ pub fn Crew.advance(edit self, wanted: Plan, vehicles: [Vehicle], edit road: Pav
 // Makes the next stroke of the order at this index. The first one uses its load.
 fn Crew.scrub(edit self, at: Int, square: Square, wanted: Plan, edit road: Pavement) {
   proved require 0 <= at < @orders.size and @orders[at].job == :scrub(square)
+  claim scrubbing.only_stray_paint_went(old road, road, square, wanted)
+  claim @water.used == old @water.used + (if old @orders[at].strokes == 0 { 1 } else { 0 })
+  claim every pigment in 0..pigment_count {
+    road.layers[pigment].total() <= (old road).layers[pigment].total()
+  }
+
+  claim every order in @orders {
+    any earlier in old @orders { earlier.job == order.job }
+  }
 
   stroke = @orders[at].strokes
   if stroke == 0 { @water.use_one() }

@@ -24,6 +24,7 @@ pub fn cell_at(point: Vector) -> Cell? {
 
 pub fn cell_at_pixel(x: Int, y: Int) -> Cell {
   require 0 <= x < width, 0 <= y < height
+  claim result.x() == x and result.y() == y
 
   Cell {
     tile: y / tile_side * tiles_across + x / tile_side,

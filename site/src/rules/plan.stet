@@ -57,9 +57,31 @@ fn markings_of(arm: Arm) -> List<Marking> {
 }
 
 // `markings` are the ones to paint. `finished` also has those on the arms that are left alone.
-pub data Plan { markings: List<Marking>, finished: Pavement }
+pub type Plan { pub readonly markings: List<Marking>, pub readonly finished: Pavement }
+  // No part of a marking counts as stray paint.
+  claim every marking in @markings { marking.is_on(@finished) }
+
+spec fn Marking.is_on(self, road: Pavement) -> Bool {
+  every point in @points { depth_at(road, point, @pattern.pigment) > 0 }
+}
+
+pub spec fn depth_at(road: Pavement, point: Vector, pigment: Pigment) -> u8 {
+  cell = grid.cell_at(point) else return 0
+  road.depth(cell, pigment)
+}
+
+pub spec fn has_all_the_paint_of(road: Pavement, other: Pavement) -> Bool {
+  every pigment in 0..pavement.pigment_count {
+    every cell: grid.Cell {
+      other.layers[pigment].depth(cell) == 0 or road.layers[pigment].depth(cell) > 0
+    }
+  }
+}
 
 pub fn Plan.new(repaved: [Arm]) -> Plan {
+  // Nor does any part of an old one.
+  claim has_all_the_paint_of(result.finished, road_before_work(repaved))
+
   markings = repaved.flat_map(arm => markings_of(arm))
   var finished = road_before_work(repaved)
   lay_dry(edit finished, markings, pavement.fresh_depth)
@@ -82,9 +104,20 @@ pub fn road_before_work(repaved: [Arm]) -> Pavement {
 }
 
 fn lay_dry(edit road: Pavement, markings: [Marking], depth: u8) {
-  for marking in markings {
-    edit layer = road.layers[Int(marking.pattern.pigment)]
-    for point in marking.points { layer.set_depth(cell_of(point), depth) }
+  proved require depth > 0
+  claim has_all_the_paint_of(road, old road)
+  claim every marking in markings { marking.is_on(road) }
+
+  for at, marking in markings {
+    invariant every i in 0..at { markings[i].is_on(road) }
+
+    pigment = marking.pattern.pigment
+    for done, point in marking.points {
+      invariant every i in 0..at { markings[i].is_on(road) }
+      invariant every i in 0..done { depth_at(road, marking.points[i], pigment) > 0 }
+
+      road.layers[Int(pigment)].set_depth(cell_of(point), depth)
+    }
   }
 }
 

@@ -1,7 +1,8 @@
 // How much the road resembles the plan.
-import ./grid { Cell }
-import ./pavement { Pavement, opacity }
+import ./grid { Cell, tile_area }
+import ./pavement { Layer, Pavement, Pigment, opacity }
 import ./plan { Marking, Plan }
+import ./resemblance
 import ./squares { Square }
 
 pub type Percent = Int where 0 <= it <= 100
@@ -28,6 +29,9 @@ pub proof fn stray_paint_never_helps(coverage: Percent, planned: u32, less: u32,
 }
 
 pub fn survey(road: Pavement, wanted: Plan) -> Score {
+  claim result.coverage == resemblance.coverage(road, wanted)
+  claim result.resemblance == resemblance.of(road, wanted)
+
   score_for(coverage(road, wanted), u32(planned_paint(wanted)), u32(stray_paint(road, wanted)))
 }
 
@@ -53,10 +57,14 @@ fn planned_paint(wanted: Plan) -> Int { 100 * wanted.markings.sum(marking => mar
 
 // Each marking counts the same, so that an arrow matters as much as a long line.
 fn coverage(road: Pavement, wanted: Plan) -> Int {
+  claim result == resemblance.coverage(road, wanted)
+
   wanted.markings.sum(marking => coverage_of(marking, road)) / wanted.markings.size
 }
 
 fn coverage_of(marking: Marking, road: Pavement) -> Int {
+  claim result == resemblance.coverage_of(marking, road)
+
   pigment = marking.pattern.pigment
   marking.points.sum(point => opacity(road.depth(plan.cell_of(point), pigment)))
     / marking.points.size
@@ -64,13 +72,24 @@ fn coverage_of(marking: Marking, road: Pavement) -> Int {
 
 // Adds up the opacity of all the stray paint.
 fn stray_paint(road: Pavement, wanted: Plan) -> Int {
+  claim result == resemblance.stray_paint(road, wanted)
+
+  Pigment.all.sum(pigment => stray_on_layer(road.layers[Int(pigment)], pigment, wanted))
+}
+
+fn stray_on_layer(layer: Layer, pigment: Pigment, wanted: Plan) -> Int {
+  claim result == resemblance.stray_on_layer(layer, pigment, wanted)
+
+  layer.tiles.keys().sum(tile => stray_on_tile(layer, tile, pigment, wanted))
+}
+
+fn stray_on_tile(layer: Layer, tile: Int, pigment: Pigment, wanted: Plan) -> Int {
+  claim result == resemblance.stray_on_tile(layer, tile, pigment, wanted)
+
+  paint = layer.tiles.get(tile) else return 0
   var total = 0
-  for pigment, layer in road.layers {
-    for tile, paint in layer.tiles {
-      for index, depth in paint.depths {
-        if depth > 0 and wanted.is_stray(pigment, Cell { tile, index }) { total += opacity(depth) }
-      }
-    }
+  for index, depth in paint.depths {
+    if depth > 0 and wanted.is_stray(Int(pigment), Cell { tile, index }) { total += opacity(depth) }
   }
 
   total

@@ -1,4 +1,3 @@
-import ./pavement { Pigment }
 import ./roads { Arm }
 import ./vector { Vector }
 

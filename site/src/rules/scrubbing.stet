@@ -16,6 +16,8 @@ pub const stroke_count = strokes_a_row * (squares.side / stroke_height)
 pub type Stroke = Int where 0 <= it < stroke_count
 
 fn cells_in(square: Square, stroke: Stroke) -> List<Cell> {
+  claim every cell in result { square.has(cell) }
+
   (row, step) = (stroke / strokes_a_row, stroke % strokes_a_row)
   column = if row % 2 == 0 { step } else { strokes_a_row - 1 - step }
   (x, y) = (square.x + column * stroke_width, square.y + row * stroke_height)
@@ -45,8 +47,31 @@ pub fn get_ready(
   true
 }
 
+// The road is as it was, except that some paint may have gone from this square, in a color that the
+// plan doesn't have there. Each cell is wet for just as long as it was.
+pub spec fn only_stray_paint_went(
+  was: Pavement,
+  road: Pavement,
+  square: Square,
+  wanted: Plan,
+) -> Bool {
+  every pigment in 0..pigment_count {
+    (earlier, left) = (was.layers[pigment], road.layers[pigment])
+    left.tiles.keys() == earlier.tiles.keys() and every cell: Cell {
+      is_fair = square.has(cell) and wanted.finished.layers[pigment].depth(cell) == 0
+      (left.depth(cell) == earlier.depth(cell) or (is_fair and left.depth(cell) == 0))
+        and every now: u32 { left.is_wet(cell, now) == earlier.is_wet(cell, now) }
+    }
+  }
+}
+
 // Takes all the stray paint off the cells of one stroke.
 pub fn wipe(square: Square, stroke: Stroke, wanted: Plan, edit road: Pavement) {
+  claim only_stray_paint_went(old road, road, square, wanted)
+  claim every pigment in 0..pigment_count {
+    road.layers[pigment].total() <= (old road).layers[pigment].total()
+  }
+
   for cell in cells_in(square, stroke) {
     for pigment in 0..pigment_count {
       if road.layers[pigment].depth(cell) > 0 and wanted.is_stray(pigment, cell) {

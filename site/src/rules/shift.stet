@@ -4,6 +4,7 @@ import ./painter { Name }
 import ./pavement { Pavement, pigment_count }
 import ./plan { Plan }
 import ./score
+import ./scrubbing
 import ./squares { Square }
 import ./stencil { Bounds }
 import ./ticks
@@ -75,6 +76,9 @@ pub fn Shift.advance(edit self) -> List<Incident> {
 
   // Each coat's drying time starts at this tick.
   claim before pavement.Layer.coat(_, _, now) { now == old @now }
+
+  // Scrubbing goes by this shift's own plan.
+  claim before scrubbing.wipe(_, _, wanted, _) { identical(wanted, old @plan) }
 
   incidents = @traffic.advance(edit @road, @now)
   @crew.advance(@plan, @traffic.street.vehicles, edit @road, @now)

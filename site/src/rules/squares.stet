@@ -12,7 +12,13 @@ pub data Square { x: Int, y: Int }
 pub fn Square.at(point: Vector) -> Square? { Square.around(try grid.cell_at(point)) }
 
 pub fn Square.around(cell: Cell) -> Square {
+  claim cell.tile < 0 or (result.has(cell) and result.x % 60 == 0 and result.y % 60 == 0)
+
   Square { x: cell.x() / side * side, y: cell.y() / side * side }
+}
+
+pub spec fn Square.has(self, cell: Cell) -> Bool {
+  @x <= cell.x() < @x + 60 and @y <= cell.y() < @y + 60
 }
 
 pub fn Square.bounds(self) -> Bounds {
