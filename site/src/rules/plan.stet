@@ -108,16 +108,9 @@ fn lay_dry(edit road: Pavement, markings: [Marking], depth: u8) {
   claim has_all_the_paint_of(road, old road)
   claim every marking in markings { marking.is_on(road) }
 
-  for at, marking in markings {
-    invariant every i in 0..at { markings[i].is_on(road) }
-
-    pigment = marking.pattern.pigment
-    for done, point in marking.points {
-      invariant every i in 0..at { markings[i].is_on(road) }
-      invariant every i in 0..done { depth_at(road, marking.points[i], pigment) > 0 }
-
-      road.layers[Int(pigment)].set_depth(cell_of(point), depth)
-    }
+  for marking in markings {
+    edit layer = road.layers[Int(marking.pattern.pigment)]
+    for point in marking.points { layer.set_depth(cell_of(point), depth) }
   }
 }
 

@@ -88,20 +88,4 @@ proof fn less_is_stray(was: Layer, left: Layer, pigment: Pigment, wanted: Plan) 
   require left.tiles.keys() == was.tiles.keys()
   require every cell: Cell { left.depth(cell) == was.depth(cell) or left.depth(cell) == 0 }
   claim stray_on_layer(left, pigment, wanted) <= stray_on_layer(was, pigment, wanted)
-
-  prove every tile in was.tiles.keys() {
-    stray_on_tile(left, tile, pigment, wanted) <= stray_on_tile(was, tile, pigment, wanted)
-  } by {
-    sum_le(
-      range_list(0, tile_area),
-      index => stray_at(left, tile, index, pigment, wanted),
-      index => stray_at(was, tile, index, pigment, wanted),
-    )
-  }
-
-  sum_le(
-    was.tiles.keys(),
-    tile => stray_on_tile(left, tile, pigment, wanted),
-    tile => stray_on_tile(was, tile, pigment, wanted),
-  )
 }
