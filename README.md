@@ -29,13 +29,14 @@ Some other rules and limits:
 - A fresh coat doesn't erase another color's tracks. It all but hides them, yet they still count as stray, and can be scrubbed from under it.
 - Stray paint is a color where the plan doesn't have that color. So a white track on a white marking's chalk isn't stray, and scrubbing leaves it.
 - A painter waits for any part of a square that's under a vehicle. A track that's printed behind them stays, and a square that's ordered again is started afresh, for another load.
+- Once the painters have stopped, a click with Scrub on only puts cones back.
 - A pick lasts for one job, whether that's a marking or a square. A click on an ordered square calls it off even if a painter is picked.
 - The first time in a shift that 5 points are lost to tracks, the line under the road suggests Scrub for 10 seconds, unless it's on already or the painters have stopped.
 - A shift doesn't outlast a reload. The browser asks first, but only the best scores and the sound setting are kept. Try again and Next don't ask before they discard an unsaved picture.
 
 ## Its rules
 
-The brief's rules are kept in site/src/rules, which has no vars or views. The proofs are about calls that return: that the game never panics or hangs is only tested. That includes `lanes_ahead` and `cone_ahead`, which `stet prove` lists as assumed to return.
+The brief's rules are kept in site/src/rules, which has no vars or views. The proofs are about calls that return: that the game never panics or hangs is only tested. That includes `lanes_ahead`, `cone_ahead` and `road_before_work`, which `stet prove` lists as assumed to return.
 
 **A tire can print only paint that it has picked up** (tire.stet, traffic.stet, shift.stet).
 - Proved of a tire: it starts clean, picks up paint only where it's wet, and has never printed more of a color than it has picked up.
@@ -64,13 +65,19 @@ The brief's rules are kept in site/src/rules, which has no vars or views. The pr
 - Proved: they add up to the supply, and the truck never has fewer than none.
 - Only tested: that the supply is ten, and that the page shows them all.
 
-**Scrubbing takes away only stray paint, and only in the ordered square.** It never harms a marking, and never lowers the score.
+**Scrubbing takes away only stray paint, and only in the ordered square** (scrubbing.stet, plan.stet, resemblance.stet). It never harms a marking, and never lowers the score.
+- Proved of each stroke of the brush: it's for a square that's ordered, and changes nothing but to remove paint there, in a color that the shift's plan doesn't have on that cell. It wets nothing, and changes no drying time.
+- Proved: the plan has every cell of every marking, new or old, so none of those is ever scrubbed. A stroke leaves the plan just as covered, and the score no lower.
+- Only tested: that the stray paint does go, from the whole square, and that drivers then steer as if it had never been there. So are how long it takes, that nobody scrubs under a vehicle, when an order is refused, and the points that each square shows.
 
-**Loads left, set aside and used always add up to 12,** and no paint is scrubbed without a load used for it.
+**Loads left, set aside and used always add up to 12** (water.stet, crew.stet). No paint is scrubbed without a load used for it.
+- Proved: they add up to 12, and none is negative. One is set aside for each square that's ordered and not yet begun, and for nothing else.
+- Proved: a new order starts from its first stroke, which uses a load, and a load that's used never comes back. The compiler checks that nothing else on the page makes a stroke.
+- Only tested: that a shift starts with all 12 left, the count of squares scrubbed, and what the panel shows.
 
-It's also proved that each vehicle has its own driver and an id that no other has, and that of two crossing roads, one always has a red light. So is the score's formula: more stray paint never raises it, and it's 100 just when coverage is full and nothing is stray. Measuring those two from the road is only tested, and so is that a careful player scores 90 or more, on twenty Sunday mornings.
+It's also proved that each vehicle has its own driver and an id that no other has, and that of two crossing roads, one always has a red light. So is the score's formula: more stray paint never raises it, and it's 100 just when coverage is full and nothing is stray. A survey is proved to add those two up as the plain formula in resemblance.stet does. That the formula is a fair measure is only tested, and so is that a careful player scores 90 or more, on twenty Sunday mornings.
 
-It's proved that while Place cones is on, the pointer takes any spot on the road for a cone or a place for one, and no spot for a painter's job. The rest of the controls, the painters, the clock and what the page draws are only tested. No test checks what the sounds are like. It's also only tested that drivers stop at a red light.
+It's proved that while Place cones is on, the pointer takes any spot on the road for a cone or a place for one, and no spot for a painter's job. While Scrub is on, it takes no spot for a new cone or a marking to paint, and until the painters stop it takes any spot on the road for a cone that's there or for that spot's square. The rest of the controls, the painters, the clock and what the page draws are only tested. No test checks what the sounds are like. It's also only tested that drivers stop at a red light.
 
 ## The code
 

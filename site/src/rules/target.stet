@@ -44,7 +44,7 @@ pub fn at(spot: Vector, current: Shift, tool: Tool) -> Target {
   claim if tool == :cones and roads.is_on_road(spot) { result is :road | :cone(_) }
 
   // While Scrub is on, nowhere is a place for a cone or a marking to paint. Until the painters
-  // stop, all of the road that's free of cones is its square, and at other times none of it is.
+  // stop, all of the road that's free of cones is its square.
   claim if tool is :scrub(_) {
     result is not (:road | :job(:paint(_), _) | :order(:paint(_)))
   }
