@@ -180,6 +180,8 @@ main [role=tablist] { justify-content: center; border: 0; box-shadow: none }
 @keyframes stamp { from { opacity: 0; scale: 1.8 } }
 
 .help { width: min(38rem, 100vw - 2rem) }
+/* This button has the focus, so a help that's too long for the window would open at its end. */
+.help button.go { position: sticky; bottom: 0 }
 .help .steps { margin-bottom: 1rem }
 .help dl.shortcuts { display: grid; grid-template-columns: repeat(auto-fit, minmax(15rem, 1fr)); gap: 0 2rem }
 .stage:has(:focus-visible) { outline: 2px solid var(--cone); outline-offset: 2px }

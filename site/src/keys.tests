@@ -37,6 +37,17 @@ test "the help stops the clock, and leaves the game paused only if it was" {
   expect tab.is_visible("Resume")
 }
 
+test "on a phone, the help opens at its top with its button in sight" {
+  set_time_limit(2m)
+  tab = open_game()
+  tab.resize(390, 800)
+  tab.click("Help")
+  for part in [css("dialog h2"), "Back to work"] {
+    box = tab.bounding_box(part)
+    expect 0.0 <= box.y and box.y + box.height <= 800.0
+  }
+}
+
 test "in a narrow window, the road scrolls to where the keyboard points" {
   set_time_limit(2m)
   tab = open_game()
