@@ -12,6 +12,7 @@ It's written in Stet, whose pages are experimental. It has only been tried in Ch
 ## How to play
 
 - **Click the road** to set out a cone. Drag a cone to move it, or click it to put it back.
+- **Undo a slip** with the button under the road, Z or Ctrl+Z. Each press takes back your latest change to the cones, as far as the start of the shift, and a notice says what it did. Collect all is one change. Undo touches nothing but cones, so orders stay, and there's no redo.
 - **Click a chalk outline** to send the less busy painter, and again to call that off. Pick Rosa or Otis first to choose who goes, or to touch up a finished marking.
 - **Turn on Place cones,** under the road, to put cones on chalk. A click, a tap or Enter then never sends or calls off a painter. It stays on until you press it again, pick a painter, turn on Scrub or end the shift.
 - **Guard the paint for 14 seconds.** Leave a lane open, since a driver who's walled in honks and then throws a cone back on the truck. That takes 3 seconds, and moving the cones doesn't restart them. Short of the stop line they only count while the driver's signal is green, so a cone in front of a waiting car stands through the red.
@@ -25,6 +26,10 @@ The score is how much of the plan is covered, with each marking counting the sam
 
 Some other rules and limits:
 - Drivers keep the room that they give a cone, so cones on both of a lane's lines close it, to cars as well as buses. A lane is 46 pixels wide, and between cones a car wants 51 and a bus 57.
+- Undo works whichever toggle is on, while paused, and while the drone waits. A refused cone isn't a change, and nor is a drag that's interrupted or ends just where the cone stood, or collecting when no cone is out.
+- Undo never puts a cone under a vehicle. It says that one is in the way, and that change stays the latest, to be tried again. Of the cones from Collect all, those with clear spots return at once, and the rest wait for another press.
+- A driver's throw isn't a change of yours, so no press undoes it alone. If you had set that cone out, undoing that only says that it's on the truck already, and takes no other cone. If you had moved it, it goes from the truck to where it stood before the move.
+- If Undo takes away or moves the cone that you're dragging, the drag ends.
 - Traffic doesn't stop for painters. They dodge it, and one who's caught between two vehicles may be under one for a moment.
 - A fresh coat doesn't erase another color's tracks. It all but hides them, yet they still count as stray, and can be scrubbed from under it.
 - Stray paint is a color where the plan doesn't have that color. So a white track on a white marking's chalk isn't stray, and scrubbing leaves it.
