@@ -162,9 +162,7 @@ pub fn put_back_cone(cone: Vector) {
   if cone_index(cone) is some(index) { @current.put_back_cone(index) }
 }
 
-pub fn collect_cones() {
-  while not @current.traffic.street.cones.on_road.is_empty() { @current.put_back_cone(0) }
-}
+pub fn collect_cones() { @current.collect_cones() }
 
 pub fn send(name: Name, marking: Int) {
   @current.send(name, marking)

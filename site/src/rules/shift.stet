@@ -1,5 +1,6 @@
 // One whole game: the road, the traffic, the crew and the clock.
 import ./crew { Crew, Job, Status }
+import ./history { History, Undone }
 import ./painter { Name }
 import ./pavement { Pavement, pigment_count }
 import ./plan { Plan }
@@ -27,6 +28,7 @@ pub type Shift {
   pub readonly road: Pavement,
   pub readonly traffic: Traffic,
   pub readonly crew: Crew,
+  pub readonly history: History = History(),
   pub readonly now: u32 = 0,
   ends_at: u32,
   // These hold the ids of the vehicles that touched wet paint, and that steered by stray paint.
@@ -117,8 +119,24 @@ pub fn Shift.send_to_scrub(edit self, name: Name, square: Square) {
 }
 
 pub fn Shift.call_off(edit self, job: Job) { @crew.call_off(job) }
-pub fn Shift.put_cone(edit self, spot: Vector, moved: Int?) { @traffic.put_cone(spot, moved) }
-pub fn Shift.put_back_cone(edit self, index: Int) { @traffic.put_back_cone(index) }
+
+pub fn Shift.put_cone(edit self, spot: Vector, moved: Int?) {
+  origin = moved.map(index => @traffic.street.cones.on_road[index])
+  @traffic.put_cone(spot, moved)
+  @history.record(if origin is some(from) { :moved(from, spot) } else { :set_out(spot) })
+}
+
+pub fn Shift.put_back_cone(edit self, index: Int) {
+  @history.record(:put_back([@traffic.street.cones.on_road[index]]))
+  @traffic.put_back_cone(index)
+}
+
+pub fn Shift.collect_cones(edit self) {
+  @history.record(:put_back(@traffic.street.cones.on_road))
+  while not @traffic.street.cones.on_road.is_empty() { @traffic.put_back_cone(0) }
+}
+
+pub fn Shift.undo(edit self) -> Undone? { @history.undo(edit @traffic) }
 
 pub fn Shift.status(self, marking: Int) -> Status { @crew.status(marking, @now) }
 
