@@ -64,7 +64,7 @@ h1 {
 .under-road { display: flex; align-items: start; gap: 0.75rem; margin-top: 0.5rem }
 #hint { flex: 1; align-self: center; margin: 0; color: var(--muted-foreground); text-align: center }
 
-.toggle { flex: none }
+.under-road button { flex: none }
 .toggle small { width: 2em; color: inherit; font-weight: 800; text-transform: uppercase }
 .toggle[aria-pressed=true] { border-color: transparent; background: var(--cone); color: var(--ink) }
 
@@ -193,9 +193,9 @@ main [role=tablist] { justify-content: center; border: 0; box-shadow: none }
   .masthead { gap: 0; height: 3.5rem }
   .masthead > button span { position: absolute; width: 1px; overflow: hidden; clip-path: inset(50%) }
   .stage { overflow-x: auto }
-  .under-road { flex-wrap: wrap; justify-content: center; row-gap: 0.4rem; margin-bottom: 0.5rem }
+  .under-road { flex-wrap: wrap; justify-content: center; gap: 0.4rem; margin-bottom: 0.5rem }
   #hint { flex-basis: 100%; min-height: 2lh; font-size: 0.85rem }
-  .toggle { min-height: 2.75rem }
+  .under-road button { min-height: 2.75rem; padding-inline: 0.6rem }
   .briefing { grid-area: 2 / 1; width: 100%; min-height: 0 }
   .game:has(.briefing) main { grid-row: 3; margin-top: 0.75rem }
   .report { min-height: 0; margin-top: 0.75rem }

@@ -4,6 +4,7 @@ import widgets/toasts
 import ./picture/effects { Flight }
 import ./records
 import ./rules/crew { Job }
+import ./rules/history { Undone }
 import ./rules/painter { Name }
 import ./rules/score { Score }
 import ./rules/shift { ScrubRefusal, Shift }
@@ -163,6 +164,26 @@ pub fn put_back_cone(cone: Vector) {
 }
 
 pub fn collect_cones() { @current.collect_cones() }
+
+pub live can_undo = not @current.history.changes.is_empty()
+
+fn notice(undone: Undone) -> Text {
+  match undone {
+    :put_back => "Cone put back on the truck."
+    :already_thrown => "A driver had already thrown that cone back."
+    :moved_back => "Cone moved back."
+    :set_out_again(count, 0) => "{count.with_noun("cone", "cones")} set out again."
+    :set_out_again(count, blocked) =>
+      "{count} of {count + blocked} cones set out again. Undo again once the traffic has passed."
+    :blocked => "There's a vehicle in the way. Undo again once it has passed."
+  }
+}
+
+pub fn undo() {
+  undone = @current.undo() else return
+  toasts.show(notice(undone), duration: 3s)
+  if undone is :moved_back | :set_out_again(_, _) { sound.cone() }
+}
 
 pub fn send(name: Name, marking: Int) {
   @current.send(name, marking)

@@ -94,6 +94,13 @@ task let_go_between_shifts {
   (@grip, @tool) = (none, :usual)
 }
 
+pub fn undo() {
+  game.undo()
+
+  // Dropping a cone that's no longer where it was grabbed would take another off the truck.
+  if @grip?.held is some(:cone(cone)) and game.cone_index(cone) is none { @grip = none }
+}
+
 pub fn withdraw() { (@spot, @grip) = (none, none) }
 
 // The keyboard's pointer starts in the middle of the intersection.

@@ -10,7 +10,7 @@ import ./rules/water
 
 const nudge_distance = 12.0
 
-type Move = nudge(Vector) | cone | scrub | choose(Name) | collect | pause
+type Move = nudge(Vector) | cone | scrub | choose(Name) | collect | undo | pause
 
 live commands: List<Command<Move>> = [
   Command { id: Move.nudge(Vector(-1.0, 0.0)), label: "Point further left", keys: "left" },
@@ -19,6 +19,8 @@ live commands: List<Command<Move>> = [
   Command { id: Move.nudge(Vector(0.0, 1.0)), label: "Point further down", keys: "down" },
   Command { id: Move.cone, label: "Set out a cone, even on chalk", keys: "c" },
   Command { id: Move.collect, label: "Collect all the cones", keys: "x" },
+  Command { id: Move.undo, label: "Undo a change to the cones", keys: "z" },
+  Command { id: Move.undo, label: "Undo, the same as Z", keys: "mod+z" },
   Command { id: Move.scrub, label: "Turn Scrub on or off", keys: "s" },
   Command { id: Move.choose(:rosa), label: "Pick Rosa", keys: "1" },
   Command { id: Move.choose(:otis), label: "Pick Otis", keys: "2" },
@@ -42,6 +44,7 @@ pub fn press(event: KeyEvent) {
     :scrub => hand.toggle_scrub()
     :choose(name) => hand.pick(name)
     :collect => game.collect_cones()
+    :undo => hand.undo()
     :pause => game.toggle_pause()
   }
 }

@@ -1,5 +1,13 @@
 // Helpers for the page's tests. Their coordinates are the map's, whatever size the canvas has.
 import test_tabs { BrowserTab, TestColor, becomes_true, css, open_blank_tab, wait }
+import ./game { Seeds }
+
+// The tickets' cases are all played with this seed.
+pub data SeedOne {}
+
+pub SeedOne is Seeds {
+  fn next(self) -> Int { 1 }
+}
 
 // Every frame is drawn in software, so the tests ask for few.
 pub fn open_briefing() -> BrowserTab {

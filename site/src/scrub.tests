@@ -1,17 +1,11 @@
 // Scrubbing, as a player meets it.
 import test_tabs { BrowserTab, TestColor, becomes_true, css, wait }
 import ./game { Seeds }
-import ./play { open_game, text }
+import ./play { SeedOne, open_game, text }
 import ./rules/plan { Plan }
 import ./rules/roads { Arm }
 
 with test_tabs, Seeds = SeedOne {}
-
-type SeedOne {}
-
-SeedOne is Seeds {
-  fn next(self) -> Int { 1 }
-}
 
 const idle = "Waiting for a job | Waiting for a job"
 const no_cones = "10 on the truck, 0 on the road"
