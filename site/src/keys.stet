@@ -63,6 +63,12 @@ pub view Help(on.close) {
       ", under the road. Until you turn it off or pick a painter, no click sends one."
     </p>
     <p>
+      "If you slip, "<strong>"Undo"</strong>
+      " takes back your latest change to the cones, and then the one before, as far as the start of "
+      "the shift. If a vehicle is on a cone's spot, press it again once that has passed. "
+      "Orders for painters aren't undone, and there's no redo."
+    </p>
+    <p>
       "To get rid of tracks, turn on "<strong>"Scrub"</strong>
       " and click an outlined square, whose number is the points that you'd gain. "
       "Click it again to call it off. A square takes a painter about 4 seconds, and one of the shift's "

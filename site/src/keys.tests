@@ -25,6 +25,7 @@ test "the help stops the clock, and leaves the game paused only if it was" {
   tab.click("Help")
   expect tab.has_text(css("dialog"), "turn on Place cones")
   expect tab.has_text(css("dialog"), "turn on Scrub")
+  expect tab.has_text(css("dialog"), "Undo takes back your latest change to the cones")
   expect tab.has_text(css("dialog"), "12 loads of water")
   expect tab.has_text(css("dialog"), "cones on both of a lane's lines close it")
   wait(3s)
