@@ -70,6 +70,11 @@ The brief's rules are kept in site/src/rules, which has no vars or views. The pr
 - Proved: they add up to the supply, and the truck never has fewer than none.
 - Only tested: that the supply is ten, and that the page shows them all.
 
+**Undo changes only cones** (history.stet, shift.stet). It sets them out by the same check as a click does, so the rules above hold for it too.
+- Proved: it leaves the paint, the painters, their orders, the water, the clock, the vehicles and their drivers as they are.
+- Proved of the latest change on record: a cone that was set out leaves the road, and one that was moved or put back returns to its spot, unless a vehicle is too near that. Then it stays on record. No other cone is touched, and no earlier change is lost.
+- Only tested: that each of the player's changes is recorded, and nothing else, and that a returning cone always finds its spot free of cones and, if it needs one, a cone on the truck. So are the notices, the button and the keys, and that the toggles and the picked painter stay.
+
 **Scrubbing takes away only stray paint, and only in the ordered square** (scrubbing.stet, plan.stet, resemblance.stet). It never harms a marking, and never lowers the score.
 - Proved of each stroke of the brush: it's for a square that's ordered, and changes nothing but to remove paint there, in a color that the shift's plan doesn't have on that cell. It wets nothing, and changes no drying time.
 - Proved: the plan has every cell of every marking, new or old, so none of those is ever scrubbed. A stroke leaves the plan just as covered, and the score no lower.

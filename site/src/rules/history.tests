@@ -1,6 +1,5 @@
 import random
 import ./shift { Shift }
-import ./street
 
 // No vehicle drives on the middle of the road, where these are.
 const a = Vector(900.0, 360.0)
@@ -25,7 +24,7 @@ fn with_cones(spots: [Vector]) -> Shift {
   shift
 }
 
-fn is_covered(shift: Shift, spot: Vector) -> Bool {
+fn has_vehicle_on(shift: Shift, spot: Vector) -> Bool {
   shift.traffic.street.vehicles.any(own => not street.is_clear(own.pose.body, spot))
 }
 
@@ -70,23 +69,23 @@ test "a cone that was nudged goes back, though its two spots overlap" {
 test "a cone waits to go back until a vehicle has left its spot, and earlier changes wait too" {
   var shift = with_cones([a, in_lane])
   if each(false, true) { shift.put_cone(b, 1) } else { shift.put_back_cone(1) }
-  play_until(edit shift, later => is_covered(later, in_lane))
+  play_until(edit shift, later => has_vehicle_on(later, in_lane))
   earlier = cones_of(shift)
   for _ in 0..2 {
     expect shift.undo() == :blocked and cones_of(shift) == earlier
   }
 
-  play_until(edit shift, later => not is_covered(later, in_lane))
+  play_until(edit shift, later => not has_vehicle_on(later, in_lane))
   expect shift.undo() != :blocked and cones_of(shift) == [a, in_lane]
 }
 
 test "collected cones whose spots are clear return at once, and the rest at a later press" {
   var shift = with_cones([a, in_lane, b])
   shift.collect_cones()
-  play_until(edit shift, later => is_covered(later, in_lane))
+  play_until(edit shift, later => has_vehicle_on(later, in_lane))
   expect shift.undo() == :set_out_again(2, 1) and cones_of(shift) == [a, b]
   expect shift.undo() == :blocked and cones_of(shift) == [a, b]
-  play_until(edit shift, later => not is_covered(later, in_lane))
+  play_until(edit shift, later => not has_vehicle_on(later, in_lane))
   expect shift.undo() == :set_out_again(1, 0) and cones_of(shift) == [a, b, in_lane]
   expect shift.undo() == :put_back and cones_of(shift) == [a, in_lane]
 }

@@ -136,7 +136,13 @@ pub fn Shift.collect_cones(edit self) {
   while not @traffic.street.cones.on_road.is_empty() { @traffic.put_back_cone(0) }
 }
 
-pub fn Shift.undo(edit self) -> Undone? { @history.undo(edit @traffic) }
+pub fn Shift.undo(edit self) -> Undone? {
+  // Undo changes only cones.
+  claim identical(self, Shift { ..old self, traffic: @traffic, history: @history })
+  claim @traffic.differs_only_in_cones(old @traffic)
+
+  @history.undo(edit @traffic)
+}
 
 pub fn Shift.status(self, marking: Int) -> Status { @crew.status(marking, @now) }
 

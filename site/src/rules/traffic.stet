@@ -53,6 +53,12 @@ pub fn Traffic.new(per_minute: Int, seed: Int) -> Traffic {
 pub fn Traffic.put_cone(edit self, spot: Vector, moved: Int?) { @street.put_cone(spot, moved) }
 pub fn Traffic.put_back_cone(edit self, index: Int) { @street.put_back_cone(index) }
 
+pub spec fn Traffic.differs_only_in_cones(self, other: Traffic) -> Bool {
+  identical(@street.vehicles, other.street.vehicles)
+    and identical(@drivers, other.drivers)
+    and identical((@arrivals, @per_minute, @rng), (other.arrivals, other.per_minute, other.rng))
+}
+
 pub fn Traffic.advance(edit self, edit road: Pavement, now: u32) -> List<Incident> {
   // A tick of traffic makes no paint. There's less only if a vehicle has left with some.
   claim every pigment in 0..pigment_count {
