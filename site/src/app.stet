@@ -107,23 +107,13 @@ view Site() {
         is_on={hand.is_scrubbing}
         on.click={hand.toggle_scrub()}
       />
-      <UndoButton/>
+      <button disabled={not game.can_undo} on.click={hand.undo()}>
+        <Icon name={icons.undo_2}/>
+        "Undo"
+      </button>
     }
     <p id="hint" role="status">{hand.hint}</p>
   </div>
-}
-
-// A browser clicks a button over and over while Enter is held, unless it's told not to.
-view UndoButton() {
-  <button
-    id="undo"
-    disabled={not game.can_undo}
-    on.click={hand.undo()}
-    on.keydown={if event.repeat and event.key == "Enter" { event.prevent_default() }}
-  >
-    <Icon name={icons.undo_2}/>
-    "Undo"
-  </button>
 }
 
 view Toggle(label: Str, icon: Drawing, is_on: Bool, ...button) {
