@@ -41,7 +41,7 @@ Some other rules and limits:
 
 ## Its rules
 
-The brief's rules are kept in site/src/rules, which has no vars or views. The proofs are about calls that return: that the game never panics or hangs is only tested. That includes `lanes_ahead`, `cone_ahead` and `road_before_work`, which `stet prove` lists as assumed to return.
+The brief's rules are kept in site/src/rules, which has no vars or views. It's only tested that the game never crashes or hangs, and every proof below assumes that it doesn't. `stet prove` names three functions that it assumes will finish: `lanes_ahead`, `cone_ahead` and `road_before_work`. A tick is a thirtieth of a second.
 
 **A tire can print only paint that it has picked up** (tire.stet, traffic.stet, shift.stet).
 - Proved of a tire: it starts clean, picks up paint only where it's wet, and has never printed more of a color than it has picked up.
@@ -58,8 +58,8 @@ The brief's rules are kept in site/src/rules, which has no vars or views. The pr
 
 **Drivers never drive through a cone** (street.stet, traffic.stet). This is checked on every move, forward or backward, and a move that fails the check doesn't happen.
 - Proved: whatever the drivers and the player try, every vehicle's rectangle has its full length and width, and stays at least 11 pixels from the middle of every cone. None of its corners goes more than 8 pixels in a move. Any move that passes this check and the next is made.
-- Proved: traffic only takes a cone off the road by a throw that's reported to the page. Each tick that a driver is held up by a cone is counted, unless they're short of their stop line on red or amber, which holds the count. They throw the one that they're waiting for just when that count reaches 3 seconds. No driver who's short of their stop line honks or throws unless their signal is green.
-- Only tested: that the 11 pixels are true ones, since they're measured by a heading that's taken to have a length of 1. Also where a vehicle is when it has passed its stop line, that only a throw resets a driver's count, that vehicles are clear of cones in the frames between moves too, and that a driver who has room creeps round a cone and leaves it standing.
+- Proved: traffic only takes a cone off the road by a throw that's reported to the page. Once a driver judges that a cone is holding them up, each tick of the wait is counted, unless they're short of their stop line on red or amber. They throw that cone just when the count reaches 3 seconds. No driver who's short of their stop line honks or throws unless their signal is green.
+- Only tested: that a driver who's walled in notices it and blames the right cone, and that one who has room creeps round a cone and leaves it standing. So are the formula that measures the 11 pixels, where the stop line is, that only a throw resets a driver's count, and that vehicles are clear of cones in the frames between moves too.
 
 **No vehicle overlaps another** (street.stet, standoff.stet). This too is checked on every move and every arrival. When drivers are all waiting for each other, one of them, usually whoever has least far to go, backs up the way that they came, or else in a straight line, and lets the other go first. A cone behind them counts as one in front does.
 - Proved: whatever the drivers and the player try, no two vehicles' rectangles overlap after any move.
@@ -73,7 +73,8 @@ The brief's rules are kept in site/src/rules, which has no vars or views. The pr
 **Undo changes only cones** (history.stet, shift.stet). It sets them out by the same check as a click does, so the rules above hold for it too.
 - Proved: it leaves the paint, the painters, their orders, the water, the clock, the vehicles and their drivers as they are.
 - Proved of the latest change on record: a cone that was set out leaves the road, and one that was moved or put back returns to its spot, unless a vehicle is too near that. Then it stays on record. No other cone is touched, and no earlier change is lost.
-- Only tested: that each of the player's changes is recorded, and nothing else, and that a returning cone always finds its spot free of cones and, if it needs one, a cone on the truck. So are the notices, the button and the keys, and that the toggles and the picked painter stay.
+- Checked on every press: that a returning cone's spot is free of other cones, and that the truck has one if it's needed. If not, the press would end in an error. That this never happens is only tested.
+- Only tested: that each of the player's changes is recorded, and nothing else. So are the notices, the button and the keys, and that the toggles and the picked painter stay.
 
 **Scrubbing takes away only stray paint, and only in the ordered square** (scrubbing.stet, plan.stet, resemblance.stet). It never harms a marking, and never lowers the score.
 - Proved of each stroke of the brush: it's for a square that's ordered, and changes nothing but to remove paint there, in a color that the shift's plan doesn't have on that cell. It wets nothing, and changes no drying time.
@@ -85,9 +86,15 @@ The brief's rules are kept in site/src/rules, which has no vars or views. The pr
 - Proved: a new order starts from its first stroke, which uses a load, and a load that's used never comes back. The compiler checks that nothing else on the page makes a stroke.
 - Only tested: that a shift starts with all 12 left, the count of squares scrubbed, and what the panel shows.
 
-It's also proved that each vehicle has its own driver and an id that no other has, and that of two crossing roads, one always has a red light. So is the score's formula: more stray paint never raises it, and it's 100 just when coverage is full and nothing is stray. A survey is proved to add those two up as the plain formula in resemblance.stet does. That the formula is a fair measure is only tested, and so is that a careful player scores 90 or more, on twenty Sunday mornings.
+**The score** (score.stet, resemblance.stet).
+- Proved: it's worked out from the paint on the road, by the formula in resemblance.stet. More stray paint never raises it, and it's 100 just when the plan is fully covered and nothing is stray.
+- Only tested: that the formula is a fair measure, and that a careful player scores 90 or more, on twenty Sunday mornings.
 
-It's proved that while Place cones is on, the pointer takes any spot on the road for a cone or a place for one, and no spot for a painter's job. While Scrub is on, it takes no spot for a new cone or a marking to paint, and until the painters stop it takes any spot on the road for a cone that's there or for that spot's square. The rest of the controls, the painters, the clock and what the page draws are only tested. No test checks what the sounds are like. It's also only tested that drivers stop at a red light.
+**With Place cones on, a click never sends a painter, and with Scrub on, it never sets out a cone or orders paint** (target.stet).
+- Proved of what a spot stands for: with Place cones on, all of the road is for cones, and no spot is a painter's job. With Scrub on, no spot is a place for a new cone or a marking to paint. Until the painters stop, each spot on the road is then either its own square or a cone to put back.
+- Only tested: which cone is near enough to be the one that's meant, telling a click from a drag, and acting on it. A drag or the C key still sets out a cone while Scrub is on, and a press that moves 9 of the map's pixels is a drag. On a phone that's only 6 of the screen's, so a tap can be taken for one (see REVIEWS.md).
+
+It's also proved that each vehicle has its own driver and its own id, and that of two crossing roads, one always has a red light. That drivers stop at it is only tested. So are the rest of the controls, the painters, the clock and what the page draws. No test checks what the sounds are like.
 
 ## The code
 
