@@ -74,3 +74,38 @@ pub fn save_picture(tab: BrowserTab) {
   // The browser encodes the picture in real time, which the page's simulated clock doesn't measure.
   while tab.is_disabled("Save the picture") { wait(100ms) }
 }
+
+// A device with a touch screen of this size, which starts Sunday morning.
+pub fn open_touch_game(width: Int, height: Int) -> BrowserTab {
+  tab = open_blank_tab()
+  tab.add_touch_screen()
+  tab.set_frame_rate(4)
+  tab.resize(width, height)
+  tab.visit("/")
+  tab.tap("Start the shift")
+  tab
+}
+
+// Unlike the helpers above, this takes a place in the window, and a way to go in its pixels.
+pub fn swipe(tab: BrowserTab, x: F64, y: F64, right: F64, down: F64) {
+  whole = tab.bounding_box(css(".game"))
+  tab.finger_down(css(".game"), x - whole.x, y - whole.y)
+  tab.finger_move(css(".game"), x - whole.x + right, y - whole.y + down)
+  tab.finger_up()
+}
+
+pub fn is_in_sight(tab: BrowserTab, target: Str, width: Int, height: Int) -> Bool {
+  box = tab.bounding_box(target)
+  0.0 <= box.x <= F64(width) - box.width and 0.0 <= box.y <= F64(height) - box.height
+}
+
+// Swipes from the middle of the window until all of the target is in sight.
+pub fn swipe_to(tab: BrowserTab, target: Str, width: Int, height: Int) {
+  for _ in 0..12 {
+    if is_in_sight(tab, target, width, height) { return }
+    down = F64(height) * if tab.bounding_box(target).y < 0.0 { 0.45 } else { -0.45 }
+    swipe(tab, F64(width) / 2.0, F64(height) / 2.0, 0.0, down)
+  }
+
+  expect is_in_sight(tab, target, width, height)
+}
