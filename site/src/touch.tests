@@ -43,3 +43,27 @@ test "on a phone held sideways, swipes on the road scroll to every control and c
 
   expect text(tab, "#cone-count") == no_cones and tab.is_visible("Finish")
 }
+
+// These are on both sides of each size at which the layout changes.
+const widths = [320, 704, 705, 800, 896, 897]
+const heights = [320, 480, 481, 560, 800]
+
+test "on any touch screen, a swipe on the road scrolls, or it's a tablet with room to swipe beside it" {
+  set_time_limit(5m)
+  tab = open_touch_game(390, 800)
+  tab.tap("Pause")
+  for width in widths {
+    for height in heights {
+      tab.resize(width, height)
+      road = tab.bounding_box(css(".stage"))
+      room = max(F64(width) - road.width, F64(height) - road.height)
+      if min(width, height) > 480 and room >= 64.0 { continue }
+
+      play.swipe_to(tab, "Resume", width, height)
+      was = tab.bounding_box(css("#road"))
+      play.swipe(tab, F64(width) / 2.0, 250.0, 0.0, -100.0)
+      expect tab.bounding_box(css("#road")).y < was.y
+      expect_no_change(tab)
+    }
+  }
+}
