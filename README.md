@@ -20,11 +20,12 @@ It's written in Stet, whose pages are experimental. It has only been tried in Ch
 - **Mind the water.** A shift has 12 loads. Ordering a square sets one aside, and it's used once the scrubbing starts. It comes back if the square is called off, or the shift ends, before then.
 - **Call the drone** when you're done, or it comes when time runs out. Either way it waits for the paint to dry.
 
-You can move cones and give orders while paused. Help lists the keys. On a phone, a swipe scrolls the road, so cones are moved by tapping.
+You can move cones and give orders while paused. Help lists the keys. On a phone, held either way, a swipe on the road scrolls, so cones are moved by tapping.
 
 The score is how much of the plan is covered, with each marking counting the same, scaled down by the paint that's anywhere else.
 
 Some other rules and limits:
+- A phone is a window that's at most 704 pixels wide or 480 high. In a larger one a finger drags cones, and scrolls from anywhere but the road. A mouse drags them in any window.
 - Drivers keep the room that they give a cone, so cones on both of a lane's lines close it, to cars as well as buses. A lane is 46 pixels wide, and between cones a car wants 51 and a bus 57.
 - Undo works whichever toggle is on, while paused, and while the drone waits. A refused cone isn't a change, and nor is a drag that's interrupted or ends just where the cone stood, or collecting when no cone is out.
 - Undo never puts a cone under a vehicle. It says that one is in the way, and that change stays the latest, to be tried again. Of the cones from Collect all, those with clear spots return at once, and the rest wait for another press.

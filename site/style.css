@@ -186,7 +186,6 @@ main [role=tablist] { justify-content: center; border: 0; box-shadow: none }
 .help dl.shortcuts { display: grid; grid-template-columns: repeat(auto-fit, minmax(15rem, 1fr)); gap: 0 2rem }
 .stage:has(:focus-visible) { outline: 2px solid var(--cone); outline-offset: 2px }
 
-/* On a phone the road stays large enough to tap, and a swipe scrolls it instead of dragging a cone. */
 @media (max-width: 56rem) {
   .game { grid-template-columns: minmax(0, 1fr); padding: 0 0.5rem 1rem }
   h1 { font-size: 0.9rem }
@@ -202,7 +201,17 @@ main [role=tablist] { justify-content: center; border: 0; box-shadow: none }
   .print { padding: 0.35rem }
 }
 
+/* On an upright phone the road stays large enough to tap. */
 @media (max-width: 44rem) {
   .map { width: 43rem }
+}
+
+/* On a phone, held either way, a swipe on the road scrolls instead of dragging a cone. */
+@media (max-width: 44rem), (max-height: 30rem) {
   #road { touch-action: manipulation }
+}
+
+/* On a tablet it drags, so the road mustn't fill the screen and leave nowhere to swipe. */
+@media (any-pointer: coarse) and (44rem < width <= 56rem) and (height > 30rem) {
+  main { justify-self: center; width: min(100%, (100dvh - 7rem) * 1.5) }
 }
