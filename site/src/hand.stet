@@ -1,5 +1,6 @@
 // The player's pointer: where it is, what it holds, and what happens when it lets go.
 import ./game
+import ./rules/gesture { Grip, Place, Pointer }
 import ./rules/grid
 import ./rules/painter { Name }
 import ./rules/roads
@@ -9,15 +10,8 @@ import ./rules/target { Target, Tool }
 import ./rules/ticks
 import ./rules/vector { Vector }
 
-// A press that moves less than this is a click.
-const drag_threshold = 9.0
-
 const scrubbing_advice =
   "Scrub is on. Squares with stray paint are outlined, and a click orders one."
-
-// A cone that's being dragged stays where it was until it's dropped, so a drag that's interrupted
-// changes nothing. Scrub makes no difference to a drag, so `held` leaves it out.
-pub data Grip { from: Vector, held: Target, pointer_id: Int, is_dragged: Bool = false }
 
 pub var spot: Vector? = none
 pub var grip: Grip? = none
@@ -59,32 +53,31 @@ pub fn toggle_scrub() {
   @tool = if @is_scrubbing { @tool.without_scrub() } else { :scrub(@tool.picked()) }
 }
 
-pub fn press(at: Vector, pointer_id: Int) {
+pub fn press(at: Place, pointer: Pointer, pointer_id: Int) {
   if @grip is not none { return }
-  @spot = at
-  @grip = Grip { from: at, held: target.at(at, game.current, @tool.without_scrub()), pointer_id }
+  @spot = at.on_map
+  held = target.at(at.on_map, game.current, @tool.without_scrub())
+  @grip = Grip { pointer, pointer_id, from: at, held }
 }
 
-pub fn move(to: Vector, pointer_id: Int) {
+pub fn move(to: Place, pointer_id: Int) {
   if edit @grip is some(grip) {
     if grip.pointer_id != pointer_id { return }
-    if grip.from.distance_to(to) >= drag_threshold { grip.is_dragged = true }
+    grip.move(to)
   }
 
-  @spot = to
+  @spot = to.on_map
 }
 
-pub fn release(at: Vector, pointer_id: Int) {
+pub fn release(at: Place, pointer_id: Int) {
   ended = @grip else return
   if ended.pointer_id != pointer_id { return }
   @grip = none
   if not game.is_on_shift { return }
-  if ended.is_dragged {
-    drop(ended.held, at)
-  } else if @is_scrubbing and ended.held is not :cone(_) {
-    click(target.at(ended.from, game.current, @tool), at)
-  } else {
-    click(ended.held, at)
+  match ended.release(at, game.current, @tool) {
+    :click(clicked, spot) => click(clicked, spot)
+    :drag(held, spot) => drop(held, spot)
+    :swipe => {}
   }
 }
 

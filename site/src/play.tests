@@ -49,7 +49,8 @@ pub fn tap(tab: BrowserTab, x: F64, y: F64) {
   tab.finger_up()
 }
 
-// A touch that slides by each of these moves in turn. They're in the screen's pixels, from its start.
+// A touch that slides by each of these moves in turn. They're in the screen's pixels, from its
+// start.
 pub fn slide(tab: BrowserTab, x: F64, y: F64, moves: [(F64, F64)]) {
   (from_x, from_y) = (x * scale(tab), y * scale(tab))
   tab.finger_down(css("#road"), from_x, from_y)

@@ -6,6 +6,7 @@ import ./picture/markings
 import ./picture/pointer
 import ./picture/scene { Scene }
 import ./picture/shapes { Pen }
+import ./rules/gesture { Place, Pointer }
 import ./rules/grid
 import ./rules/roads
 import ./rules/vector { Vector }
@@ -33,9 +34,9 @@ fn animate(canvas: HTMLCanvasElement) {
 fn draw_hand(pen: Pen) {
   spot = hand.spot else return
   street = game.current.traffic.street
-  if hand.grip is some(grip) and grip.is_dragged and grip.held != :nothing {
+  if hand.grip is some(grip) and grip.is_dragged() and grip.held != :nothing {
     moved = if grip.held is :cone(cone) { game.cone_index(cone) } else { none }
-    if moved is not none { pointer.tether(pen, grip.from, spot) }
+    if moved is not none { pointer.tether(pen, grip.from.on_map, spot) }
     is_returning = moved is not none and not roads.is_on_road(spot)
     pointer.ghost_cone(pen, spot, is_returning or street.refusal(spot, moved) is none)
     return
@@ -49,8 +50,19 @@ fn draw_hand(pen: Pen) {
   }
 }
 
-fn on_map(event: PointerEvent) -> Vector {
-  Vector(event.x, event.y) * (F64(grid.width) / event.width)
+fn place_of(event: PointerEvent) -> Place {
+  Place {
+    on_map: Vector(event.x, event.y) * (F64(grid.width) / event.width),
+    on_screen: Vector(event.client_x, event.client_y),
+  }
+}
+
+// The style sheet decides what a phone is, by letting a touch on the road scroll. A pen slips and
+// scrolls as a finger does.
+fn pointer_of(event: PointerEvent) -> Pointer {
+  if not event.touch and not event.pen { return :mouse }
+  road = document.get_element_by_id("road") else panic("the road has gone")
+  if window.get_computed_style(road).touch_action == "none" { :finger } else { :finger_on_phone }
 }
 
 pub view Stage() {
@@ -76,9 +88,11 @@ view Road() {
     on.keydown.enter={if not event.repeat { hand.click_in_place() }}
     class.can-grab={hand.pointed_at is :cone(_) | :truck}
     on.mount={await animate(element)}
-    on.pointerdown={if event.button == 0 { hand.press(on_map(event), event.id) }}
-    on.pointermove={hand.move(on_map(event), event.id)}
-    on.pointerup={hand.release(on_map(event), event.id)}
+    on.pointerdown={
+      if event.button == 0 { hand.press(place_of(event), pointer_of(event), event.id) }
+    }
+    on.pointermove={hand.move(place_of(event), event.id)}
+    on.pointerup={hand.release(place_of(event), event.id)}
     on.pointercancel={hand.withdraw()}
     on.pointerleave={if hand.grip is none { hand.withdraw() }}
   ></canvas>

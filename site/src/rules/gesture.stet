@@ -1,0 +1,60 @@
+// A press on the road, from when a pointer comes down until it's let go, and what that stands for.
+import ./shift { Shift }
+import ./target { Target, Tool }
+import ./vector { Vector }
+
+// A press that moves less than this is a click.
+const drag_threshold = 9.0
+
+// A phone keeps a moving finger for scrolling.
+pub type Pointer = mouse | finger | finger_on_phone
+
+// The map is drawn at many sizes, but a finger slips as far across the screen at any of them.
+pub data Place { on_map: Vector, on_screen: Vector }
+
+pub type Gesture = click(Target, Vector) | drag(Target, Vector) | swipe
+
+// A cone that's being dragged stays where it was until it's dropped, so a drag that's interrupted
+// changes nothing. Scrub makes no difference to a drag, so `held` leaves it out.
+pub data Grip {
+  pointer: Pointer,
+  pointer_id: Int,
+  from: Place,
+  held: Target,
+  has_strayed: Bool = false,
+}
+
+pub fn Grip.is_dragged(self) -> Bool { @has_strayed }
+
+spec fn Grip.slip(self, to: Place) -> F64 { @from.on_screen.distance_to(to.on_screen) }
+
+pub fn Grip.move(edit self, to: Place) {
+  // A finger has strayed once it has been more than 14 pixels away, and not before.
+  claim if @pointer != :mouse and @slip(to) <= 14.0 { @has_strayed == old @has_strayed }
+  claim if (@pointer != :mouse and @slip(to) >= 14.1) or old @has_strayed { @has_strayed }
+  claim identical(self, Grip { ..old self, has_strayed: @has_strayed })
+
+  if @from.on_map.distance_to(to.on_map) >= drag_threshold { @has_strayed = true }
+}
+
+pub fn Grip.release(self, at: Place, current: Shift, tool: Tool) -> Gesture {
+  // A finger that stayed near is a tap on its first spot. On a phone, any other is a swipe.
+  claim if @pointer != :mouse and not @has_strayed {
+    result is :click(_, spot) and identical(spot, @from.on_map)
+  }
+
+  claim (result is :swipe) == (@pointer == :finger_on_phone and @has_strayed)
+  claim (result is :click(_, _)) == not @has_strayed
+
+  // With Scrub on, no click or tap sets out a cone or orders paint, whatever was on as it began.
+  claim if tool is :scrub(_) and result is :click(clicked, _) {
+    clicked is not (:road | :job(:paint(_), _) | :order(:paint(_)))
+  }
+
+  if @is_dragged() { return :drag(@held, at.on_map) }
+  if tool is :scrub(_) and @held is not :cone(_) {
+    return :click(target.at(@from.on_map, current, tool), at.on_map)
+  }
+
+  :click(@held, at.on_map)
+}
