@@ -26,6 +26,7 @@ The score is how much of the plan is covered, with each marking counting the sam
 
 Some other rules and limits:
 - A phone is a window that's at most 704 pixels wide or 480 high. In a larger one a finger drags cones, and scrolls from anywhere but the road. A mouse drags them in any window.
+- A finger or a pen that stays within 14 of the screen's pixels is a tap on the spot where it came down. On a phone, any other touch is a swipe, and changes nothing. So is one that the browser takes over to scroll, which a real phone's may do sooner than Chromium's emulation does, at 15.
 - Drivers keep the room that they give a cone, so cones on both of a lane's lines close it, to cars as well as buses. A lane is 46 pixels wide, and between cones a car wants 51 and a bus 57.
 - Undo works whichever toggle is on, while paused, and while the drone waits. A refused cone isn't a change, and nor is a drag that's interrupted or ends just where the cone stood, or collecting when no cone is out.
 - Undo never puts a cone under a vehicle. It says that one is in the way, and that change stays the latest, to be tried again. Of the cones from Collect all, those with clear spots return at once, and the rest wait for another press.
@@ -91,9 +92,14 @@ The brief's rules are kept in site/src/rules, which has no vars or views. It's o
 - Proved: it's worked out from the paint on the road, by the formula in resemblance.stet. More stray paint never raises it, and it's 100 just when the plan is fully covered and nothing is stray.
 - Only tested: that the formula is a fair measure, and that a careful player scores 90 or more, on twenty Sunday mornings.
 
-**With Place cones on, a click never sends a painter, and with Scrub on, it never sets out a cone or orders paint** (target.stet).
+**With Place cones on, a click never sends a painter, and with Scrub on, it never sets out a cone or orders paint** (target.stet, gesture.stet).
 - Proved of what a spot stands for: with Place cones on, all of the road is for cones, and no spot is a painter's job. With Scrub on, no spot is a place for a new cone or a marking to paint. Until the painters stop, each spot on the road is then either its own square or a cone to put back.
-- Only tested: which cone is near enough to be the one that's meant, telling a click from a drag, and acting on it. A drag or the C key still sets out a cone while Scrub is on, and a press that moves 9 of the map's pixels is a drag. On a phone that's only 6 of the screen's, so a tap can be taken for one (see REVIEWS.md).
+- Proved of a press that's let go with Scrub on: unless it's a drag, it stands for neither a new cone nor a marking to paint, even if Scrub was off as it began.
+- Only tested: which cone is near enough to be the one that's meant, and acting on a click. A drag or the C key still sets out a cone while Scrub is on, and a mouse that moves 9 of the map's pixels makes a drag.
+
+**A tap may slip, and on a phone, a swipe never changes the game** (gesture.stet).
+- Proved: a finger that has stayed within 14 pixels is a tap on its first spot. On a phone, one that has been 14.1 or more away is a swipe, even if it comes back, and none is a drag.
+- Only tested: telling a phone from a tablet and a finger from a mouse, that the page does nothing for a swipe, and that swipes reach every control. No test uses a pen.
 
 It's also proved that each vehicle has its own driver and its own id, and that of two crossing roads, one always has a red light. That drivers stop at it is only tested. So are the rest of the controls, the painters, the clock and what the page draws. No test checks what the sounds are like.
 

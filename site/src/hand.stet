@@ -64,6 +64,9 @@ pub fn move(to: Place, pointer_id: Int) {
   if edit @grip is some(grip) {
     if grip.pointer_id != pointer_id { return }
     grip.move(to)
+
+    // Unless a finger is dragging, it goes on pointing where it came down.
+    if grip.pointer != :mouse and not grip.is_dragged() { return }
   }
 
   @spot = to.on_map

@@ -3,8 +3,11 @@ import ./shift { Shift }
 import ./target { Target, Tool }
 import ./vector { Vector }
 
-// A press that moves less than this is a click.
+// A mouse that moves less than this, in the map's pixels, makes a click.
 const drag_threshold = 9.0
+
+// A finger may slip by 14 of the screen's pixels. The rest allows for the browser's rounding.
+const longest_slip = 14.01
 
 // A phone keeps a moving finger for scrolling.
 pub type Pointer = mouse | finger | finger_on_phone
@@ -24,7 +27,7 @@ pub data Grip {
   has_strayed: Bool = false,
 }
 
-pub fn Grip.is_dragged(self) -> Bool { @has_strayed }
+pub fn Grip.is_dragged(self) -> Bool { @has_strayed and @pointer != :finger_on_phone }
 
 spec fn Grip.slip(self, to: Place) -> F64 { @from.on_screen.distance_to(to.on_screen) }
 
@@ -34,7 +37,12 @@ pub fn Grip.move(edit self, to: Place) {
   claim if (@pointer != :mouse and @slip(to) >= 14.1) or old @has_strayed { @has_strayed }
   claim identical(self, Grip { ..old self, has_strayed: @has_strayed })
 
-  if @from.on_map.distance_to(to.on_map) >= drag_threshold { @has_strayed = true }
+  is_far = match @pointer {
+    :mouse => @from.on_map.distance_to(to.on_map) >= drag_threshold
+    :finger | :finger_on_phone => @from.on_screen.distance_to(to.on_screen) > longest_slip
+  }
+
+  if is_far { @has_strayed = true }
 }
 
 pub fn Grip.release(self, at: Place, current: Shift, tool: Tool) -> Gesture {
@@ -52,9 +60,11 @@ pub fn Grip.release(self, at: Place, current: Shift, tool: Tool) -> Gesture {
   }
 
   if @is_dragged() { return :drag(@held, at.on_map) }
+  if @has_strayed { return :swipe }
+  spot = if @pointer == :mouse { at.on_map } else { @from.on_map }
   if tool is :scrub(_) and @held is not :cone(_) {
-    return :click(target.at(@from.on_map, current, tool), at.on_map)
+    return :click(target.at(@from.on_map, current, tool), spot)
   }
 
-  :click(@held, at.on_map)
+  :click(@held, spot)
 }
