@@ -25,6 +25,9 @@ claim never uses Layer.coat except [crew.work]
 // Every stroke is made for an order, whose first stroke uses a load.
 claim never uses scrubbing.wipe except [crew.Crew.scrub]
 
+// A toast lies over whatever is in the window's corner, so only the report may show one.
+claim never uses toasts.show except [report.save_picture]
+
 with Seeds = RandomSeeds {}
 
 task protect_work {

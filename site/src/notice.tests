@@ -4,11 +4,15 @@ import ./play { SeedOne, text }
 
 with test_tabs, Seeds = SeedOne {}
 
-fn expect_one_clear_notice(tab: BrowserTab, width: Int, height: Int) {
-  expect tab.count(css(".toast")) == 1 and play.is_in_sight(tab, css(".toast"), width, height)
+fn expect_nothing_hidden(tab: BrowserTab) {
   shown = tab.bounding_box(css(".toast"))
   controls = tab.bounding_boxes(css(":is(header, main, aside) button, #clock"))
   expect controls.all(control => not control.overlaps(shown))
+}
+
+fn expect_one_clear_notice(tab: BrowserTab, width: Int, height: Int) {
+  expect tab.count(css(".toast")) == 1 and play.is_in_sight(tab, css(".toast"), width, height)
+  expect_nothing_hidden(tab)
 }
 
 test "three quick presses of Undo take back three cones, and each shows one notice" {
@@ -36,4 +40,46 @@ test "three quick presses of Undo take back three cones, and each shows one noti
   expect tab.has_text(css(".toast"), "Cone put back on the truck.")
   wait(200ms)
   expect tab.count(css(".toast")) == 0
+}
+
+test "however far the page is scrolled, a notice is in sight and hides no button or clock" {
+  set_time_limit(4m)
+  (width, height) = each((320, 568), (390, 664), (844, 390), (932, 430))
+  tab = play.open_touch_game(width, height)
+  tab.press("p")
+
+  // These set out a cone and put it back, which leaves ten changes to undo.
+  tab.press("right")
+  for _ in 0..10 { tab.press("enter") }
+  play.swipe_to(tab, "Resume", width, height)
+  for _ in 0..10 {
+    (undo, was_in_sight) = (tab.bounding_box("Undo"), play.is_in_sight(tab, "Undo", width, height))
+    tab.press("z")
+    wait(500ms)
+    expect_one_clear_notice(tab, width, height)
+    expect not was_in_sight or tab.bounding_box("Undo") == undo
+    play.swipe(tab, 160.0, 300.0, 0.0, -100.0)
+    expect_nothing_hidden(tab)
+  }
+}
+
+test "a tap or a click on a notice goes through to the road" {
+  set_time_limit(3m)
+  is_touch = each(true, false)
+  tab = play.open_touch_game(844, 390)
+  tab.press("p")
+  play.swipe_to(tab, "Resume", 844, 390)
+  play.tap(tab, 900.0, 360.0)
+  tab.press("z")
+  wait(500ms)
+
+  // With the page at its top, the notice lies across the east arm.
+  (shown, road) = (tab.bounding_box(css(".toast")), tab.bounding_box(css("#road")))
+  x = (shown.x + shown.width / 2.0 - road.x) * 1080.0 / road.width
+  y = (shown.y + shown.height / 2.0 - road.y) * 1080.0 / road.width
+  if is_touch { play.tap(tab, x, y) } else { play.click(tab, x, y) }
+
+  // A step scrolls the page to get round whatever is in its way.
+  expect tab.bounding_box(css("#road")) == road
+  expect play.shows_cone(tab, x, y) and tab.count(css(".toast")) == 1
 }
