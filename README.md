@@ -27,6 +27,7 @@ The score is how much of the plan is covered, with each marking counting the sam
 Some other rules and limits:
 - A phone is a window that's at most 704 pixels wide or 480 high. In a larger one a finger drags cones, and scrolls from anywhere but the road. A mouse drags them in any window.
 - A finger or a pen that stays within 14 of the screen's pixels is a tap on the spot where it came down. On a phone, any other touch is a swipe, and changes nothing. So is one that the browser takes over to scroll, which a real phone's may do sooner than Chromium's emulation does, at 15.
+- Only the latest notice shows, for 3 seconds, at the foot of the part of the road that's in sight. Taps and clicks go through it. If the road has been scrolled away, it covers the line under the road instead, and the page scrolls back to that if a key was pressed from further down.
 - Drivers keep the room that they give a cone, so cones on both of a lane's lines close it, to cars as well as buses. A lane is 46 pixels wide, and between cones a car wants 51 and a bus 57.
 - Undo works whichever toggle is on, while paused, and while the drone waits. A refused cone isn't a change, and nor is a drag that's interrupted or ends just where the cone stood, or collecting when no cone is out.
 - Undo never puts a cone under a vehicle. It says that one is in the way, and that change stays the latest, to be tried again. Of the cones from Collect all, those with clear spots return at once, and the rest wait for another press.
@@ -101,7 +102,7 @@ The brief's rules are kept in site/src/rules, which has no vars or views. It's o
 - Proved: a finger that has stayed within 14 pixels is a tap on its first spot. On a phone, one that has been 14.1 or more away is a swipe, even if it comes back, and none is a drag.
 - Only tested: telling a phone from a tablet and a finger from a mouse, that the page does nothing for a swipe, and that swipes reach every control. No test uses a pen.
 
-It's also proved that each vehicle has its own driver and its own id, and that of two crossing roads, one always has a red light. That drivers stop at it is only tested. So are the rest of the controls, the painters, the clock and what the page draws. No test checks what the sounds are like.
+It's also proved that each vehicle has its own driver and its own id, and that of two crossing roads, one always has a red light. That drivers stop at it is only tested. So are the rest of the controls, where notices go, the painters, the clock and what the page draws. No test checks what the sounds are like.
 
 ## The code
 
@@ -109,4 +110,4 @@ It's also proved that each vehicle has its own driver and its own id, and that o
 - site/src/picture draws on the canvas.
 - game.stet has the page's state, hand.stet and keys.stet have its input, and app.stet is the top of its views.
 
-The page uses Stet's look, icons, dialog, toasts, tabs, shortcuts and, for the final picture, zoomable. Three parts were left out. The road isn't zoomable during play, since a drag there moves a cone. The report's figures are a description list and not a data_table, since they aren't rows of records. The line under the road takes the place of tooltips, which attach to elements and not to things on a canvas.
+The page uses Stet's look, icons, dialog, toasts, tabs, shortcuts and, for the final picture, zoomable. Three parts were left out. The road isn't zoomable during play, since a drag there moves a cone. The report's figures are a description list and not a data_table, since they aren't rows of records. The line under the road takes the place of tooltips, which attach to elements and not to things on a canvas. Toasts are only used in the report. A shift's notices (notice.stet) borrow their look, but toasts pile up in a fixed corner of the window, where any button can be scrolled under them.

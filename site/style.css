@@ -62,7 +62,16 @@ h1 {
 .rack .out { color: var(--border) }
 
 .under-road { display: flex; align-items: start; gap: 0.75rem; margin-top: 0.5rem }
-#hint { flex: 1; align-self: center; margin: 0; color: var(--muted-foreground); text-align: center }
+.hint-line { flex: 1; align-self: center; display: grid }
+.hint-line > * { grid-area: 1 / 1 }
+#hint { margin: 0; color: var(--muted-foreground); text-align: center }
+
+.notices { display: grid; pointer-events: none }
+.notices .toast { margin: 0; padding: 0 0.8rem; border: 0; background: var(--foreground); color: var(--ink); pointer-events: none }
+
+/* On the road, a notice keeps to the lowest part that's in sight. */
+.stage + .notices { position: sticky; bottom: 0 }
+.stage + .notices .toast { position: absolute; right: 0; bottom: 0; margin: 0.5rem; padding-block: 0.5rem }
 
 .under-road button { flex: none }
 .toggle small { width: 2em; color: inherit; font-weight: 800; text-transform: uppercase }
@@ -193,7 +202,7 @@ main [role=tablist] { justify-content: center; border: 0; box-shadow: none }
   .masthead > button span { position: absolute; width: 1px; overflow: hidden; clip-path: inset(50%) }
   .stage { overflow-x: auto }
   .under-road { flex-wrap: wrap; justify-content: center; gap: 0.4rem; margin-bottom: 0.5rem }
-  #hint { flex-basis: 100%; min-height: 2lh; font-size: 0.85rem }
+  .hint-line { flex-basis: 100%; min-height: 2lh; font-size: 0.85rem }
   .under-road button { min-height: 2.75rem; padding-inline: 0.6rem }
   .briefing { grid-area: 2 / 1; width: 100%; min-height: 0 }
   .game:has(.briefing) main { grid-row: 3; margin-top: 0.75rem }

@@ -7,6 +7,7 @@ import ./briefing { Briefing }
 import ./game { RandomSeeds, Seeds }
 import ./hand
 import ./keys { Help }
+import ./notice { Notices }
 import ./panel { Panel }
 import ./report { Prints, Report }
 import ./rules/crew
@@ -88,7 +89,10 @@ view HelpButton() {
 }
 
 view Site() {
-  <div class="stage"><Stage/></div>
+  <div>
+    <div class="stage"><Stage/></div>
+    <Notices area={:road}/>
+  </div>
   if game.phase == :paused {
     <p class="banner">"Paused. You can still move cones and give orders."</p>
   } else if game.current.stage() == :drying {
@@ -115,7 +119,10 @@ view Site() {
         "Undo"
       </button>
     }
-    <p id="hint" role="status">{hand.hint}</p>
+    <div class="hint-line">
+      <p id="hint" role="status">{hand.hint}</p>
+      <Notices area={:hint}/>
+    </div>
   </div>
 }
 

@@ -1,6 +1,6 @@
 // The game's state, and the loop that moves it on.
 import widgets/dialog
-import widgets/toasts
+import ./notice
 import ./picture/effects { Flight }
 import ./records
 import ./rules/crew { Job }
@@ -93,6 +93,7 @@ fn tick() {
 pub fn brief(order: WorkOrder) {
   @current = new_shift(order)
   @shift_number += 1
+  notice.clear()
   (@phase, @latest_score, @has_had_bad_tracks, @flights) = (:briefing, Score {}, false, [])
 }
 
@@ -152,7 +153,7 @@ pub fn cone_index(cone: Vector?) -> Int? {
 pub fn put_cone(spot: Vector, from: Vector?) {
   moved = cone_index(from)
   @current.put_cone(spot, moved) catch refusal {
-    toasts.show(excuse(refusal), duration: 3s)
+    notice.show(excuse(refusal))
     return
   }
 
@@ -167,7 +168,7 @@ pub fn collect_cones() { @current.collect_cones() }
 
 pub live can_undo = not @current.history.changes.is_empty()
 
-fn notice(undone: Undone) -> Text {
+fn account_of(undone: Undone) -> Text {
   match undone {
     :put_back => "Cone put back on the truck."
     :already_thrown => "A driver had already thrown that cone back."
@@ -181,7 +182,7 @@ fn notice(undone: Undone) -> Text {
 
 pub fn undo() {
   undone = @current.undo() else return
-  toasts.show(notice(undone), duration: 3s)
+  notice.show(account_of(undone))
   if undone is :moved_back | :set_out_again(_, _) { sound.cone() }
 }
 
@@ -199,7 +200,7 @@ table scrub_excuse(refusal: ScrubRefusal) -> Str {
 // Returns false if the order is refused.
 pub fn send_to_scrub(name: Name, square: Square) -> Bool {
   @current.send_to_scrub(name, square) catch refusal {
-    toasts.show(scrub_excuse(refusal), duration: 3s)
+    notice.show(scrub_excuse(refusal))
     return false
   }
 

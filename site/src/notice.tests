@@ -68,12 +68,11 @@ test "a tap or a click on a notice goes through to the road" {
   is_touch = each(true, false)
   tab = play.open_touch_game(844, 390)
   tab.press("p")
-  play.swipe_to(tab, "Resume", 844, 390)
   play.tap(tab, 900.0, 360.0)
-  tab.press("z")
-  wait(500ms)
 
-  // With the page at its top, the notice lies across the east arm.
+  // With Scrub on, every spot gives an answer, even beyond the curb.
+  for key in ["s", "z"] { tab.press(key) }
+  wait(500ms)
   (shown, road) = (tab.bounding_box(css(".toast")), tab.bounding_box(css("#road")))
   x = (shown.x + shown.width / 2.0 - road.x) * 1080.0 / road.width
   y = (shown.y + shown.height / 2.0 - road.y) * 1080.0 / road.width
@@ -81,5 +80,5 @@ test "a tap or a click on a notice goes through to the road" {
 
   // A step scrolls the page to get round whatever is in its way.
   expect tab.bounding_box(css("#road")) == road
-  expect play.shows_cone(tab, x, y) and tab.count(css(".toast")) == 1
+  expect text(tab, ".toast") == "There's nothing to scrub. That square has no stray paint."
 }

@@ -26,9 +26,7 @@ fn expect_cones(tab: BrowserTab, places: [F64]) {
 }
 
 // The latest notice, if one is showing.
-fn notice(tab: BrowserTab) -> Text? {
-  try tab.texts(css(".toast")).map(toast => Text(toast.replace("×", "").trim())).first()
-}
+fn notice(tab: BrowserTab) -> Text? { try tab.texts(css(".toast")).first() }
 
 fn resume_until(tab: BrowserTab, time: Str) {
   tab.click("Resume")
