@@ -1,5 +1,5 @@
 import test_tabs { BrowserTab, TestColor, becomes_true, css, wait }
-import ./play { open_game, text }
+import ./play { is_in_sight, open_game, text }
 
 with test_tabs
 
@@ -83,4 +83,21 @@ test "cyclists who ride through the bike lane print a line that leads nobody ast
   expect becomes_true(40s, () => text(tab, "#painted") == "2 of 12")
   play.finish(tab)
   expect text(tab, "#smeared") != "0" and text(tab, "#misled") == "0"
+}
+
+test "on a phone the report opens on the whole picture, which is saved at its full size" {
+  set_time_limit(3m)
+  (width, height) = each((390, 664), (390, 800), (844, 390))
+  tab = play.open_touch_game(width, height)
+  play.swipe_to(tab, "Call the drone", width, height)
+  for button in ["Call the drone", "Finish"] { tab.tap(button) }
+  wait(2s)
+  expect is_in_sight(tab, css("#print"), width, height)
+  expect width > height or is_in_sight(tab, css("#score"), width, height)
+  expect tab.is_focused(css(".report"))
+
+  play.swipe_to(tab, "Save the picture", width, height)
+  play.save_picture(tab)
+  png = tab.downloads()[0].body
+  expect png.be32(16) == 2160 and png.be32(20) == 1440
 }
