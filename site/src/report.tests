@@ -101,3 +101,19 @@ test "on a phone the report opens on the whole picture, which is saved at its fu
   png = tab.downloads()[0].body
   expect png.be32(16) == 2160 and png.be32(20) == 1440
 }
+
+test "in any window, the report opens on the whole picture, and if it's upright, on the score" {
+  set_time_limit(5m)
+  tab = play.open_touch_game(1280, 800)
+  for (width, height) in [
+    (320, 480), (568, 320), (704, 481), (896, 414), (897, 320), (853, 533), (768, 1024),
+    (1366, 500),
+  ] {
+    tab.resize(width, height)
+    play.finish(tab)
+    wait(1s)
+    expect is_in_sight(tab, css("#print"), width, height)
+    expect width > height or is_in_sight(tab, css("#score"), width, height)
+    for button in ["Try again", "Start the shift"] { tab.click(button) }
+  }
+}
