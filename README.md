@@ -40,6 +40,7 @@ Some other rules and limits:
 - Once the painters have stopped, a click with Scrub on only puts cones back.
 - A pick lasts for one job, whether that's a marking or a square. A click on an ordered square calls it off even if a painter is picked.
 - The first time in a shift that 5 points are lost to tracks, the line under the road suggests Scrub for 10 seconds, unless it's on already or the painters have stopped.
+- The report opens at the top of the page, with the whole picture in sight, and on an upright phone the score too.
 - A shift doesn't outlast a reload. The browser asks first, but only the best scores and the sound setting are kept. Try again and Next don't ask before they discard an unsaved picture.
 
 ## Its rules

@@ -155,7 +155,8 @@ button.go, .panel > button { min-height: 2.75rem; font-size: 1rem }
 .choice small { display: block }
 .choice .badge { flex: none; margin-left: auto }
 
-.print { margin: 0; padding: 0.75rem; border-radius: 0.25rem; background: #fff }
+/* All of the picture fits under the masthead, however low the window is. */
+.print { max-width: calc((100dvh - 5rem) * 1.5); margin: 0 auto; padding: 0.75rem; border-radius: 0.25rem; background: #fff }
 #print { display: block; width: 100%; aspect-ratio: 3 / 2 }
 main [role=tablist] { justify-content: center; border: 0; box-shadow: none }
 

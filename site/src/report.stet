@@ -71,7 +71,13 @@ pub view Prints() {
 pub view Report() {
   live grade = score.grade_for(game.latest_score.resemblance)
 
-  <aside class="report paper light" aria-label="Inspection report" tabindex="-1" autofocus>
+  // The focus scrolls to the report, and the picture is above that on a phone.
+  task open_on_the_picture {
+    Window.focus("report")
+    Window.scroll("html", 0, 0)
+  }
+
+  <aside id="report" class="report paper light" aria-label="Inspection report" tabindex="-1">
     <p class="letterhead">"Inspection report"</p>
     <header>
       <h2 id="score">"{game.latest_score.resemblance}% "<small>"like the plan"</small></h2>
