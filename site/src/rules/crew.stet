@@ -45,6 +45,13 @@ pub type Crew {
   claim @water.used >= @squares_scrubbed + @orders.count(order => order.strokes > 0)
   claim every method { @water.used >= old @water.used }
 
+  // A touch-up is only part done while it's ordered, so each new one starts at the first point.
+  claim every marking in 0..@progress.size {
+    not @progress[marking].has_full_coat
+      or @progress[marking].sprayed == 0
+      or any order in @orders { order.job == :paint(marking) }
+  }
+
 pub fn Crew.new(marking_count: Size) -> Crew {
   Crew {
     painters: [
@@ -93,6 +100,9 @@ pub fn Crew.best_for(self, spot: Vector) -> Name {
 
 // This replaces any earlier order for the same marking.
 pub fn Crew.send(edit self, name: Name, marking: Int) {
+  // A coat that's handed over goes on from where it had got to.
+  claim identical(@progress, old @progress)
+
   @call_off(:paint(marking))
   @orders.push(Order { job: :paint(marking), painter: name })
 }
@@ -111,6 +121,11 @@ pub fn Crew.send_to_scrub(edit self, name: Name, square: Square) -> Bool {
 }
 
 pub fn Crew.call_off(edit self, job: Job) {
+  // So does a first coat that's called off, and any other marking's coat.
+  claim every marking, done in old @progress {
+    (job == :paint(marking) and done.has_full_coat) or @progress.get(marking) == done
+  }
+
   @water.put_back(@orders.count(order => order.job == job and order.holds_a_load()))
   @orders.retain(order => order.job != job)
 }
@@ -203,6 +218,13 @@ fn work(
     pigment == Int(marking.pattern.pigment)
       or identical(road.layers[pigment], (old road).layers[pigment])
   }
+
+  // No point is counted without a fresh coat, and the coat isn't finished before its last one.
+  claim every index in old done.sprayed..(if result { marking.points.size } else { done.sprayed }) {
+    plan.depth_at(road, marking.points[index], marking.pattern.pigment) == pavement.fresh_depth
+  }
+
+  claim if result { done.sprayed == 0 and done.has_full_coat }
 
   next = marking.points[done.sprayed]
   worker.activity = :giving_way

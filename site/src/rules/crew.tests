@@ -69,6 +69,44 @@ test "whatever the orders, a marking that nobody's sent to is outlined just whil
   }
 }
 
+test "whatever the orders, a touch-up that's left to finish has sprayed all of its marking" (
+  marking: u8,
+  steps: List<Step>,
+) {
+  west = Plan([Arm.west])
+  index = Int(marking) % west.markings.size
+  Marking { points, pattern, .. } = west.markings[index]
+  var crew = Crew(west.markings.size), road = Pavement(), now: u32 = 0, ordered_at: u32 = 0
+  crew.send(:rosa, index)
+  while not crew.orders.is_empty() { crew.advance(west, [], edit road, now) }
+  now += 1
+
+  var all_steps = copy steps
+  all_steps.extend([:send(:otis), :wait(255), :wait(255)])
+  for step in all_steps {
+    match step {
+      :send(name) => {
+        if crew.orders.is_empty() { ordered_at = now }
+        crew.send(name, index)
+      }
+      :call_off => crew.call_off(:paint(index))
+      :down_tools => crew.down_tools()
+      :wait(ticks) => for _ in 0..ticks {
+        if crew.orders.is_empty() { break }
+        crew.advance(west, [], edit road, now)
+        now += 1
+        if crew.orders.is_empty() {
+          layer = road.layers[Int(pattern.pigment)]
+          last_wet = ordered_at + pavement.drying_time - 1
+          expect points.all(point => layer.is_wet(plan.cell_of(point), last_wet))
+        }
+      }
+    }
+  }
+
+  expect crew.orders.is_empty()
+}
+
 test "nobody paints under a bus, or walks through it" {
   west = Plan([Arm.west])
   bus = Vehicle(0, :bus, Pose(:bus, Route { arm: :west }, -200.0, 28.0))
