@@ -33,6 +33,7 @@ Some other rules and limits:
 - Undo never puts a cone under a vehicle. It says that one is in the way, and that change stays the latest, to be tried again. Of the cones from Collect all, those with clear spots return at once, and the rest wait for another press.
 - A driver's throw isn't a change of yours, so no press undoes it alone. If you had set that cone out, undoing that only says that it's on the truck already, and takes no other cone. If you had moved it, it goes from the truck to where it stood before the move.
 - If Undo takes away or moves the cone that you're dragging, the drag ends.
+- Each new touch-up goes over the whole marking, even if the one before was called off. A first coat that's called off goes on later from where it stopped. So does any coat that's ordered again, from either painter, without being called off.
 - Traffic doesn't stop for painters. They dodge it, and one who's caught between two vehicles may be under one for a moment.
 - A fresh coat doesn't erase another color's tracks. It all but hides them, yet they still count as stray, and can be scrubbed from under it.
 - Stray paint is a color where the plan doesn't have that color. So a white track on a white marking's chalk isn't stray, and scrubbing leaves it.
@@ -80,6 +81,10 @@ The brief's rules are kept in site/src/rules, which has no vars or views. It's o
 - Checked on every press: that a returning cone's spot is free of other cones, and that the truck has one if it's needed. If not, the press would end in an error. That this never happens is only tested.
 - Only tested: that each of the player's changes is recorded, and nothing else. So are the notices, the button and the keys, and that the toggles and the picked painter stay.
 
+**A touch-up that's left to finish has sprayed all of its marking** (crew.stet).
+- Proved: a finished marking that nobody is sent to has no coat part done, so the next one starts at its first point. In each tick of spraying, every point that's counted gets a fresh coat, and the coat isn't finished before its last point. Handing a coat over, or calling off a first coat, loses none of its progress.
+- Only tested: that those ticks add up to the whole marking, whatever the orders, and how long that takes.
+
 **Scrubbing takes away only stray paint, and only in the ordered square** (scrubbing.stet, plan.stet, resemblance.stet). It never harms a marking, and never lowers the score.
 - Proved of each stroke of the brush: it's for a square that's ordered, and changes nothing but to remove paint there, in a color that the shift's plan doesn't have on that cell. It wets nothing, and changes no drying time.
 - Proved: the plan has every cell of every marking, new or old, so none of those is ever scrubbed. A stroke leaves the plan just as covered, and the score no lower.
@@ -103,12 +108,12 @@ The brief's rules are kept in site/src/rules, which has no vars or views. It's o
 - Proved: a finger that has stayed within 14 pixels is a tap on its first spot. On a phone, one that has been 14.1 or more away is a swipe, even if it comes back, and none is a drag.
 - Only tested: telling a phone from a tablet and a finger from a mouse, that the page does nothing for a swipe, and that swipes reach every control. No test uses a pen.
 
-It's also proved that each vehicle has its own driver and its own id, and that of two crossing roads, one always has a red light. That drivers stop at it is only tested. So are the rest of the controls, where notices go, the painters, the clock and what the page draws. No test checks what the sounds are like.
+It's also proved that each vehicle has its own driver and its own id, and that of two crossing roads, one always has a red light. That drivers stop at it is only tested. So are the rest of the controls, where notices go, what's in sight as the report opens, the painters, the clock and what the page draws. No test checks what the sounds are like.
 
 ## The code
 
 - site/src/rules is the simulation, and shift.stet puts it together.
 - site/src/picture draws on the canvas.
-- game.stet has the page's state, hand.stet and keys.stet have its input, and app.stet is the top of its views.
+- game.stet has the page's state, hand.stet and keys.stet have its input, notice.stet has its notices, and app.stet is the top of its views.
 
 The page uses Stet's look, icons, dialog, toasts, tabs, shortcuts and, for the final picture, zoomable. Three parts were left out. The road isn't zoomable during play, since a drag there moves a cone. The report's figures are a description list and not a data_table, since they aren't rows of records. The line under the road takes the place of tooltips, which attach to elements and not to things on a canvas. Toasts are only used in the report. A shift's notices (notice.stet) borrow their look, but toasts pile up in a fixed corner of the window, where any button can be scrolled under them.

@@ -15,6 +15,11 @@ const cells_a_tick = 16
 // `sprayed` counts the points of the coat that's under way.
 data Progress { sprayed: Int = 0, has_full_coat: Bool = false, dries_at: u32 = 0 }
 
+// A first coat goes on later from where it stopped, but the next touch-up starts afresh.
+fn Progress.call_off(edit self) {
+  if @has_full_coat { @sprayed = 0 }
+}
+
 pub type Job = paint(marking: Int) | scrub(Square)
 
 // `strokes` counts those that have been made on a square.
@@ -103,7 +108,7 @@ pub fn Crew.send(edit self, name: Name, marking: Int) {
   // A coat that's handed over goes on from where it had got to.
   claim identical(@progress, old @progress)
 
-  @call_off(:paint(marking))
+  @orders.retain(order => order.job != :paint(marking))
   @orders.push(Order { job: :paint(marking), painter: name })
 }
 
@@ -121,18 +126,20 @@ pub fn Crew.send_to_scrub(edit self, name: Name, square: Square) -> Bool {
 }
 
 pub fn Crew.call_off(edit self, job: Job) {
-  // So does a first coat that's called off, and any other marking's coat.
+  // Only this marking's touch-up is forgotten.
   claim every marking, done in old @progress {
     (job == :paint(marking) and done.has_full_coat) or @progress.get(marking) == done
   }
 
   @water.put_back(@orders.count(order => order.job == job and order.holds_a_load()))
   @orders.retain(order => order.job != job)
+  if job is :paint(marking) { @progress[marking].call_off() }
 }
 
 pub fn Crew.down_tools(edit self) {
   @water.put_back(@water.set_aside)
   @orders.clear()
+  for edit done in @progress { done.call_off() }
 }
 
 pub spec fn Crew.has_order_in(self, pigment: Int, markings: [Marking]) -> Bool {
