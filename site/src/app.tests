@@ -1,5 +1,5 @@
 import test_tabs { becomes_true, css, wait }
-import ./play { color, open_briefing, open_game, text }
+import ./play { color, idle, no_cones, open_briefing, open_game, text }
 
 with test_tabs
 
@@ -17,9 +17,8 @@ test "nothing can be done, and no time is lost, before the shift starts" {
   play.click(tab, 540.0, 20.0)
   wait(3s)
   tab.click("Start the shift")
-  expect text(tab, "#clock, #painted, #cone-count")
-    == "4:00 | 0 of 12 | 10 on the truck, 0 on the road"
-  expect text(tab, ".painter small") == "Waiting for a job | Waiting for a job"
+  expect text(tab, "#clock, #painted, #cone-count") == "4:00 | 0 of 12 | {no_cones}"
+  expect text(tab, ".painter small") == idle
 }
 
 test "another work order has its own road, time and markings" {
@@ -129,12 +128,8 @@ test "on a phone the page fits, and taps set out cones and send painters" {
   tab.click("Start the shift")
   tab.click("Pause")
 
-  // The road is 688 pixels wide here, so these are the center line and the middle of the map.
-  for x in [60.0, 344.0] {
-    tab.finger_down(css("#road"), x, 229.0)
-    tab.finger_up()
-  }
-
+  // These are the center line and the middle of the map.
+  for x in [94.0, 540.0] { play.tap(tab, x, 360.0) }
   expect text(tab, "#cone-count") == "9 on the truck, 1 on the road"
   expect tab.has_text(css(".painter"), "Off to the west center line")
   expect not tab.overflows_horizontally(css("html"))

@@ -1,10 +1,11 @@
 // Most of these put cones on the middle of the road, where no vehicle can be in the way.
 import test_tabs { BrowserTab, css }
-import ./play { open_game, shows_cone, text }
+import ./game { Seeds }
+import ./play { SeedOne, idle, no_cones, open_game, shows_cone, text }
 import ./rules/plan { Plan }
 import ./rules/roads { Arm }
 
-with test_tabs
+with test_tabs, Seeds = SeedOne {}
 
 test "a click sets out a cone from the truck, and a second click puts it back" {
   set_time_limit(2m)
@@ -15,7 +16,7 @@ test "a click sets out a cone from the truck, and a second click puts it back" {
   expect shows_cone(tab, 1000.0, 360.0) and not shows_cone(tab, 194.0, 582.0)
   expect tab.count(css(".rack .out")) == 1
   play.click(tab, 1004.0, 362.0)
-  expect text(tab, "#cone-count") == "10 on the truck, 0 on the road"
+  expect text(tab, "#cone-count") == no_cones
 }
 
 test "a cone is dragged from the truck, along the road and off it again" {
@@ -29,7 +30,7 @@ test "a cone is dragged from the truck, along the road and off it again" {
   expect text(tab, "#cone-count") == "9 on the truck, 1 on the road"
   play.grab(tab, 940.0, 360.0)
   play.drop(tab, 940.0, 100.0)
-  expect text(tab, "#cone-count") == "10 on the truck, 0 on the road"
+  expect text(tab, "#cone-count") == no_cones
 }
 
 test "dragging one of two cones leaves the other where it is" {
@@ -48,16 +49,16 @@ test "an eleventh cone is refused, and all ten can be collected" {
   expect text(tab, "#cone-count") == "0 on the truck, 10 on the road"
   expect tab.has_text(css(".toast"), "The truck is out of cones.")
   tab.click("Collect all")
-  expect text(tab, "#cone-count") == "10 on the truck, 0 on the road"
+  expect text(tab, "#cone-count") == no_cones
 }
 
 test "a drag that's interrupted, or joined by a second finger, moves nothing" {
   set_time_limit(2m)
   tab = open_game()
   play.click(tab, 900.0, 360.0)
-  tab.finger_down(css("#road"), 800.0, 320.0)
-  tab.finger_move(css("#road"), 850.0, 320.0)
-  tab.finger_down(css("#road"), 900.0, 320.0, finger: 2)
+  play.touch(tab, 900.0, 360.0)
+  play.move_finger(tab, 956.0, 360.0)
+  play.touch(tab, 1012.0, 360.0, finger: 2)
   tab.finger_up(finger: 2)
   tab.cancel_touch()
   expect shows_cone(tab, 900.0, 360.0)
@@ -77,19 +78,19 @@ test "on a phone, Place cones lets a tap put a cone on chalk" {
     expect 0.0 <= box.y and box.y + box.height <= 800.0 and 0.0 <= box.x < 390.0
   }
 
-  // No vehicle is on the arrow as this shift starts.
+  // With seed 1, no vehicle is on the arrow as the shift starts.
   tab.tap("Pause")
   tab.tap("Place cones")
   tap_the_arrow(tab)
   expect text(tab, "#cone-count") == "9 on the truck, 1 on the road"
-  expect text(tab, ".painter small") == "Waiting for a job | Waiting for a job"
+  expect text(tab, ".painter small") == idle
   tap_the_arrow(tab)
-  expect text(tab, "#cone-count") == "10 on the truck, 0 on the road"
+  expect text(tab, "#cone-count") == no_cones
 
   tab.tap("Place cones")
   tap_the_arrow(tab)
   expect tab.has_text(css(".painter"), "the west arrow")
-  expect text(tab, "#cone-count") == "10 on the truck, 0 on the road"
+  expect text(tab, "#cone-count") == no_cones
 }
 
 type Input = mouse | finger | enter
@@ -134,7 +135,7 @@ test "while placing cones, drags are as usual, and a press that began before sen
   tab.press_in("Place cones", "space")
   tab.pointer_up()
   expect tab.attribute("Place cones", "aria-pressed") == "true"
-  expect text(tab, ".painter small") == "Waiting for a job | Waiting for a job"
+  expect text(tab, ".painter small") == idle
 
   play.grab(tab, 250.0, 560.0)
   play.drop(tab, 1000.0, 360.0)

@@ -1,5 +1,5 @@
 import test_tabs { css, wait }
-import ./play { open_game, text }
+import ./play { no_cones, open_game, text }
 
 with test_tabs
 
@@ -11,7 +11,7 @@ test "cones and painters can be directed from the keyboard" {
   for key in ["left", "enter", "left", "left", "c"] { tab.press(key) }
   expect play.shows_cone(tab, 988.0, 360.0) and play.shows_cone(tab, 964.0, 360.0)
   tab.press("x")
-  expect text(tab, "#cone-count") == "10 on the truck, 0 on the road"
+  expect text(tab, "#cone-count") == no_cones
 
   play.point(tab, 60.0, 336.0)
   for key in ["down", "down", "1", "enter"] { tab.press(key) }
@@ -58,8 +58,7 @@ test "in a narrow window, the road scrolls to where the keyboard points" {
   // A mouse that's resting on the road mustn't take the pointer back as the road slides under it.
   play.point(tab, 540.0, 360.0)
   for _ in 0..20 { tab.press("right") }
-  road = tab.bounding_box(css("#road"))
-  expect road.x + road.width * 780.0 / 1080.0 < 480.0
+  expect play.is_spot_in_sight(tab, 780.0, 360.0, 480, 800)
   tab.press("c")
   expect play.shows_cone(tab, 780.0, 361.0)
 }
@@ -75,9 +74,7 @@ test "in any window, the keyboard's pointer stays in sight all the way to each e
     ("up", 59, 0.0, 0.0),
   ] {
     for _ in 0..presses { tab.press(key) }
-    road = tab.bounding_box(css("#road"))
-    expect 0.0 <= road.x + road.width * x / 1080.0 < F64(width)
-    expect 0.0 <= road.y + road.height * y / 720.0 < F64(height)
+    expect play.is_spot_in_sight(tab, x, y, width, height)
   }
 }
 

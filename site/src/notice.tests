@@ -73,9 +73,8 @@ test "a tap or a click on a notice goes through to the road" {
   // With Scrub on, every spot gives an answer, even beyond the curb.
   for key in ["s", "z"] { tab.press(key) }
   wait(500ms)
-  (shown, road) = (tab.bounding_box(css(".toast")), tab.bounding_box(css("#road")))
-  x = (shown.x + shown.width / 2.0 - road.x) * 1080.0 / road.width
-  y = (shown.y + shown.height / 2.0 - road.y) * 1080.0 / road.width
+  road = tab.bounding_box(css("#road"))
+  (x, y) = play.spot_under(tab, css(".toast"))
   if is_touch { play.tap(tab, x, y) } else { play.click(tab, x, y) }
 
   // A step scrolls the page to get round whatever is in its way.

@@ -1,7 +1,8 @@
 import test_tabs { becomes_true, wait }
-import ./play { color, open_game, text }
+import ./game { Seeds }
+import ./play { SeedOne, color, open_game, text }
 
-with test_tabs
+with test_tabs, Seeds = SeedOne {}
 
 test "a click on the chalk sends a painter, who paints it in its color" {
   set_time_limit(2m)
@@ -41,7 +42,7 @@ test "Place cones leaves an order standing, and lasts until a painter is picked 
   set_time_limit(3m)
   tab = open_game()
 
-  // No vehicle is on the arrow as this shift starts.
+  // With seed 1, no vehicle is on the arrow as the shift starts.
   tab.click("Pause")
   play.click(tab, 290.0, 385.0)
   orders = text(tab, ".painter small")

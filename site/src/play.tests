@@ -2,7 +2,11 @@
 import test_tabs { BrowserTab, TestColor, becomes_true, css, open_blank_tab, wait }
 import ./game { Seeds }
 
-// The tickets' cases are all played with this seed.
+// What the panel says while neither painter has a job, and while no cone is out.
+pub const idle = "Waiting for a job | Waiting for a job"
+pub const no_cones = "10 on the truck, 0 on the road"
+
+// This gives every shift the traffic of seed 1, for tests that rely on where the vehicles are.
 pub data SeedOne {}
 
 pub SeedOne is Seeds {
@@ -23,7 +27,17 @@ pub fn open_game() -> BrowserTab {
   tab
 }
 
-fn scale(tab: BrowserTab) -> F64 { tab.bounding_box(css("#road")).width / 1080.0 }
+// How many of the screen's pixels this canvas gives to each of the map's.
+fn scale(tab: BrowserTab, canvas: Str = "#road") -> F64 {
+  tab.bounding_box(css(canvas)).width / 1080.0
+}
+
+// The spot on the map that's under the middle of the target.
+pub fn spot_under(tab: BrowserTab, target: Str) -> (F64, F64) {
+  (box, road) = (tab.bounding_box(target), tab.bounding_box(css("#road")))
+  (right, down) = (box.x + box.width / 2.0 - road.x, box.y + box.height / 2.0 - road.y)
+  (right / scale(tab), down / scale(tab))
+}
 
 pub fn point(tab: BrowserTab, x: F64, y: F64) {
   tab.point_at(css("#road"), x * scale(tab), y * scale(tab))
@@ -44,8 +58,16 @@ pub fn click(tab: BrowserTab, x: F64, y: F64) {
   tab.pointer_up()
 }
 
+pub fn touch(tab: BrowserTab, x: F64, y: F64, finger: Int = 1) {
+  tab.finger_down(css("#road"), x * scale(tab), y * scale(tab), finger: finger)
+}
+
+pub fn move_finger(tab: BrowserTab, x: F64, y: F64) {
+  tab.finger_move(css("#road"), x * scale(tab), y * scale(tab))
+}
+
 pub fn tap(tab: BrowserTab, x: F64, y: F64) {
-  tab.finger_down(css("#road"), x * scale(tab), y * scale(tab))
+  touch(tab, x, y)
   tab.finger_up()
 }
 
@@ -58,10 +80,15 @@ pub fn slide(tab: BrowserTab, x: F64, y: F64, moves: [(F64, F64)]) {
   tab.finger_up()
 }
 
-// This waits for the next frame first.
+pub fn color_on(tab: BrowserTab, canvas: Str, x: F64, y: F64) -> TestColor {
+  zoom = scale(tab, canvas: canvas)
+  tab.color_at(css(canvas), x * zoom, y * zoom)
+}
+
+// The color on the road, once the next frame has been drawn.
 pub fn color(tab: BrowserTab, x: F64, y: F64) -> TestColor {
   wait(250ms)
-  tab.color_at(css("#road"), x * scale(tab), y * scale(tab))
+  color_on(tab, "#road", x, y)
 }
 
 pub fn shows_cone(tab: BrowserTab, x: F64, y: F64) -> Bool {
@@ -106,6 +133,11 @@ pub fn swipe(tab: BrowserTab, x: F64, y: F64, right: F64, down: F64) {
 pub fn is_in_sight(tab: BrowserTab, target: Str, width: Int, height: Int) -> Bool {
   box = tab.bounding_box(target)
   0.0 <= box.x <= F64(width) - box.width and 0.0 <= box.y <= F64(height) - box.height
+}
+
+pub fn is_spot_in_sight(tab: BrowserTab, x: F64, y: F64, width: Int, height: Int) -> Bool {
+  road = tab.bounding_box(css("#road"))
+  0.0 <= road.x + x * scale(tab) < F64(width) and 0.0 <= road.y + y * scale(tab) < F64(height)
 }
 
 // Swipes from the middle of the window until all of the target is in sight.

@@ -1,12 +1,9 @@
 import test_tabs { BrowserTab, TestColor, becomes_true, css, wait }
-import ./play { is_in_sight, open_game, text }
+import ./play { is_in_sight, no_cones, open_game, text }
 
 with test_tabs
 
-fn print_color(tab: BrowserTab, x: F64, y: F64) -> TestColor {
-  scale = tab.bounding_box(css("#print")).width / 1080.0
-  tab.color_at(css("#print"), x * scale, y * scale)
-}
+fn print_color(tab: BrowserTab, x: F64, y: F64) -> TestColor { play.color_on(tab, "#print", x, y) }
 
 fn percent(tab: BrowserTab, selector: Str) -> Int {
   text(tab, selector).cut('%').0.to_int() else panic("not a number")
@@ -24,8 +21,7 @@ test "an untouched road scores nothing, and the next shift starts afresh" {
   wait(1s)
   tab.click("Next: Lunch hour")
   tab.click("Start the shift")
-  expect text(tab, "#clock, #painted, #cone-count")
-    == "5:00 | 0 of 23 | 10 on the truck, 0 on the road"
+  expect text(tab, "#clock, #painted, #cone-count") == "5:00 | 0 of 23 | {no_cones}"
   expect tab.attribute("Rosa", "aria-pressed") == "false"
 }
 

@@ -1,14 +1,11 @@
 // Scrubbing, as a player meets it.
 import test_tabs { BrowserTab, TestColor, becomes_true, css, wait }
 import ./game { Seeds }
-import ./play { SeedOne, open_game, text }
+import ./play { SeedOne, idle, no_cones, open_game, text }
 import ./rules/plan { Plan }
 import ./rules/roads { Arm }
 
 with test_tabs, Seeds = SeedOne {}
-
-const idle = "Waiting for a job | Waiting for a job"
-const no_cones = "10 on the truck, 0 on the road"
 
 // Orders all the markings from Rosa and Otis by turns, before any time has passed.
 fn order_everything(tab: BrowserTab) {
@@ -71,8 +68,7 @@ test "a click orders a square, and the water and the score follow the work" {
 
 // Whether the square has the dark label that its points are written on.
 fn has_label(tab: BrowserTab, x: Int, y: Int, canvas: Str = "#road") -> Bool {
-  scale = tab.bounding_box(css(canvas)).width / 1080.0
-  tab.color_at(css(canvas), (F64(x) + 17.0) * scale, (F64(y) + 5.0) * scale)
+  play.color_on(tab, canvas, F64(x) + 17.0, F64(y) + 5.0)
     == TestColor { r: 27, g: 29, b: 35, a: 255 }
 }
 

@@ -1,12 +1,9 @@
 // Taps, swipes and drags, on phones and tablets.
 import test_tabs { BrowserTab, css }
 import ./game { Seeds }
-import ./play { SeedOne, open_touch_game, text }
+import ./play { SeedOne, idle, no_cones, open_touch_game, text }
 
 with test_tabs, Seeds = SeedOne {}
-
-const idle = "Waiting for a job | Waiting for a job"
-const no_cones = "10 on the truck, 0 on the road"
 
 fn open_paused(width: Int, height: Int) -> BrowserTab {
   tab = open_touch_game(width, height)
@@ -120,7 +117,9 @@ test "a finger drags a cone on a tablet, and so does a mouse in a window of a ph
   (width, height) = each((1024, 768), (768, 1024), (853, 533))
   tab = open_paused(width, height)
   play.tap(tab, 900.0, 360.0)
-  play.slide(tab, 900.0, 360.0, [(tab.bounding_box(css("#road")).width * 100.0 / 1080.0, 0.0)])
+  play.touch(tab, 900.0, 360.0)
+  play.move_finger(tab, 1000.0, 360.0)
+  tab.finger_up()
   expect play.shows_cone(tab, 1000.0, 360.0)
   expect text(tab, "#cone-count") == "9 on the truck, 1 on the road"
 

@@ -1,7 +1,7 @@
 // Undo, as a player meets it.
 import test_tabs { BrowserTab, becomes_true, css, wait }
 import ./game { Seeds }
-import ./play { SeedOne, text }
+import ./play { SeedOne, no_cones, text }
 
 with test_tabs, Seeds = SeedOne {}
 
@@ -80,7 +80,7 @@ test "a stray X is undone in play, and the paint and the clock go on" {
   resume_until(tab, "3:55")
   tab.press("x")
   wait(2s)
-  expect text(tab, "#cone-count") == "10 on the truck, 0 on the road"
+  expect text(tab, "#cone-count") == no_cones
   tab.press("z")
   expect notice(tab) == "3 cones set out again."
   expect text(tab, "#clock, #painted") == "3:53 | 1 of 12"
@@ -96,7 +96,7 @@ test "a refused cone and an order aren't undone, and the pick and Scrub stay" {
   expect notice(tab) == "Cones go on the road."
   play.click(tab, 300.0, 462.0)
   for button in ["Otis", "Scrub", "Undo"] { tab.click(button) }
-  expect text(tab, "#cone-count") == "10 on the truck, 0 on the road" and tab.is_disabled("Undo")
+  expect text(tab, "#cone-count") == no_cones and tab.is_disabled("Undo")
   expect text(tab, ".painter small") == "Off to the west bike lane | Waiting for a job"
   for button in ["Otis", "Scrub"] { expect tab.attribute(button, "aria-pressed") == "true" }
 }
@@ -188,9 +188,8 @@ test "an interrupted drag isn't a change, and Undo ends a drag only if it takes 
   play.drop(tab, c, 360.0)
   expect_cones(tab, [a])
 
-  scale = tab.bounding_box(css("#road")).width / 1080.0
-  tab.finger_down(css("#road"), a * scale, 360.0 * scale)
-  tab.finger_move(css("#road"), b * scale, 360.0 * scale)
+  play.touch(tab, a, 360.0)
+  play.move_finger(tab, b, 360.0)
   tab.cancel_touch()
   tab.press("z")
   expect_cones(tab, [])
