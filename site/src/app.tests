@@ -120,10 +120,9 @@ test "leaving the page asks first just when there's something to lose" {
   expect tab.browser_messages().has("Leave site?") == last.has_work
 }
 
-test "on a phone the page fits, and taps set out cones and send painters" {
+test "on a phone or in a narrow window, the page fits, and taps set out cones and send painters" {
   set_time_limit(2m)
-  tab = open_briefing()
-  tab.resize(390, 800)
+  tab = open_briefing(each(play.phone, play.narrow_window))
   expect not tab.overflows_horizontally(css("html"))
   tab.click("Start the shift")
   tab.click("Pause")

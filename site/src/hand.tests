@@ -66,17 +66,15 @@ test "a drag that's interrupted, or joined by a second finger, moves nothing" {
   expect text(tab, "#cone-count") == "8 on the truck, 2 on the road"
 }
 
-// The west arrow's chalk, on a phone.
+// This is on the west arrow's chalk.
 fn tap_the_arrow(tab: BrowserTab) { play.tap(tab, 290.0, 385.0) }
 
-test "on a phone, Place cones lets a tap put a cone on chalk" {
+test "on a phone or in a narrow window, Place cones lets a tap put a cone on chalk" {
   set_time_limit(3m)
-  tab = open_game()
-  tab.resize(390, 800)
-  for part in ["Place cones", css("#road")] {
-    box = tab.bounding_box(part)
-    expect 0.0 <= box.y and box.y + box.height <= 800.0 and 0.0 <= box.x < 390.0
-  }
+  screen = each(play.phone, play.narrow_window)
+  tab = open_game(screen)
+  for part in ["Place cones", css(".stage")] { expect play.is_in_sight(tab, part, screen) }
+  expect play.is_spot_in_sight(tab, 0.0, 0.0, screen)
 
   // With seed 1, no vehicle is on the arrow as the shift starts.
   tab.tap("Pause")

@@ -1,5 +1,5 @@
 import test_tabs { css, wait }
-import ./play { no_cones, open_game, text }
+import ./play { Screen, no_cones, open_game, text }
 
 with test_tabs
 
@@ -38,27 +38,24 @@ test "the help stops the clock, and leaves the game paused only if it was" {
   expect tab.is_visible("Resume")
 }
 
-test "on a phone, the help opens at its top with its button in sight" {
+test "on a phone or in a narrow window, the help opens at its top with its button in sight" {
   set_time_limit(2m)
-  tab = open_game()
-  tab.resize(390, 800)
+  screen = each(play.phone, play.narrow_window)
+  tab = open_game(screen)
   tab.click("Help")
-  for part in [css("dialog h2"), "Back to work"] {
-    box = tab.bounding_box(part)
-    expect 0.0 <= box.y and box.y + box.height <= 800.0
-  }
+  for part in [css("dialog h2"), "Back to work"] { expect play.is_in_sight(tab, part, screen) }
 }
 
 test "in a narrow window, the road scrolls to where the keyboard points" {
   set_time_limit(2m)
-  tab = open_game()
-  tab.resize(480, 800)
+  screen = Screen { width: 480, height: 800 }
+  tab = open_game(screen)
   tab.press("p")
 
   // A mouse that's resting on the road mustn't take the pointer back as the road slides under it.
   play.point(tab, 540.0, 360.0)
   for _ in 0..20 { tab.press("right") }
-  expect play.is_spot_in_sight(tab, 780.0, 360.0, 480, 800)
+  expect play.is_spot_in_sight(tab, 780.0, 360.0, screen)
   tab.press("c")
   expect play.shows_cone(tab, 780.0, 361.0)
 }
@@ -74,7 +71,7 @@ test "in any window, the keyboard's pointer stays in sight all the way to each e
     ("up", 59, 0.0, 0.0),
   ] {
     for _ in 0..presses { tab.press(key) }
-    expect play.is_spot_in_sight(tab, x, y, width, height)
+    expect play.is_spot_in_sight(tab, x, y, Screen { width, height })
   }
 }
 

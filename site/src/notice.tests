@@ -1,6 +1,6 @@
 import test_tabs { BrowserTab, css, wait }
 import ./game { Seeds }
-import ./play { SeedOne, text }
+import ./play { Screen, SeedOne, text, touch_screen }
 
 with test_tabs, Seeds = SeedOne {}
 
@@ -10,29 +10,29 @@ fn expect_nothing_hidden(tab: BrowserTab) {
   expect controls.all(control => not control.overlaps(shown))
 }
 
-fn expect_one_clear_notice(tab: BrowserTab, width: Int, height: Int) {
-  expect tab.count(css(".toast")) == 1 and play.is_in_sight(tab, css(".toast"), width, height)
+fn expect_one_clear_notice(tab: BrowserTab, screen: Screen) {
+  expect tab.count(css(".toast")) == 1 and play.is_in_sight(tab, css(".toast"), screen)
   expect_nothing_hidden(tab)
 }
 
 test "three quick presses of Undo take back three cones, and each shows one notice" {
   set_time_limit(3m)
-  (width, height, is_touch) = each((390, 664, true), (844, 390, true), (1280, 800, false))
-  tab = if is_touch { play.open_touch_game(width, height) } else { play.open_game() }
+  screen = each(touch_screen(390, 664), touch_screen(844, 390), play.desktop)
+  tab = play.open_game(screen)
   tab.press("p")
-  if is_touch { play.swipe(tab, 370.0, 200.0, -350.0, 0.0) }
+  if screen.is_touch { play.swipe(tab, 370.0, 200.0, -350.0, 0.0) }
   for x in [900.0, 950.0, 1000.0] {
-    if is_touch { play.tap(tab, x, 360.0) } else { play.click(tab, x, 360.0) }
+    if screen.is_touch { play.tap(tab, x, 360.0) } else { play.click(tab, x, 360.0) }
   }
 
-  play.swipe_to(tab, "Undo", width, height)
+  play.swipe_to(tab, "Undo", screen)
   button = tab.bounding_box("Undo")
   for on_truck in 8..=10 {
-    if is_touch { tab.tap("Undo") } else { tab.click("Undo") }
+    if screen.is_touch { tab.tap("Undo") } else { tab.click("Undo") }
     wait(500ms)
     expect text(tab, "#cone-count") == "{on_truck} on the truck, {10 - on_truck} on the road"
     expect tab.bounding_box("Undo") == button
-    expect_one_clear_notice(tab, width, height)
+    expect_one_clear_notice(tab, screen)
   }
 
   // The last one has its own 3 seconds.
@@ -44,19 +44,24 @@ test "three quick presses of Undo take back three cones, and each shows one noti
 
 test "however far the page is scrolled, a notice is in sight and hides no button or clock" {
   set_time_limit(4m)
-  (width, height) = each((320, 568), (390, 664), (844, 390), (932, 430))
-  tab = play.open_touch_game(width, height)
+  screen = each(
+    touch_screen(320, 568),
+    touch_screen(390, 664),
+    touch_screen(844, 390),
+    touch_screen(932, 430),
+  )
+  tab = play.open_game(screen)
   tab.press("p")
 
   // These set out a cone and put it back, which leaves ten changes to undo.
   tab.press("right")
   for _ in 0..10 { tab.press("enter") }
-  play.swipe_to(tab, "Resume", width, height)
+  play.swipe_to(tab, "Resume", screen)
   for _ in 0..10 {
-    (undo, was_in_sight) = (tab.bounding_box("Undo"), play.is_in_sight(tab, "Undo", width, height))
+    (undo, was_in_sight) = (tab.bounding_box("Undo"), play.is_in_sight(tab, "Undo", screen))
     tab.press("z")
     wait(500ms)
-    expect_one_clear_notice(tab, width, height)
+    expect_one_clear_notice(tab, screen)
     expect not was_in_sight or tab.bounding_box("Undo") == undo
     play.swipe(tab, 160.0, 300.0, 0.0, -100.0)
     expect_nothing_hidden(tab)
@@ -66,7 +71,7 @@ test "however far the page is scrolled, a notice is in sight and hides no button
 test "a tap or a click on a notice goes through to the road" {
   set_time_limit(3m)
   is_touch = each(true, false)
-  tab = play.open_touch_game(844, 390)
+  tab = play.open_game(touch_screen(844, 390))
   tab.press("p")
   play.tap(tab, 900.0, 360.0)
 

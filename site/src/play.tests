@@ -13,17 +13,29 @@ pub SeedOne is Seeds {
   fn next(self) -> Int { 1 }
 }
 
+// A touch screen changes the page's layout, so a phone isn't just a narrow window.
+pub data Screen { width: Int, height: Int, is_touch: Bool = false }
+
+pub const desktop = Screen { width: 1280, height: 800 }
+pub const narrow_window = Screen { width: 390, height: 800 }
+pub const phone = touch_screen(390, 800)
+
+pub fn touch_screen(width: Int, height: Int) -> Screen { Screen { width, height, is_touch: true } }
+
 // Every frame is drawn in software, so the tests ask for few.
-pub fn open_briefing() -> BrowserTab {
+pub fn open_briefing(screen: Screen = desktop) -> BrowserTab {
   tab = open_blank_tab()
+  if screen.is_touch { tab.add_touch_screen() }
   tab.set_frame_rate(4)
+  tab.resize(screen.width, screen.height)
   tab.visit("/")
   tab
 }
 
-pub fn open_game() -> BrowserTab {
-  tab = open_briefing()
-  tab.click("Start the shift")
+// Starts Sunday morning.
+pub fn open_game(screen: Screen = desktop) -> BrowserTab {
+  tab = open_briefing(screen)
+  if screen.is_touch { tab.tap("Start the shift") } else { tab.click("Start the shift") }
   tab
 }
 
@@ -111,17 +123,6 @@ pub fn save_picture(tab: BrowserTab) {
   while tab.is_disabled("Save the picture") { wait(100ms) }
 }
 
-// A device with a touch screen of this size, which starts Sunday morning.
-pub fn open_touch_game(width: Int, height: Int) -> BrowserTab {
-  tab = open_blank_tab()
-  tab.add_touch_screen()
-  tab.set_frame_rate(4)
-  tab.resize(width, height)
-  tab.visit("/")
-  tab.tap("Start the shift")
-  tab
-}
-
 // Unlike the helpers above, this takes a place in the window, and a way to go in its pixels.
 pub fn swipe(tab: BrowserTab, x: F64, y: F64, right: F64, down: F64) {
   whole = tab.bounding_box(css(".game"))
@@ -130,23 +131,25 @@ pub fn swipe(tab: BrowserTab, x: F64, y: F64, right: F64, down: F64) {
   tab.finger_up()
 }
 
-pub fn is_in_sight(tab: BrowserTab, target: Str, width: Int, height: Int) -> Bool {
+pub fn is_in_sight(tab: BrowserTab, target: Str, screen: Screen) -> Bool {
   box = tab.bounding_box(target)
-  0.0 <= box.x <= F64(width) - box.width and 0.0 <= box.y <= F64(height) - box.height
+  0.0 <= box.x <= F64(screen.width) - box.width and 0.0 <= box.y <= F64(screen.height) - box.height
 }
 
-pub fn is_spot_in_sight(tab: BrowserTab, x: F64, y: F64, width: Int, height: Int) -> Bool {
+pub fn is_spot_in_sight(tab: BrowserTab, x: F64, y: F64, screen: Screen) -> Bool {
   road = tab.bounding_box(css("#road"))
-  0.0 <= road.x + x * scale(tab) < F64(width) and 0.0 <= road.y + y * scale(tab) < F64(height)
+  0.0 <= road.x + x * scale(tab) < F64(screen.width)
+    and 0.0 <= road.y + y * scale(tab) < F64(screen.height)
 }
 
 // Swipes from the middle of the window until all of the target is in sight.
-pub fn swipe_to(tab: BrowserTab, target: Str, width: Int, height: Int) {
+pub fn swipe_to(tab: BrowserTab, target: Str, screen: Screen) {
+  (width, height) = (F64(screen.width), F64(screen.height))
   for _ in 0..12 {
-    if is_in_sight(tab, target, width, height) { return }
-    down = F64(height) * if tab.bounding_box(target).y < 0.0 { 0.45 } else { -0.45 }
-    swipe(tab, F64(width) / 2.0, F64(height) / 2.0, 0.0, down)
+    if is_in_sight(tab, target, screen) { return }
+    down = height * if tab.bounding_box(target).y < 0.0 { 0.45 } else { -0.45 }
+    swipe(tab, width / 2.0, height / 2.0, 0.0, down)
   }
 
-  expect is_in_sight(tab, target, width, height)
+  expect is_in_sight(tab, target, screen)
 }

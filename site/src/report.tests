@@ -1,5 +1,5 @@
 import test_tabs { BrowserTab, TestColor, becomes_true, css, wait }
-import ./play { is_in_sight, no_cones, open_game, text }
+import ./play { is_in_sight, no_cones, open_game, text, touch_screen }
 
 with test_tabs
 
@@ -83,16 +83,16 @@ test "cyclists who ride through the bike lane print a line that leads nobody ast
 
 test "on a phone the report opens on the whole picture, which is saved at its full size" {
   set_time_limit(3m)
-  (width, height) = each((390, 664), (390, 800), (844, 390))
-  tab = play.open_touch_game(width, height)
-  play.swipe_to(tab, "Call the drone", width, height)
+  screen = each(touch_screen(390, 664), touch_screen(390, 800), touch_screen(844, 390))
+  tab = open_game(screen)
+  play.swipe_to(tab, "Call the drone", screen)
   for button in ["Call the drone", "Finish"] { tab.tap(button) }
   wait(2s)
-  expect is_in_sight(tab, css("#print"), width, height)
-  expect width > height or is_in_sight(tab, css("#score"), width, height)
+  expect is_in_sight(tab, css("#print"), screen)
+  expect screen.width > screen.height or is_in_sight(tab, css("#score"), screen)
   expect tab.is_focused(css(".report"))
 
-  play.swipe_to(tab, "Save the picture", width, height)
+  play.swipe_to(tab, "Save the picture", screen)
   play.save_picture(tab)
   png = tab.downloads()[0].body
   expect png.be32(16) == 2160 and png.be32(20) == 1440
@@ -100,16 +100,17 @@ test "on a phone the report opens on the whole picture, which is saved at its fu
 
 test "in any window, the report opens on the whole picture, and if it's upright, on the score" {
   set_time_limit(5m)
-  tab = play.open_touch_game(1280, 800)
+  tab = open_game(touch_screen(1280, 800))
   for (width, height) in [
     (320, 480), (568, 320), (704, 481), (896, 414), (897, 320), (853, 533), (768, 1024),
     (1366, 500),
   ] {
+    screen = touch_screen(width, height)
     tab.resize(width, height)
     play.finish(tab)
     wait(1s)
-    expect is_in_sight(tab, css("#print"), width, height)
-    expect width > height or is_in_sight(tab, css("#score"), width, height)
+    expect is_in_sight(tab, css("#print"), screen)
+    expect width > height or is_in_sight(tab, css("#score"), screen)
     for button in ["Try again", "Start the shift"] { tab.click(button) }
   }
 }

@@ -215,24 +215,22 @@ test "with Scrub on, drags are as usual, a click puts a cone back, and no press 
   expect text(tab, "#cone-count") == no_cones and toggles(tab) == "Scrub"
 }
 
-test "on a phone, a tap on a track that lies on chalk orders its square and nothing else" {
+test "on a phone or in a narrow window, a tap on a track on chalk orders only its square" {
   set_time_limit(3m)
-  tab = open_game()
+  screen = each(play.phone, play.narrow_window)
+  tab = open_game(screen)
 
   // If the bike lane is painted now, a cyclist prints its green across the crosswalk's chalk.
   wait(10s)
-  play.click(tab, 300.0, 462.0)
+  play.tap(tab, 300.0, 462.0)
   wait(20s)
   tab.press("p")
   track = play.color(tab, 385.0, 461.5)
   expect track.g > track.b + 20 and text(tab, "#painted") == "1 of 12"
-  tab.resize(390, 800)
   for toggle in ["Place cones", "Scrub"] { tab.tap(toggle) }
   expect toggles(tab) == "Scrub" and not tab.overflows_horizontally(css("html"))
   for part in ["Place cones", "Scrub", css("#hint"), css(".stage")] {
-    box = tab.bounding_box(part)
-    expect 0.0 <= box.y and box.y + box.height <= 800.0
-    expect 0.0 <= box.x and box.x + box.width <= 390.0
+    expect play.is_in_sight(tab, part, screen)
   }
 
   play.tap(tab, 385.0, 462.0)

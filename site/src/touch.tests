@@ -1,12 +1,12 @@
 // Taps, swipes and drags, on phones and tablets.
 import test_tabs { BrowserTab, css }
 import ./game { Seeds }
-import ./play { SeedOne, idle, no_cones, open_touch_game, text }
+import ./play { Screen, SeedOne, idle, no_cones, open_game, text, touch_screen }
 
 with test_tabs, Seeds = SeedOne {}
 
-fn open_paused(width: Int, height: Int) -> BrowserTab {
-  tab = open_touch_game(width, height)
+fn open_paused(screen: Screen) -> BrowserTab {
+  tab = open_game(screen)
   tab.tap("Pause")
   tab
 }
@@ -18,9 +18,9 @@ fn expect_no_change(tab: BrowserTab) {
 
 test "on a phone held sideways, swipes on the road scroll to every control and change nothing" {
   set_time_limit(4m)
-  (width, height) = each((844, 390), (800, 360), (932, 430))
-  tab = open_touch_game(width, height)
-  play.swipe_to(tab, "Pause", width, height)
+  screen = each(touch_screen(844, 390), touch_screen(800, 360), touch_screen(932, 430))
+  tab = open_game(screen)
+  play.swipe_to(tab, "Pause", screen)
   tab.tap("Pause")
   for down in [-100.0, 100.0] {
     was = tab.bounding_box(css("#road")).y
@@ -28,19 +28,19 @@ test "on a phone held sideways, swipes on the road scroll to every control and c
     expect (tab.bounding_box(css("#road")).y - was) / down > 0.5
   }
 
-  for control in ["Call the drone", "Undo", "Resume"] { play.swipe_to(tab, control, width, height) }
+  for control in ["Call the drone", "Undo", "Resume"] { play.swipe_to(tab, control, screen) }
   expect_no_change(tab)
 
   play.tap(tab, 900.0, 360.0)
   for control in ["Place cones", "Scrub", "Rosa", "Otis"] {
-    play.swipe_to(tab, control, width, height)
+    play.swipe_to(tab, control, screen)
     tab.tap(control)
     expect tab.attribute(control, "aria-pressed") == "true"
   }
 
   expect tab.is_enabled("Undo")
   for control in ["Undo", "Call the drone"] {
-    play.swipe_to(tab, control, width, height)
+    play.swipe_to(tab, control, screen)
     tab.tap(control)
   }
 
@@ -53,7 +53,7 @@ const heights = [320, 480, 481, 560, 800]
 
 test "on any touch screen, a swipe on the road scrolls, or it's a tablet with room to swipe beside it" {
   set_time_limit(5m)
-  tab = open_paused(390, 800)
+  tab = open_paused(play.phone)
   for width in widths {
     for height in heights {
       tab.resize(width, height)
@@ -61,7 +61,7 @@ test "on any touch screen, a swipe on the road scrolls, or it's a tablet with ro
       room = max(F64(width) - road.width, F64(height) - road.height)
       if min(width, height) > 480 and room >= 64.0 { continue }
 
-      play.swipe_to(tab, "Resume", width, height)
+      play.swipe_to(tab, "Resume", touch_screen(width, height))
       was = tab.bounding_box(css("#road"))
       play.swipe(tab, F64(width) / 2.0, 250.0, 0.0, -100.0)
       expect tab.bounding_box(css("#road")).y < was.y
@@ -72,8 +72,8 @@ test "on any touch screen, a swipe on the road scrolls, or it's a tablet with ro
 
 test "a tap that slips sends a painter or calls one off, and with Scrub on it sets out no cone" {
   set_time_limit(3m)
-  (width, height) = each((390, 800), (844, 390), (1024, 768))
-  tab = open_paused(width, height)
+  screen = each(touch_screen(390, 800), touch_screen(844, 390), touch_screen(1024, 768))
+  tab = open_paused(screen)
   play.slide(tab, 200.0, 360.0, [(6.0, 0.0)])
   expect text(tab, ".painter small") == "Waiting for a job | Off to the west center line"
   expect text(tab, "#cone-count") == no_cones
@@ -88,8 +88,8 @@ test "a tap that slips sends a painter or calls one off, and with Scrub on it se
 
 test "a tap that slips any way sets out a cone where the finger came down, or puts it back" {
   set_time_limit(3m)
-  (width, height) = each((390, 800), (1024, 768))
-  tab = open_paused(width, height)
+  screen = each(touch_screen(390, 800), touch_screen(1024, 768))
+  tab = open_paused(screen)
   tab.scroll_by(css(".stage"), 400.0, 0.0)
   for slip in [(14.0, 0.0), (0.0, -14.0), (-8.4, 11.2)] {
     play.slide(tab, 900.0, 360.0, [slip])
@@ -102,8 +102,8 @@ test "a tap that slips any way sets out a cone where the finger came down, or pu
 // Chromium only takes a touch over to scroll once it has gone 15 pixels.
 test "on a phone, a touch that goes any further changes nothing, even if it comes back" {
   set_time_limit(3m)
-  (width, height) = each((390, 800), (844, 390))
-  tab = open_paused(width, height)
+  screen = each(touch_screen(390, 800), touch_screen(844, 390))
+  tab = open_paused(screen)
   for x in [200.0, 500.0] {
     play.slide(tab, x, 360.0, [(14.5, 0.0)])
     play.slide(tab, x, 360.0, [(14.5, 0.0), (0.0, 0.0)])
@@ -114,8 +114,8 @@ test "on a phone, a touch that goes any further changes nothing, even if it come
 
 test "a finger drags a cone on a tablet, and so does a mouse in a window of a phone's size" {
   set_time_limit(3m)
-  (width, height) = each((1024, 768), (768, 1024), (853, 533))
-  tab = open_paused(width, height)
+  screen = each(touch_screen(1024, 768), touch_screen(768, 1024), touch_screen(853, 533))
+  tab = open_paused(screen)
   play.tap(tab, 900.0, 360.0)
   play.touch(tab, 900.0, 360.0)
   play.move_finger(tab, 1000.0, 360.0)

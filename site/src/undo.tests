@@ -136,15 +136,14 @@ test "Undo works while the drone waits, and the next shift has nothing to undo" 
   expect tab.is_disabled("Undo")
 }
 
-test "on a phone, Undo is in sight with the road and the toggles, and leaves Place cones on" {
+test "on a phone or in a narrow window, Undo and the toggles are in sight, and Undo leaves Place cones on" {
   set_time_limit(2m)
-  tab = open_with_cones([])
-  tab.resize(390, 800)
+  screen = each(play.phone, play.narrow_window)
+  tab = play.open_game(screen)
+  tab.press("p")
   expect not tab.overflows_horizontally(css("html"))
   for part in ["Undo", "Place cones", "Scrub", css(".stage")] {
-    box = tab.bounding_box(part)
-    expect 0.0 <= box.y and box.y + box.height <= 800.0
-    expect 0.0 <= box.x and box.x + box.width <= 390.0
+    expect play.is_in_sight(tab, part, screen)
   }
 
   tab.tap("Place cones")
