@@ -42,6 +42,20 @@ test "dragging one of two cones leaves the other where it is" {
   expect [900.0, 950.0, 1000.0].map(x => shows_cone(tab, x, 360.0)) == [true, true, false]
 }
 
+test "a mouse that slips 7 pixels on chalk sends a painter, and one that goes 11 drags a cone" {
+  set_time_limit(2m)
+  tab = open_game()
+  tab.click("Pause")
+  orders = "Waiting for a job | Off to the west center line"
+  play.grab(tab, 200.0, 360.0)
+  play.drop(tab, 207.0, 360.0)
+  expect text(tab, "#clock, #cone-count, .painter small") == "4:00 | {no_cones} | {orders}"
+  play.grab(tab, 200.0, 360.0)
+  play.drop(tab, 211.0, 360.0)
+  expect shows_cone(tab, 211.0, 360.0)
+  expect text(tab, "#cone-count, .painter small") == "9 on the truck, 1 on the road | {orders}"
+}
+
 test "an eleventh cone is refused, and all ten can be collected" {
   set_time_limit(2m)
   tab = open_game()
@@ -141,4 +155,42 @@ test "while placing cones, drags are as usual, and a press that began before sen
   play.drop(tab, 940.0, 360.0)
   expect shows_cone(tab, 940.0, 360.0) and not shows_cone(tab, 1000.0, 360.0)
   expect tab.attribute("Place cones", "aria-pressed") == "true"
+}
+
+test "turning Place cones on ends a drag, but turning Scrub on doesn't" {
+  set_time_limit(2m)
+  (toggle, goes_on) = each(("Place cones", false), ("Scrub", true))
+  tab = open_game()
+  play.grab(tab, 250.0, 560.0)
+  play.point(tab, 900.0, 360.0)
+  tab.press_in(toggle, "space")
+  play.drop(tab, 1000.0, 360.0)
+  expect shows_cone(tab, 1000.0, 360.0) == goes_on
+}
+
+test "if it's turned off during a press on chalk, Place cones still counts, but Scrub doesn't" {
+  set_time_limit(2m)
+  (toggle, panel) = each(
+    ("Place cones", "9 on the truck, 1 on the road | {idle}"),
+    ("Scrub", "{no_cones} | Waiting for a job | Off to the west center line"),
+  )
+  tab = open_game()
+  tab.click(toggle)
+  play.grab(tab, 60.0, 360.0)
+  tab.press_in(toggle, "space")
+  tab.pointer_up()
+  expect text(tab, "#cone-count, .painter small") == panel
+}
+
+test "a cone that goes back on the truck while it's being dragged is dropped as a new one" {
+  set_time_limit(2m)
+  tab = open_game()
+  play.click(tab, 900.0, 360.0)
+  play.grab(tab, 900.0, 360.0)
+  tab.press("x")
+  play.drop(tab, 1000.0, 360.0)
+  expect shows_cone(tab, 1000.0, 360.0)
+  tab.press("z")
+  expect text(tab, ".toast") == "Cone put back on the truck."
+    and text(tab, "#cone-count") == no_cones
 }

@@ -1,7 +1,8 @@
 import test_tabs { css, wait }
-import ./play { Screen, no_cones, open_game, text }
+import ./game { Seeds }
+import ./play { Screen, SeedOne, no_cones, open_game, text }
 
-with test_tabs
+with test_tabs, Seeds = SeedOne {}
 
 test "cones and painters can be directed from the keyboard" {
   set_time_limit(2m)
@@ -17,6 +18,21 @@ test "cones and painters can be directed from the keyboard" {
   for key in ["down", "down", "1", "enter"] { tab.press(key) }
   expect text(tab, ".painter small") == "Off to the west center line | Waiting for a job"
   expect tab.is_visible("Resume")
+}
+
+test "with Scrub on, C sets out a cone, refuses a second on its spot, and is undone by one Z" {
+  set_time_limit(2m)
+  tab = open_game()
+  for button in ["Pause", "Scrub"] { tab.click(button) }
+  play.point(tab, 900.0, 360.0)
+  tab.press("c")
+  expect play.shows_cone(tab, 900.0, 360.0)
+  tab.press("c")
+  expect text(tab, ".toast") == "There's a cone there already."
+  expect text(tab, "#cone-count") == "9 on the truck, 1 on the road"
+  tab.press("z")
+  expect text(tab, "#cone-count") == no_cones and tab.is_disabled("Undo")
+  expect tab.attribute("Scrub", "aria-pressed") == "true"
 }
 
 test "the help stops the clock, and leaves the game paused only if it was" {

@@ -1,4 +1,4 @@
-import test_tabs { becomes_true, wait }
+import test_tabs { BrowserTab, becomes_true, css, wait }
 import ./game { Seeds }
 import ./play { SeedOne, color, open_game, text }
 
@@ -65,4 +65,21 @@ test "Place cones leaves an order standing, and lasts until a painter is picked 
   tab.click("Try again")
   tab.click("Start the shift")
   expect tab.attribute("Place cones", "aria-pressed") == "false"
+}
+
+// A test can only read a canvas's colors, so this goes by the class that the style sheet makes red.
+fn is_clock_red(tab: BrowserTab) -> Bool { tab.count(css("#clock.late")) == 1 }
+
+test "the clock is red from 0:30, and the report opens by itself when the time runs out" {
+  set_time_limit(6m)
+  tab = open_game()
+  wait(209500ms)
+  expect text(tab, "#clock") == "0:31" and not is_clock_red(tab)
+  wait(1s)
+  expect text(tab, "#clock") == "0:30" and is_clock_red(tab)
+  wait(29s)
+  expect text(tab, "#clock") == "0:01"
+  wait(1s)
+  expect text(tab, "#score, .stamp") == "0% like the plan | F"
+  expect tab.is_visible("The inspector asks whether this is the right intersection.")
 }

@@ -1,6 +1,8 @@
 // Helpers for the page's tests. Their coordinates are the map's, whatever size the canvas has.
 import test_tabs { BrowserTab, TestColor, becomes_true, css, open_blank_tab, wait }
 import ./game { Seeds }
+import ./rules/plan { Plan }
+import ./rules/roads { Arm }
 
 // What the panel says while neither painter has a job, and while no cone is out.
 pub const idle = "Waiting for a job | Waiting for a job"
@@ -108,6 +110,17 @@ pub fn shows_cone(tab: BrowserTab, x: F64, y: F64) -> Bool {
 }
 
 pub fn text(tab: BrowserTab, selector: Str) -> Text { tab.texts(css(selector)).join(" | ") }
+
+// Orders all the markings from Rosa and Otis by turns, before any time has passed.
+pub fn order_everything(tab: BrowserTab) {
+  tab.press("p")
+  for i, marking in Plan([Arm.west]).markings {
+    tab.press("{i % 2 + 1}")
+    click(tab, marking.bounds.middle().x, marking.bounds.middle().y)
+  }
+
+  tab.press("p")
+}
 
 // Calls the drone with markings still to paint, and waits for the report.
 pub fn finish(tab: BrowserTab) {

@@ -2,26 +2,13 @@
 import test_tabs { BrowserTab, TestColor, becomes_true, css, wait }
 import ./game { Seeds }
 import ./play { SeedOne, idle, no_cones, open_game, text }
-import ./rules/plan { Plan }
-import ./rules/roads { Arm }
 
 with test_tabs, Seeds = SeedOne {}
-
-// Orders all the markings from Rosa and Otis by turns, before any time has passed.
-fn order_everything(tab: BrowserTab) {
-  tab.press("p")
-  for i, marking in Plan([Arm.west]).markings {
-    tab.press("{i % 2 + 1}")
-    play.click(tab, marking.bounds.middle().x, marking.bounds.middle().y)
-  }
-
-  tab.press("p")
-}
 
 // Sunday morning with seed 1 and no cones, paused at 2:30, when all its tracks are printed.
 fn open_tracked_sunday() -> BrowserTab {
   tab = open_game()
-  order_everything(tab)
+  play.order_everything(tab)
   wait(90250ms)
   tab.press("p")
   expect text(tab, "#clock, #resemblance, #lost") == "2:30 | 58% | 39%"
@@ -247,7 +234,7 @@ test "Scrub is suggested once in each shift, as soon as 5 points are lost to tra
   set_time_limit(4m)
   tab = open_game()
   for _ in 0..2 {
-    order_everything(tab)
+    play.order_everything(tab)
 
     // The mouse is on the truck, which has a hint of its own.
     play.point(tab, 250.0, 560.0)

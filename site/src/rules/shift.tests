@@ -94,6 +94,18 @@ test "careless work fails, and its tracks mislead drivers" {
   expect careless.smeared.size > 0 and careless.misled.size > 0
 }
 
+test "with seed 12, each work order that's played carelessly ends with the same figures every time" {
+  set_time_limit(3m)
+  (order, coverage, points, smeared, misled) = each(
+    (WorkOrder.sunday, 97, 71, 9, 59),
+    (WorkOrder.lunch, 97, 56, 25, 161),
+    (WorkOrder.rush, 95, 49, 65, 355),
+  )
+  shift = play_carelessly(order, 12)
+  expect score.survey(shift.road, shift.plan) == Score { coverage, resemblance: points }
+  expect (shift.smeared.size, shift.misled.size) == (smeared, misled)
+}
+
 test "if nothing is painted, the traffic leaves the road as it was and nobody is misled" {
   set_time_limit(2m)
   var shift = Shift(:sunday, 1)
