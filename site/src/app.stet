@@ -14,14 +14,24 @@ import ./rules/crew
 import ./rules/pavement { Layer }
 import ./rules/plan
 import ./rules/scrubbing
+import ./rules/spraying
 import ./rules/tire
 import ./sound
 import ./stage { Stage }
 
 // Nothing on the page puts paint on a road but a painter, a tire, or laying out a new shift. Only a
 // painter's is wet. Scrubbing only takes paint away.
-claim never uses Layer.set_depth except [crew.work, tire.Film.press, plan.lay_dry, scrubbing.wipe]
-claim never uses Layer.coat except [crew.work]
+claim never uses Layer.set_depth except [
+  spraying.spray,
+  tire.Film.press,
+  plan.lay_dry,
+  scrubbing.wipe,
+]
+
+claim never uses Layer.coat except [spraying.spray]
+
+// Only the crew sprays, in its own tick.
+claim never uses spraying.spray except [crew.Crew.advance]
 
 // Every stroke is made for an order, whose first stroke uses a load.
 claim never uses scrubbing.wipe except [crew.Crew.scrub]

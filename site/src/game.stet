@@ -7,7 +7,8 @@ import ./rules/crew { Job }
 import ./rules/history { Undone }
 import ./rules/painter { Name }
 import ./rules/score { Score }
-import ./rules/shift { ScrubRefusal, Shift }
+import ./rules/scrubbing { ScrubRefusal }
+import ./rules/shift { Shift }
 import ./rules/squares { Square }
 import ./rules/street { Refusal }
 import ./rules/ticks

@@ -1,24 +1,14 @@
 // The two painters, what each has been told to paint or scrub, and how far every marking has got. A
 // marking is known by its index in the plan.
-import ./grid
 import ./painter { Name, Painter }
 import ./pavement { Pavement, pigment_count }
 import ./plan { Marking, Plan }
-import ./scrubbing { Stroke }
+import ./scrubbing { ScrubRefusal, Stroke }
+import ./spraying { Progress }
 import ./squares { Square }
 import ./vector { Vector }
 import ./vehicle { Vehicle }
 import ./water { Water }
-
-const cells_a_tick = 16
-
-// `sprayed` counts the points of the coat that's under way.
-data Progress { sprayed: Int = 0, has_full_coat: Bool = false, dries_at: u32 = 0 }
-
-// A first coat goes on later from where it stopped, but the next touch-up starts afresh.
-fn Progress.call_off(edit self) {
-  if @has_full_coat { @sprayed = 0 }
-}
 
 pub type Job = paint(marking: Int) | scrub(Square)
 
@@ -112,17 +102,16 @@ pub fn Crew.send(edit self, name: Name, marking: Int) {
   @orders.push(Order { job: :paint(marking), painter: name })
 }
 
-// Returns false if no load is left. An earlier order for the same square stands.
-pub fn Crew.send_to_scrub(edit self, name: Name, square: Square) -> Bool {
+// This fails if no load is left. An earlier order for the same square stands.
+pub fn Crew.send_to_scrub(edit self, name: Name, square: Square) {
   // A new order starts from its first stroke, so it can't ride on an earlier one's load.
   claim identical(self, old self)
     or identical(@orders, old @orders + [Order { job: :scrub(square), painter: name, strokes: 0 }])
 
-  if @painter_of(:scrub(square)) is not none { return true }
-  if @water.left == 0 { return false }
+  if @painter_of(:scrub(square)) is not none { return }
+  if @water.left == 0 { fail ScrubRefusal.out_of_water }
   @water.set_one_aside()
   @orders.push(Order { job: :scrub(square), painter: name })
-  true
 }
 
 pub fn Crew.call_off(edit self, job: Job) {
@@ -172,8 +161,9 @@ pub fn Crew.advance(edit self, wanted: Plan, vehicles: [Vehicle], edit road: Pav
     match job {
       :paint(index) => {
         marking = wanted.markings[index]
-        is_done = work(edit worker, marking, edit @progress[index], vehicles, edit road, now)
-        if is_done { @call_off(job) }
+        edit done = @progress[index]
+        is_finished = spraying.spray(edit worker, marking, edit done, vehicles, edit road, now)
+        if is_finished { _ = @orders.remove(at) }
       }
       :scrub(square) => if scrubbing.get_ready(edit worker, square, strokes, vehicles) {
         @scrub(at, square, wanted, edit road)
@@ -204,50 +194,4 @@ fn Crew.scrub(edit self, at: Int, square: Square, wanted: Plan, edit road: Pavem
     _ = @orders.remove(at)
     @squares_scrubbed += 1
   }
-}
-
-// Does a tick's work on a marking, and returns true if that finishes its coat.
-fn work(
-  edit worker: Painter,
-  marking: Marking,
-  edit done: Progress,
-  vehicles: [Vehicle],
-  edit road: Pavement,
-  now: u32,
-) -> Bool {
-  // A painter only sprays inside the marking, and in its color.
-  claim before Pavement.coat(_, cell, pigment, _) {
-    pigment == marking.pattern.pigment
-      and any point in marking.points { grid.cell_at(point) == cell }
-  }
-
-  claim every pigment in 0..pigment_count {
-    pigment == Int(marking.pattern.pigment)
-      or identical(road.layers[pigment], (old road).layers[pigment])
-  }
-
-  // No point is counted without a fresh coat, and the coat isn't finished before its last one.
-  claim every index in old done.sprayed..(if result { marking.points.size } else { done.sprayed }) {
-    plan.depth_at(road, marking.points[index], marking.pattern.pigment) == pavement.fresh_depth
-  }
-
-  claim if result { done.sprayed == 0 and done.has_full_coat }
-
-  next = marking.points[done.sprayed]
-  worker.activity = :giving_way
-  if worker.position.distance_to(next) > painter.reach - 6.0 { worker.walk(next, vehicles) }
-
-  for point in marking.points[done.sprayed..min(done.sprayed + cells_a_tick, marking.points.size)] {
-    is_covered = vehicles.any(other => other.pose.body.gap_to(point) < 0.0)
-    if is_covered or worker.position.distance_to(point) > painter.reach { break }
-    road.coat(plan.cell_of(point), marking.pattern.pigment, now)
-    done.sprayed += 1
-    done.dries_at = now + pavement.drying_time
-    worker.activity = :spraying
-  }
-
-  if worker.activity == :spraying { worker.face(next - worker.position) }
-  if done.sprayed < marking.points.size { return false }
-  (done.sprayed, done.has_full_coat) = (0, true)
-  true
 }

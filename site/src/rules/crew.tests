@@ -1,3 +1,4 @@
+import ./grid
 import ./pavement { Pigment }
 import ./roads { Arm, Route }
 import ./vehicle { Pose }
@@ -147,7 +148,7 @@ test "a green track goes from under a fresh coat, which stays as thick and dries
   expect road.color_at(cell(390, 462)) == :white and road.color_at(cell(366, 462)) == :green
 
   white = copy road.layers[Int(Pigment.white)]
-  expect crew.send_to_scrub(:rosa, by_the_crosswalk)
+  crew.send_to_scrub(:rosa, by_the_crosswalk)
   while not crew.orders.is_empty() {
     crew.advance(west, [], edit road, now)
     now += 1
@@ -167,7 +168,7 @@ test "a square takes four seconds once its painter is there, which is when its l
   west = Plan([Arm.west])
   var crew = Crew(west.markings.size), road = Pavement(), ticks = 0
   name = each(Name.all)
-  _ = crew.send_to_scrub(name, each(by_the_crosswalk, Square { x: 0, y: 240 }))
+  crew.send_to_scrub(name, each(by_the_crosswalk, Square { x: 0, y: 240 }))
   while crew.painters[Int(name)].activity != :scrubbing {
     expect loads(crew) == (11, 1, 0)
     crew.advance(west, [], edit road, 0)
@@ -185,13 +186,13 @@ test "a square takes four seconds once its painter is there, which is when its l
 test "a track that's printed behind the painter stays, until the square is ordered again" {
   west = Plan([Arm.west])
   var crew = Crew(west.markings.size), road = Pavement()
-  _ = crew.send_to_scrub(:rosa, by_the_crosswalk)
+  crew.send_to_scrub(:rosa, by_the_crosswalk)
   while crew.orders[0].strokes < 60 { crew.advance(west, [], edit road, 0) }
   for y in [425, 465] { add_green_track(edit road, y) }
   while not crew.orders.is_empty() { crew.advance(west, [], edit road, 0) }
   expect [425, 465].map(y => road.depth(cell(400, y), :green)) == [20, 0]
 
-  _ = crew.send_to_scrub(:otis, by_the_crosswalk)
+  crew.send_to_scrub(:otis, by_the_crosswalk)
   while not crew.orders.is_empty() { crew.advance(west, [], edit road, 0) }
   expect road.depth(cell(400, 425), :green) == 0
   expect loads(crew) == (10, 0, 2) and crew.squares_scrubbed == 2
@@ -205,7 +206,7 @@ test "nobody scrubs under a bus or walks through it, and the work goes on once i
 
   // The bus stands on the lower half of the square, and Rosa comes from above.
   crew.painters[0].position = Vector(340.0, 400.0)
-  _ = crew.send_to_scrub(:rosa, by_the_crosswalk)
+  crew.send_to_scrub(:rosa, by_the_crosswalk)
   for _ in 0..300 {
     crew.advance(west, [bus], edit road, 0)
     expect bus.pose.body.gap_to(crew.painters[0].position) >= 6.0
@@ -222,10 +223,10 @@ test "nobody scrubs under a bus or walks through it, and the work goes on once i
 test "squares and markings share a queue, and count alike toward being busy" {
   west = Plan([Arm.west])
   var crew = Crew(west.markings.size), road = Pavement()
-  _ = crew.send_to_scrub(:rosa, by_the_crosswalk)
+  crew.send_to_scrub(:rosa, by_the_crosswalk)
   expect crew.best_for(crew.painters[0].position) == :otis
   crew.send(:rosa, left_arrow)
-  _ = crew.send_to_scrub(:rosa, Square { x: 0, y: 240 })
+  crew.send_to_scrub(:rosa, Square { x: 0, y: 240 })
   for finished in 0..3 {
     jobs: List<Job> = [
       :scrub(by_the_crosswalk),

@@ -9,7 +9,11 @@ import ./vehicle { Vehicle }
 const walking_speed = 3.2
 const dodging_speed = 4.5
 const elbow_room = 6.0
-pub const reach = 22.0
+const reach = 22.0
+
+// A painter walks until the work is this near. That's short of their reach, so the work can move on
+// a little while they follow it.
+const working_distance = 16.0
 
 // Each waits at their own distance from the curb, so that they don't stand on each other.
 pub table Name | label: Str | from_curb: F64 {
@@ -45,7 +49,7 @@ pub fn Painter.dodge(edit self, vehicles: [Vehicle]) -> Bool {
 }
 
 // Takes a step toward the goal. Always bearing the same way is what gets a painter round a bus.
-pub fn Painter.walk(edit self, goal: Vector, vehicles: [Vehicle]) {
+fn Painter.walk(edit self, goal: Vector, vehicles: [Vehicle]) {
   for bearing in [0.0, 0.5, 1.0, 1.6, 2.2] {
     direction = (goal - @position).unit().turned(bearing)
     next = @position + direction * walking_speed
@@ -57,6 +61,19 @@ pub fn Painter.walk(edit self, goal: Vector, vehicles: [Vehicle]) {
   }
 
   @activity = :giving_way
+}
+
+// A painter who's already near enough counts as giving way, unless they then get some work done.
+pub fn Painter.walk_up_to(edit self, work: Vector, vehicles: [Vehicle]) {
+  @activity = :giving_way
+  if @position.distance_to(work) > working_distance { @walk(work, vehicles) }
+}
+
+pub fn Painter.can_reach(self, spot: Vector) -> Bool { @position.distance_to(spot) <= reach }
+
+// Nobody sprays or scrubs a spot while a vehicle is over it.
+pub fn is_covered(spot: Vector, vehicles: [Vehicle]) -> Bool {
+  vehicles.any(other => other.pose.body.gap_to(spot) < 0.0)
 }
 
 pub fn Painter.face(edit self, direction: Vector) {

@@ -15,6 +15,9 @@ pub const stroke_count = strokes_a_row * (squares.side / stroke_height)
 
 pub type Stroke = Int where 0 <= it < stroke_count
 
+// Why a square can't be ordered.
+pub type ScrubRefusal = tools_down | nothing_to_scrub | out_of_water
+
 fn cells_in(square: Square, stroke: Stroke) -> List<Cell> {
   claim every cell in result { square.has(cell) }
 
@@ -35,12 +38,9 @@ pub fn get_ready(
 ) -> Bool {
   points = cells_in(square, stroke).map(cell => Vector(F64(cell.x()) + 0.5, F64(cell.y()) + 0.5))
   middle = points[0].blend(points[points.size - 1], 0.5)
-  worker.activity = :giving_way
-  if worker.position.distance_to(middle) > painter.reach - 6.0 { worker.walk(middle, vehicles) }
-  if worker.position.distance_to(middle) > painter.reach { return false }
-  if points.any(point => vehicles.any(other => other.pose.body.gap_to(point) < 0.0)) {
-    return false
-  }
+  worker.walk_up_to(middle, vehicles)
+  if not worker.can_reach(middle) { return false }
+  if points.any(point => painter.is_covered(point, vehicles)) { return false }
 
   worker.activity = :scrubbing
   worker.face(middle - worker.position)

@@ -5,7 +5,7 @@ import ./painter { Name }
 import ./pavement { Pavement, pigment_count }
 import ./plan { Plan }
 import ./score
-import ./scrubbing
+import ./scrubbing { ScrubRefusal }
 import ./squares { Square }
 import ./stencil { Bounds }
 import ./ticks
@@ -18,8 +18,6 @@ const head_start = 24 * ticks.per_second
 
 // The picture waits for the last paint to dry, so stopping early doesn't save any guarding.
 pub type Stage = working | drying | over
-
-pub type ScrubRefusal = tools_down | nothing_to_scrub | out_of_water
 
 // The page can only read these fields, so each of its changes goes through a method.
 pub type Shift {
@@ -115,7 +113,7 @@ pub fn Shift.send(edit self, name: Name, marking: Int) {
 pub fn Shift.send_to_scrub(edit self, name: Name, square: Square) {
   if @stage() != :working { fail ScrubRefusal.tools_down }
   if not score.has_stray_paint(square, @road, @plan) { fail ScrubRefusal.nothing_to_scrub }
-  if not @crew.send_to_scrub(name, square) { fail ScrubRefusal.out_of_water }
+  @crew.send_to_scrub(name, square)
 }
 
 pub fn Shift.call_off(edit self, job: Job) { @crew.call_off(job) }

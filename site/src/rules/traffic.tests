@@ -213,7 +213,7 @@ test "once the tracks that led a car astray are scrubbed, the next drives as if 
     and y_at(journey(edit misled, edit road), 240.0) < 408.0
 
   var painters = Crew(wanted.markings.size)
-  for square, _ in score.gains(road, wanted) { expect painters.send_to_scrub(:rosa, square) }
+  for square, _ in score.gains(road, wanted) { painters.send_to_scrub(:rosa, square) }
   while not painters.orders.is_empty() { painters.advance(wanted, [], edit road, 0) }
   expect journey(edit next, edit road) == usual
 }
