@@ -145,15 +145,8 @@ table excuse(refusal: Refusal) -> Str {
   :on_a_cone       => "There's a cone there already."
 }
 
-// The index of the cone at this spot. It's none if a driver has thrown that one back meanwhile.
-pub fn cone_index(cone: Vector?) -> Int? {
-  try @current.traffic.street.cones.on_road.find(try cone)
-}
-
-// Moves the cone that's at `from`, or else takes one off the truck.
 pub fn put_cone(spot: Vector, from: Vector?) {
-  moved = cone_index(from)
-  @current.put_cone(spot, moved) catch refusal {
+  @current.put_cone(spot, from) catch refusal {
     notice.show(excuse(refusal))
     return
   }
@@ -161,10 +154,7 @@ pub fn put_cone(spot: Vector, from: Vector?) {
   sound.cone()
 }
 
-pub fn put_back_cone(cone: Vector) {
-  if cone_index(cone) is some(index) { @current.put_back_cone(index) }
-}
-
+pub fn put_back_cone(cone: Vector) { @current.put_back_cone(cone) }
 pub fn collect_cones() { @current.collect_cones() }
 
 pub live can_undo = not @current.history.changes.is_empty()

@@ -94,7 +94,8 @@ pub fn undo() {
   game.undo()
 
   // Dropping a cone that's no longer where it was grabbed would take another off the truck.
-  if @grip?.held is some(:cone(cone)) and game.cone_index(cone) is none { @grip = none }
+  cone = @grip?.cone() else return
+  if not game.current.traffic.street.cones.has(cone) { @grip = none }
 }
 
 pub fn withdraw() { (@spot, @grip) = (none, none) }

@@ -35,10 +35,10 @@ fn draw_hand(pen: Pen) {
   spot = hand.spot else return
   street = game.current.traffic.street
   if hand.grip is some(grip) and grip.is_dragged() and grip.held != :nothing {
-    moved = if grip.held is :cone(cone) { game.cone_index(cone) } else { none }
-    if moved is not none { pointer.tether(pen, grip.from.on_map, spot) }
-    is_returning = moved is not none and not roads.is_on_road(spot)
-    pointer.ghost_cone(pen, spot, is_returning or street.refusal(spot, moved) is none)
+    is_moving = street.cones.has(grip.cone())
+    if is_moving { pointer.tether(pen, grip.from.on_map, spot) }
+    is_returning = is_moving and not roads.is_on_road(spot)
+    pointer.ghost_cone(pen, spot, is_returning or street.refusal(spot, grip.cone()) is none)
     return
   }
 

@@ -1,4 +1,5 @@
-// The crew's cones. Each one is either on the road or on the truck.
+// The crew's cones. Each one is either on the road or on the truck. One that's on the road is known
+// by its place, since the street lets no two stand on the same spot.
 import ./vector { Vector }
 
 pub const supply = 10
@@ -26,27 +27,38 @@ pub fn Cones.set_out(edit self, spot: Vector) -> Bool {
   true
 }
 
-pub fn Cones.move(edit self, index: Int, spot: Vector) {
-  require 0 <= index < @on_road.size
-  claim identical(@on_road, (old @on_road).with_item_at(index, spot))
+// Whether a cone stands at just this place. One that did may have been thrown back since.
+pub fn Cones.has(self, cone: Vector?) -> Bool { cone is some(place) and @on_road.has(place) }
 
+pub fn Cones.move(edit self, cone: Vector, spot: Vector) {
+  require @has(cone)
+  claim (old @on_road).find(cone) is some(index)
+    and identical(@on_road, (old @on_road).with_item_at(index, spot))
+
+  index = @on_road.find(cone) else panic("it's on the road")
   @on_road[index] = spot
 }
 
-pub fn Cones.put_back(edit self, index: Int) {
-  require 0 <= index < @on_road.size
-  claim @on_truck == old @on_truck + 1
-  claim identical(@on_road, (old @on_road).without(index))
+// Returns false if no cone stands there.
+pub fn Cones.put_back(edit self, cone: Vector) -> Bool {
+  claim result == (old self).has(cone)
+  claim if (old @on_road).find(cone) is some(index) {
+    @on_truck == old @on_truck + 1 and identical(@on_road, (old @on_road).without(index))
+  } else {
+    identical(self, old self)
+  }
 
+  index = @on_road.find(cone) else return false
   _ = @on_road.remove(index)
   @on_truck += 1
+  true
 }
 
-// The index of the cone that's nearest to `spot`, if any is within `reach` of it.
-pub fn Cones.nearest(self, spot: Vector, reach: F64) -> Int? {
-  var nearest: Int? = none, least = reach
-  for index, cone in @on_road {
-    if cone.distance_to(spot) <= least { (nearest, least) = (index, cone.distance_to(spot)) }
+// The cone that's nearest to `spot`, if any is within `reach` of it.
+pub fn Cones.nearest(self, spot: Vector, reach: F64) -> Vector? {
+  var nearest: Vector? = none, least = reach
+  for cone in @on_road {
+    if cone.distance_to(spot) <= least { (nearest, least) = (cone, cone.distance_to(spot)) }
   }
 
   nearest

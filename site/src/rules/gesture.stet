@@ -29,6 +29,11 @@ pub data Grip {
 
 pub fn Grip.is_dragged(self) -> Bool { @has_strayed and @pointer != :finger_on_phone }
 
+// The cone that the press began on, which may have left the road since.
+pub fn Grip.cone(self) -> Vector? {
+  if @held is :cone(cone) { cone } else { none }
+}
+
 spec fn Grip.slip(self, to: Place) -> F64 { @from.on_screen.distance_to(to.on_screen) }
 
 pub fn Grip.move(edit self, to: Place) {

@@ -3,7 +3,7 @@ import ./street
 import ./traffic { Traffic }
 import ./vector { Vector }
 
-// A cone is known by its place. Collect all is one change that puts back several.
+// Collect all is one change that puts back several.
 pub type Change = set_out(Vector) | moved(from: Vector, to: Vector) | put_back(List<Vector>)
 
 // A change that leaves the cones as they were doesn't count.
@@ -74,15 +74,10 @@ pub fn History.undo(edit self, edit traffic: Traffic) -> Undone? {
   }
 
   match try @changes.pop() {
-    :set_out(spot) => {
-      index = traffic.street.cones.on_road.find(spot) else return :already_thrown
-      traffic.put_back_cone(index)
-      :put_back
-    }
+    :set_out(spot) => if traffic.put_back_cone(spot) { :put_back } else { :already_thrown }
     :moved(from, to) => {
       // If a driver has thrown the cone, it comes from the truck.
-      moved = traffic.street.cones.on_road.find(to)
-      if return_cone(edit traffic, from, moved) { return :moved_back }
+      if return_cone(edit traffic, from, to) { return :moved_back }
       @changes.push(:moved(from, to))
       :blocked
     }
@@ -114,8 +109,8 @@ spec fn is_covered(spot: Vector, traffic: Traffic) -> Bool {
 
 // Returns false if a vehicle is in the way. Nothing else can be: every later change has been
 // undone, so the only cones on the road are ones that stood there beside this one.
-fn return_cone(edit traffic: Traffic, spot: Vector, moved: Int?) -> Bool {
-  traffic.put_cone(spot, moved) catch refusal {
+fn return_cone(edit traffic: Traffic, spot: Vector, from: Vector?) -> Bool {
+  traffic.put_cone(spot, from) catch refusal {
     if refusal != :under_a_vehicle { panic("the cone stood here before") }
     return false
   }

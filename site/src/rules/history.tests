@@ -13,10 +13,6 @@ fn cones_of(shift: Shift) -> List<Vector> {
   shift.traffic.street.cones.on_road.sorted_by(cone => (cone.x, cone.y))
 }
 
-fn index_of(shift: Shift, cone: Vector) -> Int {
-  shift.traffic.street.cones.on_road.find(cone) else panic("there's no cone there")
-}
-
 fn with_cones(spots: [Vector]) -> Shift {
   var shift = Shift(:sunday, 1)
   for spot in spots { shift.put_cone(spot, none) }
@@ -38,8 +34,8 @@ fn play_until(edit shift: Shift, is_time: fn(Shift) -> Bool) {
 test "each kind of change is taken back in turn, as far as the start of the shift" {
   var shift = with_cones([a, b, c])
   west = Vector(850.0, 360.0)
-  shift.put_cone(west, index_of(shift, a))
-  shift.put_back_cone(index_of(shift, b))
+  shift.put_cone(west, a)
+  shift.put_back_cone(b)
   shift.collect_cones()
   expect shift.undo() == :set_out_again(2, 0) and cones_of(shift) == [west, c]
   expect shift.undo() == :set_out_again(1, 0) and cones_of(shift) == [west, b, c]
@@ -55,20 +51,27 @@ test "a refusal, a move to the same spot and collecting no cones aren't changes"
   shift.put_cone(a, none)
   expect shift.put_cone(Vector(800.0, 100.0), none) fails :off_the_road
   expect shift.put_cone(a, none) fails :on_a_cone
-  expect shift.put_cone(shift.traffic.street.vehicles[0].pose.body.center, 0) fails _
-  shift.put_cone(a, 0)
+  expect shift.put_cone(shift.traffic.street.vehicles[0].pose.body.center, a) fails _
+  shift.put_cone(a, a)
   expect shift.undo() == :put_back and shift.undo() is none
+}
+
+test "a cone that has left the road can't be put back, and moving it sets out another" {
+  var shift = with_cones([a])
+  shift.put_back_cone(b)
+  shift.put_cone(c, b)
+  expect shift.history.changes == [:set_out(a), :set_out(c)] and cones_of(shift) == [a, c]
 }
 
 test "a cone that was nudged goes back, though its two spots overlap" {
   var shift = with_cones([a])
-  shift.put_cone(a + Vector(3.0, 0.0), 0)
+  shift.put_cone(a + Vector(3.0, 0.0), a)
   expect shift.undo() == :moved_back and cones_of(shift) == [a]
 }
 
 test "a cone waits to go back until a vehicle has left its spot, and earlier changes wait too" {
   var shift = with_cones([a, in_lane])
-  if each(false, true) { shift.put_cone(b, 1) } else { shift.put_back_cone(1) }
+  if each(false, true) { shift.put_cone(b, in_lane) } else { shift.put_back_cone(in_lane) }
   play_until(edit shift, later => has_vehicle_on(later, in_lane))
   earlier = cones_of(shift)
   for _ in 0..2 {
@@ -102,7 +105,7 @@ test "undoing a cone that a driver has thrown takes no other cone" {
 
 test "a cone that was moved and then thrown goes from the truck to where it stood" {
   var shift = with_cones([gateposts[0], gateposts[1], a])
-  shift.put_cone(in_lane, 2)
+  shift.put_cone(in_lane, a)
   play_until(edit shift, later => cones_of(later).size == 2)
   expect shift.undo() == :moved_back and cones_of(shift) == [a, gateposts[0], gateposts[1]]
   expect shift.undo() == :put_back and cones_of(shift) == gateposts
@@ -112,11 +115,11 @@ test "a cone that was moved and then thrown goes from the truck to where it stoo
 // close together that they're often reused, or too near another cone.
 fn slip(edit shift: Shift, edit rng: random.Rng) {
   spot = Vector(1000.0 + 10.0 * F64(rng.below(3)), 240.0 + 20.0 * F64(rng.below(13)))
-  out = shift.traffic.street.cones.on_road.size
+  out = shift.traffic.street.cones.on_road
   match rng.below(20) {
     0 => shift.collect_cones()
-    1..=2 if out > 0 => shift.put_back_cone(rng.below(out))
-    3..=7 if out > 0 => shift.put_cone(spot, rng.below(out)) catch _ {}
+    1..=2 if out.size > 0 => shift.put_back_cone(out[rng.below(out.size)])
+    3..=7 if out.size > 0 => shift.put_cone(spot, out[rng.below(out.size)]) catch _ {}
     else => shift.put_cone(spot, none) catch _ {}
   }
 }

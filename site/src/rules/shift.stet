@@ -1,6 +1,6 @@
 // One whole game: the road, the traffic, the crew and the clock.
 import ./crew { Crew, Job, Status }
-import ./history { History, Undone }
+import ./history { Change, History, Undone }
 import ./painter { Name }
 import ./pavement { Pavement, pigment_count }
 import ./plan { Plan }
@@ -118,20 +118,26 @@ pub fn Shift.send_to_scrub(edit self, name: Name, square: Square) {
 
 pub fn Shift.call_off(edit self, job: Job) { @crew.call_off(job) }
 
-pub fn Shift.put_cone(edit self, spot: Vector, moved: Int?) {
-  origin = moved.map(index => @traffic.street.cones.on_road[index])
-  @traffic.put_cone(spot, moved)
-  @history.record(if origin is some(from) { :moved(from, spot) } else { :set_out(spot) })
+// Moves the cone that stands at `from`. If none does, it takes one off the truck.
+pub fn Shift.put_cone(edit self, spot: Vector, from: Vector?) {
+  change: Change = match from {
+    some(cone) if @traffic.street.cones.has(cone) => :moved(cone, spot)
+    else => :set_out(spot)
+  }
+
+  @traffic.put_cone(spot, from)
+  @history.record(change)
 }
 
-pub fn Shift.put_back_cone(edit self, index: Int) {
-  @history.record(:put_back([@traffic.street.cones.on_road[index]]))
-  @traffic.put_back_cone(index)
+// This does nothing if a driver has thrown that cone back meanwhile.
+pub fn Shift.put_back_cone(edit self, cone: Vector) {
+  if @traffic.put_back_cone(cone) { @history.record(:put_back([cone])) }
 }
 
 pub fn Shift.collect_cones(edit self) {
-  @history.record(:put_back(@traffic.street.cones.on_road))
-  while not @traffic.street.cones.on_road.is_empty() { @traffic.put_back_cone(0) }
+  collected = copy @traffic.street.cones.on_road
+  for cone in collected { _ = @traffic.put_back_cone(cone) }
+  @history.record(:put_back(collected))
 }
 
 pub fn Shift.undo(edit self) -> Undone? {

@@ -1,5 +1,6 @@
 import random { Rng }
 import ./bands { add_band }
+import ./cones
 import ./grid { Cell }
 import ./helm
 import ./plan { Marking }
@@ -67,7 +68,7 @@ fn paint_carefully(edit shift: Shift, markings: [Int]) {
     _ = shift.advance()
   }
 
-  while shift.traffic.street.cones.on_truck < 10 { shift.put_back_cone(0) }
+  shift.collect_cones()
 }
 
 // Each batch leaves a lane open in both directions.
@@ -202,10 +203,10 @@ test "wherever cones are moved in a shift, no two vehicles overlap, and the road
 }
 
 fn move_a_cone(edit shift: Shift, edit rng: Rng) {
-  moved: Int? = if shift.traffic.street.cones.on_truck == 0 { rng.below(10) } else { none }
+  from = cones.next_to_move(shift.traffic.street.cones, edit rng)
   loop {
     spot = Vector(1080.0 * rng.float(), 720.0 * rng.float())
-    if shift.traffic.street.refusal(spot, moved) is none { return shift.put_cone(spot, moved) }
+    if shift.traffic.street.refusal(spot, from) is none { return shift.put_cone(spot, from) }
   }
 }
 

@@ -50,47 +50,52 @@ spec fn is_under(body: Body, cone: Vector) -> Bool {
 
 pub fn Street.new() -> Street { Street { cones: Cones(), vehicles: [] } }
 
-// Why a cone can't go here, if it can't. `moved` is its index, or none if it's from the truck.
-pub fn Street.refusal(self, spot: Vector, moved: Int?) -> Refusal? {
+// Why `put_cone` would refuse this, if it would.
+pub fn Street.refusal(self, spot: Vector, from: Vector?) -> Refusal? {
   if not roads.is_on_road(spot) { return :off_the_road }
-  if moved is none and @cones.on_truck == 0 { return :truck_is_empty }
+  if not @cones.has(from) and @cones.on_truck == 0 { return :truck_is_empty }
   if @vehicles.any(vehicle => not is_clear(vehicle.pose.body, spot)) { return :under_a_vehicle }
-  for index, cone in @cones.on_road {
-    if moved != index and cone.distance_to(spot) < 2.0 * cones.radius { return :on_a_cone }
+  for cone in @cones.on_road {
+    if from != cone and cone.distance_to(spot) < 2.0 * cones.radius { return :on_a_cone }
   }
 
   none
 }
 
-pub fn Street.put_cone(edit self, spot: Vector, moved: Int?) {
-  claim fails == (old @refusal(spot, moved) is not none)
+// Moves the cone that stands at `from`. If none does, it takes one off the truck.
+pub fn Street.put_cone(edit self, spot: Vector, from: Vector?) {
+  claim fails == (old @refusal(spot, from) is not none)
   claim if fails {
     identical(self, old self)
   } else {
     any cone in @cones.on_road { identical(cone, spot) }
   }
 
-  if @refusal(spot, moved) is some(refusal) { fail refusal }
-  if moved is some(index) { @cones.move(index, spot) } else { _ = @cones.set_out(spot) }
+  if @refusal(spot, from) is some(refusal) { fail refusal }
+  if from is some(cone) and @cones.has(cone) {
+    @cones.move(cone, spot)
+  } else {
+    _ = @cones.set_out(spot)
+  }
 }
 
-pub fn Street.put_back_cone(edit self, index: Int) { @cones.put_back(index) }
+pub fn Street.put_back_cone(edit self, cone: Vector) -> Bool { @cones.put_back(cone) }
 
-// The index of a vehicle that this body overlaps. `moved` is the one whose body it would be, if
-// any.
-pub fn Street.vehicle_under(self, body: Body, moved: Int?) -> Int? {
+// The index of a vehicle that this body overlaps. `own_index` is that of the vehicle whose body it
+// would be, if that's on the street already.
+pub fn Street.vehicle_under(self, body: Body, own_index: Int?) -> Int? {
   claim (result is none)
-    == every index, other in @vehicles { moved == index or not body.overlaps(other.pose.body) }
+    == every index, other in @vehicles { own_index == index or not body.overlaps(other.pose.body) }
 
   for index, other in @vehicles {
-    if moved != index and body.overlaps(other.pose.body) { return index }
+    if own_index != index and body.overlaps(other.pose.body) { return index }
   }
 
   none
 }
 
-fn Street.has_room_for(self, body: Body, moved: Int?) -> Bool {
-  @cones.on_road.all(cone => is_clear(body, cone)) and @vehicle_under(body, moved) is none
+fn Street.has_room_for(self, body: Body, own_index: Int?) -> Bool {
+  @cones.on_road.all(cone => is_clear(body, cone)) and @vehicle_under(body, own_index) is none
 }
 
 // A vehicle that would appear on a cone or another vehicle stays away.

@@ -27,9 +27,19 @@ test "a cone is refused off the road, under a car, on a cone and from an empty t
   expect street.put_cone(Vector(190.0, 420.0), none) fails :under_a_vehicle
   for i in 0..10 { street.put_cone(Vector(400.0 + 20.0 * F64(i), 400.0), none) }
   expect street.put_cone(Vector(800.0, 400.0), none) fails :truck_is_empty
-  expect street.put_cone(Vector(425.0, 400.0), 0) fails :on_a_cone
-  street.put_cone(Vector(398.0, 400.0), 0)
+  expect street.put_cone(Vector(425.0, 400.0), Vector(400.0, 400.0)) fails :on_a_cone
+  street.put_cone(Vector(398.0, 400.0), Vector(400.0, 400.0))
   expect street.cones.on_road[0].x == 398.0 and street.cones.on_road.size == 10
+}
+
+test "no two cones ever share a spot, so each can be known by its place" (moves: List<(u8, u8)>) {
+  var street = Street()
+  for (from, to) in moves {
+    place = Vector(400.0 + 7.0 * F64(from % 32), 400.0)
+    spot = Vector(400.0 + 7.0 * F64(to % 32), 400.0)
+    street.put_cone(spot, place) catch :on_a_cone | :truck_is_empty {}
+    expect street.cones.on_road.all(cone => street.cones.on_road.count(other => other == cone) == 1)
+  }
 }
 
 test "a car can't leap over a cone" {

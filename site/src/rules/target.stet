@@ -12,8 +12,8 @@ pub const truck = Bounds { low: Vector(176.0, 534.0), high: Vector(356.0, 600.0)
 const cone_reach = 13.0
 const marking_reach = 6.0
 
-// A cone is known by its place, since its index changes when a driver throws another one back. A
-// job is one that a painter could be sent to, and an order is one that a painter has been sent to.
+// A job is one that a painter could be sent to, and an order is one that a painter has been sent
+// to.
 pub type Target = cone(Vector) | job(Job, Name) | order(Job) | truck | road | nothing
 
 // What the player has picked for their clicks: nothing, a painter for the next job, cones, or
@@ -57,8 +57,7 @@ pub fn at(spot: Vector, current: Shift, tool: Tool) -> Target {
     result is :job(_, _) | :order(_) | :cone(_)
   }
 
-  cones = current.traffic.street.cones
-  if cones.nearest(spot, cone_reach) is some(index) { return :cone(cones.on_road[index]) }
+  if current.traffic.street.cones.nearest(spot, cone_reach) is some(cone) { return :cone(cone) }
   if truck.gap_to(spot) <= 0.0 { return :truck }
   if tool is :scrub(picked) { return square_at(spot, current, picked) else :nothing }
   if work_at(spot, current, tool) is some(work) { return work }

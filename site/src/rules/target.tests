@@ -29,7 +29,7 @@ test "with Scrub on, chalk is just part of a square, until the painters stop" {
   expect at(on_center_line, current, :scrub(none)) == :job(job, :rosa)
   current.put_cone(on_center_line, none)
   expect at(on_center_line, current, :scrub(none)) == :cone(on_center_line)
-  current.put_back_cone(0)
+  current.put_back_cone(on_center_line)
   current.knock_off()
   expect at(on_center_line, current, :scrub(none)) == :nothing
 }

@@ -50,8 +50,8 @@ pub fn Traffic.new(per_minute: Int, seed: Int) -> Traffic {
   Traffic { per_minute, rng: random.new(seed) }
 }
 
-pub fn Traffic.put_cone(edit self, spot: Vector, moved: Int?) { @street.put_cone(spot, moved) }
-pub fn Traffic.put_back_cone(edit self, index: Int) { @street.put_back_cone(index) }
+pub fn Traffic.put_cone(edit self, spot: Vector, from: Vector?) { @street.put_cone(spot, from) }
+pub fn Traffic.put_back_cone(edit self, cone: Vector) -> Bool { @street.put_back_cone(cone) }
 
 pub spec fn Traffic.differs_only_in_cones(self, other: Traffic) -> Bool {
   identical(@street.vehicles, other.street.vehicles)
@@ -286,7 +286,7 @@ fn Traffic.lose_patience(edit self, index: Int, now: u32) -> Incident? {
   match try @drivers[index].held_by {
     :cone(_) if lost == honks_after => :honked(@street.vehicles[index].kind)
     :cone(cone) if lost >= throws_after => {
-      @street.put_back_cone(@street.cones.on_road.find(cone) else panic("it was there this tick"))
+      if not @street.put_back_cone(cone) { panic("it was there this tick") }
       @drivers[index].lost_to_cones = 0
       :threw_cone(cone)
     }

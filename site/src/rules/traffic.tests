@@ -1,4 +1,5 @@
 import ./bands { add_band }
+import ./cones
 import ./crew { Crew }
 import ./pavement { Pigment }
 import ./plan { Plan }
@@ -108,7 +109,7 @@ test "a roadblock doesn't last just because its cones are nudged" {
   for now in 0..30 * 30 {
     if now % 60 == 0 {
       nudge = Vector(0.0, if now % 120 == 0 { 1.0 } else { -1.0 })
-      for i, cone in copy traffic.street.cones.on_road { traffic.put_cone(cone + nudge, i) }
+      for cone in copy traffic.street.cones.on_road { traffic.put_cone(cone + nudge, cone) }
     }
 
     _ = traffic.advance(edit road, u32(now))
@@ -139,9 +140,9 @@ test "however cones are shuffled, nobody stands at them for over three seconds o
 
     if is_still or since_stop > 0 { since_stop += 1 }
     meddling = meddlings.first_where(one => Int(one.tick) + 1 == since_stop) else continue
-    for i, cone in copy traffic.street.cones.on_road {
+    for cone in copy traffic.street.cones.on_road {
       spot = cone + Vector(F64(meddling.x), F64(meddling.y)) / 4.0
-      if traffic.street.refusal(spot, i) is none { traffic.put_cone(spot, i) }
+      if traffic.street.refusal(spot, cone) is none { traffic.put_cone(spot, cone) }
     }
   }
 }
@@ -264,9 +265,9 @@ test "wherever cones are dropped, nobody is stuck for good" {
   for now in 0..240 * 30 {
     if now == 90 * 30 { traffic.per_minute = 0 }
     if now % 30 == 0 and traffic.per_minute > 0 {
-      moved: Int? = if traffic.street.cones.on_truck == 0 { rng.below(10) } else { none }
+      from = cones.next_to_move(traffic.street.cones, edit rng)
       spot = Arm.all[rng.below(4)].point(-F64(rng.below(300)), F64(rng.between(-110, 110)))
-      if traffic.street.refusal(spot, moved) is none { traffic.put_cone(spot, moved) }
+      if traffic.street.refusal(spot, from) is none { traffic.put_cone(spot, from) }
     }
 
     _ = traffic.advance(edit road, u32(now))
