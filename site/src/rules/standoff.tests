@@ -3,8 +3,57 @@ import ./helm { Course }
 import ./pavement { Pavement }
 import ./roads { Arm, Route, Turn }
 import ./street { Street }
-import ./traffic
+import ./traffic { Traffic, expect_to_empty, is_still, join, with_just }
 import ./vehicle { Kind, Steering }
+
+// Two cars are level and beyond the intersection, and each has turned toward the other's lane.
+fn in_a_standoff() -> Traffic {
+  var traffic = Traffic(0, 1), road = Pavement()
+  for (offset, aim) in [(25.0, 71.0), (71.0, 25.0)] {
+    join(edit traffic, :car, 200.0, offset, aim: aim)
+  }
+
+  for now in 0..30 {
+    _ = traffic.advance(edit road, u32(now))
+    if traffic.drivers.any(mind => mind.is_backing()) { return traffic }
+  }
+
+  panic("neither gave way")
+}
+
+test "of two drivers who block each other, one backs up a little and lets the other go first" {
+  var traffic = in_a_standoff(), road = Pavement()
+  expect traffic.drivers.count(mind => mind.is_backing()) == 1
+  loser = traffic.drivers.find_where(mind => mind.is_backing()) else panic("one is")
+  from = traffic.street.vehicles[loser].pose.along
+  var least = from
+  for now in 30..100 {
+    _ = traffic.advance(edit road, u32(now))
+    least = min(least, traffic.street.vehicles[loser].pose.along)
+    expect not traffic.street.vehicles[1 - loser].is_backing()
+  }
+
+  (behind, ahead) = (traffic.street.vehicles[loser].pose, traffic.street.vehicles[1 - loser].pose)
+  expect from - 50.0 < least < from and from < behind.along < ahead.along - 50.0
+}
+
+test "a driver who backs up to a cone stops, and throws it after three seconds" {
+  var traffic = in_a_standoff(), road = Pavement(), stood_at = List<Body>()
+  loser = traffic.drivers.find_where(mind => mind.is_backing()) else panic("one is")
+  cone = traffic.street.vehicles[loser].pose.body.point(-25.0 - 11.5, 0.0)
+  traffic.put_cone(cone, none)
+  for now in 30..10 * 30 {
+    incidents = traffic.advance(edit road, u32(now))
+    own = traffic.street.vehicles[loser]
+    expect own.pose.body.gap_to(cone) >= 11.0
+    if is_still(own) { stood_at.push(own.pose.body) }
+    if incidents.has(:threw_cone(cone)) { break }
+  }
+
+  expect stood_at.size == 3 * 30 and stood_at.all(body => body == stood_at[0])
+  expect traffic.street.cones.on_truck == 10
+  expect_to_empty(traffic, road, 10 * 30)
+}
 
 // Drivers who don't look wedge themselves together far more tightly, and more often, than real
 // ones.
@@ -48,12 +97,12 @@ test "every pile-up comes apart, whatever cones are left round it" (
     if street.refusal(spot, none) is none { street.put_cone(spot, none) }
   }
 
-  traffic.expect_to_empty(traffic.with_just(street, drivers), Pavement(), 0)
+  expect_to_empty(with_just(street, drivers), Pavement(), 0)
 }
 
 // In the first, two cars are wedged side by side in a bend. In the others, a third vehicle is on
 // the trail of the one that has to give way.
 test "a pile-up comes apart even if nobody can back along their trail" {
   (street, drivers) = pile_up(each(189, 259, 443, 4389))
-  traffic.expect_to_empty(traffic.with_just(street, drivers), Pavement(), 0)
+  expect_to_empty(with_just(street, drivers), Pavement(), 0)
 }
