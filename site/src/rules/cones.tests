@@ -1,10 +1,3 @@
-import random { Rng }
-
-// For a player who scatters cones. It's none while the truck has any, and then one from the road.
-pub fn next_to_move(cones: Cones, edit rng: Rng) -> Vector? {
-  if cones.on_truck == 0 { cones.on_road[rng.below(10)] } else { none }
-}
-
 test "the truck gives out ten cones, and another once one comes back" {
   var cones = Cones()
   for i in 0..10 { expect cones.set_out(Vector(F64(i), 0.0)) }

@@ -1,4 +1,4 @@
-import ./grid
+import ./helpers { cell, loads }
 import ./pavement { Pigment }
 import ./roads { Arm, Route }
 import ./vehicle { Pose }
@@ -131,14 +131,10 @@ test "a painter steps aside for a vehicle that's backing toward them" {
 
 const by_the_crosswalk = Square { x: 360, y: 420 }
 
-fn cell(x: Int, y: Int) -> grid.Cell { plan.cell_of(Vector(F64(x), F64(y))) }
-
 // A bicycle's track, which runs on into the next square.
 fn add_green_track(edit road: Pavement, y: Int) {
   for x in 360..480 { road.layers[Int(Pigment.green)].set_depth(cell(x, y), 20) }
 }
-
-fn loads(crew: Crew) -> (Int, Int, Int) { (crew.water.left, crew.water.set_aside, crew.water.used) }
 
 test "a green track goes from under a fresh coat, which stays as thick and dries as soon" {
   west = Plan([Arm.west])
@@ -161,7 +157,9 @@ test "a green track goes from under a fresh coat, which stays as thick and dries
   }
 
   expect road.layers[Int(Pigment.white)] == white and white.is_wet(cell(390, 462), now)
-  expect not crew.has_wet_paint(now) and loads(crew) == (11, 0, 1) and crew.squares_scrubbed == 1
+  expect not crew.has_wet_paint(now)
+    and loads(crew.water) == (11, 0, 1)
+    and crew.squares_scrubbed == 1
 }
 
 test "a square takes four seconds once its painter is there, which is when its load is used" {
@@ -170,12 +168,12 @@ test "a square takes four seconds once its painter is there, which is when its l
   name = each(Name.all)
   crew.send_to_scrub(name, each(by_the_crosswalk, Square { x: 0, y: 240 }))
   while crew.painters[Int(name)].activity != :scrubbing {
-    expect loads(crew) == (11, 1, 0)
+    expect loads(crew.water) == (11, 1, 0)
     crew.advance(west, [], edit road, 0)
   }
 
   while not crew.orders.is_empty() {
-    expect loads(crew) == (11, 0, 1)
+    expect loads(crew.water) == (11, 0, 1)
     crew.advance(west, [], edit road, 0)
     ticks += 1
   }
@@ -195,7 +193,7 @@ test "a track that's printed behind the painter stays, until the square is order
   crew.send_to_scrub(:otis, by_the_crosswalk)
   while not crew.orders.is_empty() { crew.advance(west, [], edit road, 0) }
   expect road.depth(cell(400, 425), :green) == 0
-  expect loads(crew) == (10, 0, 2) and crew.squares_scrubbed == 2
+  expect loads(crew.water) == (10, 0, 2) and crew.squares_scrubbed == 2
 }
 
 test "nobody scrubs under a bus or walks through it, and the work goes on once it has left" {

@@ -1,4 +1,4 @@
-import ./bands { add_band }
+import ./helpers { add_band }
 import ./plan
 import ./roads { Arm, Route }
 import ./vector { Vector }

@@ -1,5 +1,5 @@
 import random
-import ./shift { Shift }
+import ./shift { Shift, play_until }
 
 // No vehicle drives on the middle of the road, where these are.
 const a = Vector(900.0, 360.0)
@@ -22,13 +22,6 @@ fn with_cones(spots: [Vector]) -> Shift {
 
 fn has_vehicle_on(shift: Shift, spot: Vector) -> Bool {
   shift.traffic.street.vehicles.any(own => not street.is_clear(own.pose.body, spot))
-}
-
-fn play_until(edit shift: Shift, is_time: fn(Shift) -> Bool) {
-  while not is_time(shift) {
-    expect shift.stage() == :working
-    _ = shift.advance()
-  }
 }
 
 test "each kind of change is taken back in turn, as far as the start of the shift" {

@@ -1,18 +1,17 @@
+import ./helpers { cell }
 import ./vector { Vector }
-
-fn cell(x: F64, y: F64) -> Cell { grid.cell_at(Vector(x, y)) else panic("off the map") }
 
 test "a fresh coat is wet for fourteen seconds" {
   var pavement = Pavement()
-  pavement.coat(cell(30.0, 50.0), :white, 100)
-  expect pavement.layers[0].is_wet(cell(30.0, 50.0), 519)
-  expect not pavement.layers[0].is_wet(cell(30.0, 50.0), 520)
-  expect not pavement.layers[0].is_wet(cell(31.0, 50.0), 100)
+  pavement.coat(cell(30, 50), :white, 100)
+  expect pavement.layers[0].is_wet(cell(30, 50), 519)
+  expect not pavement.layers[0].is_wet(cell(30, 50), 520)
+  expect not pavement.layers[0].is_wet(cell(31, 50), 100)
 }
 
 test "a driver sees the thickest paint, and nothing of the faintest" {
   var pavement = Pavement()
-  spot = cell(30.0, 50.0)
+  spot = cell(30, 50)
   pavement.layers[Int(Pigment.red)].set_depth(spot, 4)
   expect pavement.color_at(spot) is none
   pavement.layers[Int(Pigment.red)].set_depth(spot, 5)

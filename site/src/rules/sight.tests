@@ -1,4 +1,4 @@
-import ./bands { add_band }
+import ./helpers { add_band }
 import ./pavement { Pigment }
 import ./plan
 import ./vector { Vector }

@@ -1,8 +1,5 @@
+import ./helpers { cell }
 import ./pavement { Pigment }
-
-fn cell(x: Int, y: Int) -> Cell {
-  grid.cell_at(Vector(F64(x), F64(y))) else panic("off the map")
-}
 
 // A yellow bar from x = 20 to 27, painted at tick 0.
 fn road_with_bar() -> Pavement {

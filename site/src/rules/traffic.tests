@@ -1,7 +1,6 @@
 // How drivers keep to lanes, turn, stop and stay apart. What they do about cones is in
 // patience.tests, their tracks are in tracks.tests, and the helpers are in traffic.fakes.
-import ./bands { add_band }
-import ./cones
+import ./helpers { add_band, next_to_move }
 import ./pavement { Pigment }
 import ./plan
 
@@ -155,7 +154,7 @@ test "wherever cones are dropped, nobody is stuck for good" {
   for now in 0..240 * 30 {
     if now == 90 * 30 { traffic.per_minute = 0 }
     if now % 30 == 0 and traffic.per_minute > 0 {
-      from = cones.next_to_move(traffic.street.cones, edit rng)
+      from = next_to_move(traffic.street.cones, edit rng)
       spot = Arm.all[rng.below(4)].point(-F64(rng.below(300)), F64(rng.between(-110, 110)))
       if traffic.street.refusal(spot, from) is none { traffic.put_cone(spot, from) }
     }
