@@ -45,6 +45,7 @@ h1 {
 }
 
 .stage { overflow: hidden; border-radius: 0.75rem }
+.stage:has(:focus-visible) { outline: 2px solid var(--cone); outline-offset: 2px }
 
 .map { position: relative; overflow: clip }
 #pointer { position: absolute; scroll-margin: 3rem }
@@ -194,8 +195,8 @@ main [role=tablist] { justify-content: center; border: 0; box-shadow: none }
 .help button.go { position: sticky; bottom: 0 }
 .help .steps { margin-bottom: 1rem }
 .help dl.shortcuts { display: grid; grid-template-columns: repeat(auto-fit, minmax(15rem, 1fr)); gap: 0 2rem }
-.stage:has(:focus-visible) { outline: 2px solid var(--cone); outline-offset: 2px }
 
+/* In a window that's too narrow for the panel to stand beside the road, the page is one column. */
 @media (max-width: 56rem) {
   .game { grid-template-columns: minmax(0, 1fr); padding: 0 0.5rem 1rem }
   h1 { font-size: 0.9rem }

@@ -105,7 +105,7 @@ view Site() {
   </div>
   if game.phase == :paused {
     <p class="banner">"Paused. You can still move cones and give orders."</p>
-  } else if game.current.stage() == :drying {
+  } else if game.current.period() == :drying {
     <p class="banner">"The drone is waiting for the last paint to dry."</p>
   }
   <div class="under-road">

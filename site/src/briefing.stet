@@ -17,7 +17,7 @@ pub view Briefing() {
     </p>
     <Steps/>
     <fieldset aria-label="Shift">
-      for order in WorkOrder.all { <Choice order={order}/> }
+      for work_order in WorkOrder.all { <Choice work_order={work_order}/> }
     </fieldset>
     <button class="go" on.click={game.start()}>"Start the shift"</button>
   </section>
@@ -46,18 +46,19 @@ pub view Steps() {
   </ol>
 }
 
-view Choice(order: WorkOrder) {
+view Choice(work_order: WorkOrder) {
   <label class="choice">
     <input
       type="radio"
       name="order"
-      aria-label={order.title}
-      checked={game.current.order == order}
-      on.change={game.brief(order)}
+      aria-label={work_order.title}
+      checked={game.current.work_order == work_order}
+      on.change={game.brief(work_order)}
     />
     <span>
-      <strong>{order.title}</strong><small>"{order.summary} · {order.minutes} min"</small>
+      <strong>{work_order.title}</strong>
+      <small>"{work_order.summary} · {work_order.minutes} min"</small>
     </span>
-    if records.best(order) is some(best) { <span class="badge">"Best {best}%"</span> }
+    if records.best(work_order) is some(best) { <span class="badge">"Best {best}%"</span> }
   </label>
 }

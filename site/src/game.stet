@@ -51,7 +51,7 @@ pub RandomSeeds is Seeds {
   fn next(self) -> Int { Random.below(1_000_000) }
 }
 
-fn new_shift(order: WorkOrder) -> Shift { Shift(order, Seeds.next()) }
+fn new_shift(work_order: WorkOrder) -> Shift { Shift(work_order, Seeds.next()) }
 
 task run {
   run while @phase is :briefing | :playing
@@ -78,7 +78,7 @@ fn tick() {
 
   @flights.retain(flight => not flight.has_landed(@current.now))
   if @current.crew.has_just_dried(@current.now) { sound.dry() }
-  is_over = @current.stage() == :over
+  is_over = @current.period() == :over
   if is_over or @current.crew.squares_scrubbed > scrubbed or @current.now % ticks.per_second == 0 {
     @latest_score = score.survey(@current.road, @current.plan)
     if @latest_score.lost_to_tracks() >= 5 { @has_had_bad_tracks = true }
@@ -86,13 +86,13 @@ fn tick() {
 
   if is_over {
     @phase = :report
-    records.record(@current.order, @latest_score.resemblance)
+    records.record(@current.work_order, @latest_score.resemblance)
   }
 }
 
 // Shows a work order's road, with the clock stopped.
-pub fn brief(order: WorkOrder) {
-  @current = new_shift(order)
+pub fn brief(work_order: WorkOrder) {
+  @current = new_shift(work_order)
   @shift_number += 1
   notice.clear()
   (@phase, @latest_score, @has_had_bad_tracks, @flights) = (:briefing, Score {}, false, [])

@@ -143,7 +143,7 @@ task suggest_scrub {
   @is_time_to_suggest = false
 }
 
-live is_suggesting = @is_time_to_suggest and not @is_scrubbing and game.current.stage() == :working
+live is_suggesting = @is_time_to_suggest and not @is_scrubbing and game.current.period() == :working
 
 // The suggestion comes first, since a mouse is usually resting on something.
 pub live hint: Text = match @pointed_at {
@@ -174,9 +174,9 @@ fn advice() -> Text? {
     return "Placing cones. Click the road to set one out, even on chalk."
   }
 
-  if @is_scrubbing and game.current.stage() == :working { return scrubbing_advice }
+  if @is_scrubbing and game.current.period() == :working { return scrubbing_advice }
   if @is_scrubbing { return "Tools down. Turn off Scrub to set out cones." }
-  if game.current.stage() == :drying {
+  if game.current.period() == :drying {
     return "Tools down. Keep guarding until the last paint is dry."
   }
 

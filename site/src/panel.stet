@@ -10,12 +10,12 @@ import ./rules/ticks
 
 pub view Panel() {
   <aside class="panel">
-    <Progress/>
+    <Scoreboard/>
     <ConeRack/>
     <CrewList/>
     <button
       class.go={game.current.is_all_done()}
-      disabled={game.current.stage() != :working}
+      disabled={game.current.period() != :working}
       on.click={game.call_drone()}
     >
       <Icon name={icons.camera}/>
@@ -87,13 +87,13 @@ fn describe(activity: Activity, queue: [Job]) -> Text {
   }
 }
 
-view Progress() {
+view Scoreboard() {
   live time = ticks.clock_text(game.current.ticks_left())
   live painted = "{game.current.painted_count()} of {game.current.plan.markings.size}"
   live is_late = game.current.ticks_left() <= 30 * ticks.per_second
 
   <section>
-    <header><h2>{game.current.order.title}</h2></header>
+    <header><h2>{game.current.work_order.title}</h2></header>
     <div id="clock" role="timer" aria-label="Time left" class.late={@is_late}>{@time}</div>
     <dl class="figures">
       <div><dt>"Markings painted"</dt><dd id="painted">{@painted}</dd></div>

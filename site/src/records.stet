@@ -8,8 +8,10 @@ BestScores is Json
 
 live saved = storage.slot("best-scores", BestScores(Map()))
 
-pub fn best(order: WorkOrder) -> Int? { @saved.value.value.get(order.name) }
+pub fn best(work_order: WorkOrder) -> Int? { @saved.value.value.get(work_order.name) }
 
-pub fn record(order: WorkOrder, resemblance: Int) {
-  @saved.change(it => it.value[order.name] = max(resemblance, it.value.get(order.name) else 0))
+pub fn record(work_order: WorkOrder, resemblance: Int) {
+  @saved.change(
+    it => it.value[work_order.name] = max(resemblance, it.value.get(work_order.name) else 0)
+  )
 }

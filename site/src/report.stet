@@ -104,7 +104,7 @@ view Findings() {
     </div>
     <div><dt>"Vehicles in the paint"</dt><dd id="smeared">"{game.current.smeared.size}"</dd></div>
     <div><dt>"Drivers led astray"</dt><dd id="misled">"{game.current.misled.size}"</dd></div>
-    if records.best(game.current.order) is some(best) {
+    if records.best(game.current.work_order) is some(best) {
       <div><dt>"Your best"</dt><dd id="best">"{best}%"</dd></div>
     }
   </dl>
@@ -112,7 +112,7 @@ view Findings() {
 
 view NextSteps() {
   var is_new = true
-  live next_order = WorkOrder.all.get(Int(game.current.order) + 1)
+  live next_work_order = WorkOrder.all.get(Int(game.current.work_order) + 1)
 
   // These buttons appear where "Call the drone" was, so a double click would discard the picture.
   task settle {
@@ -125,15 +125,15 @@ view NextSteps() {
       <Icon name={icons.download}/>"Save the picture"
     </button>
     <button
-      class.go={@next_order is none}
+      class.go={@next_work_order is none}
       disabled={@is_new}
-      on.click={game.brief(game.current.order)}
+      on.click={game.brief(game.current.work_order)}
     >
       "Try again"
     </button>
-    if @next_order is some(order) {
-      <button class="go" disabled={@is_new} on.click={game.brief(order)}>
-        "Next: {order.title}"
+    if @next_work_order is some(work_order) {
+      <button class="go" disabled={@is_new} on.click={game.brief(work_order)}>
+        "Next: {work_order.title}"
       </button>
     }
   </footer>

@@ -14,7 +14,7 @@ import ./shapes { Pen, caption, placed, slab }
 // The vehicles are left out, as in a long exposure, so that none hides any paint.
 pub fn aerial(pen: Pen, shown: Shift, resemblance: Int) {
   scene.fit_to_map(pen)
-  ground.draw(pen, shown.order.repaved())
+  ground.draw(pen, shown.work_order.repaved())
   pen.draw_image(Sheet(shown.road).pen.canvas, 0, 0)
   equipment.truck(pen, shown.traffic.street.cones.on_truck)
   for spot in shown.traffic.street.cones.on_road { equipment.cone(pen, spot) }
@@ -32,7 +32,7 @@ pub fn aerial(pen: Pen, shown: Shift, resemblance: Int) {
   vignette.add_color_stop(1, "rgb(20 10 30 / 0.4)")
   pen.fill_style = vignette
   pen.fill_rect(0, 0, grid.width, grid.height)
-  label(pen, "{shown.order.title}: {resemblance}% like the plan")
+  label(pen, "{shown.work_order.title}: {resemblance}% like the plan")
 }
 
 pub fn blueprint(pen: Pen, shown: Shift) {
@@ -53,7 +53,7 @@ pub fn blueprint(pen: Pen, shown: Shift) {
   }
 
   pen.draw_image(Sheet(shown.plan.finished).pen.canvas, 0, 0)
-  label(pen, "{shown.order.title}: the plan")
+  label(pen, "{shown.work_order.title}: the plan")
 }
 
 fn label(pen: Pen, words: Str) {

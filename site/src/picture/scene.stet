@@ -28,7 +28,7 @@ pub fn fit_to_map(pen: Pen) {
 pub fn Scene.new(shown: Shift, width: Int) -> Scene {
   backdrop = shapes.new_pen(width, height_for(width))
   fit_to_map(backdrop)
-  ground.draw(backdrop, shown.order.repaved())
+  ground.draw(backdrop, shown.work_order.repaved())
   markings.chalk(backdrop, shown.plan)
   Scene { width, backdrop, paint: Sheet(shown.road) }
 }

@@ -14,11 +14,11 @@ pub const corner_radius = 28.0
 pub const signal_line = -188.0
 
 // `heading` is the way that traffic goes as it comes in by that arm.
-pub table Arm | label: Str | heading: Vector {
-  west        | "West"     | Vector(1.0, 0.0)
-  north       | "North"    | Vector(0.0, 1.0)
-  east        | "East"     | Vector(-1.0, 0.0)
-  south       | "South"    | Vector(0.0, -1.0)
+pub table Arm | heading: Vector {
+  west        | Vector(1.0, 0.0)
+  north       | Vector(0.0, 1.0)
+  east        | Vector(-1.0, 0.0)
+  south       | Vector(0.0, -1.0)
 }
 
 // The avenue runs from west to east, and the street crosses it.

@@ -164,7 +164,7 @@ test "among wet paint, cones and traffic, scrubbing takes only stray paint from 
   set_time_limit(4m)
   var shift = with_everything_ordered(:sunday, each(1..=2)), rng = random.new(1)
   for marking in [0, 1, 2, 3] { shift.call_off(:paint(marking)) }
-  while shift.stage() == :working and shift.crew.water.used < 12 {
+  while shift.period() == :working and shift.crew.water.used < 12 {
     if shift.now % 30 == 0 { meddle(edit shift, edit rng) }
     if shift.now % 5 == 0 { expect_harmless_crew(shift) }
     _ = shift.advance()

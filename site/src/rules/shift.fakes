@@ -10,14 +10,14 @@ pub fn play_until(edit shift: Shift, is_time: fn(Shift) -> Bool) {
   }
 }
 
-pub fn is_over(shift: Shift) -> Bool { shift.stage() == :over }
+pub fn is_over(shift: Shift) -> Bool { shift.period() == :over }
 pub fn has_no_orders(shift: Shift) -> Bool { shift.crew.orders.is_empty() }
 
 // Leaves only this many ticks on the clock.
 pub fn end_after(edit shift: Shift, ticks_left: u32) { shift.ends_at = shift.now + ticks_left }
 
-pub fn with_everything_ordered(order: WorkOrder, seed: Int) -> Shift {
-  var shift = Shift(order, seed)
+pub fn with_everything_ordered(work_order: WorkOrder, seed: Int) -> Shift {
+  var shift = Shift(work_order, seed)
   for i in 0..shift.plan.markings.size { shift.send(Name.all[i % 2], i) }
 
   shift

@@ -17,11 +17,11 @@ import ./work_order { WorkOrder }
 const head_start = 24 * ticks.per_second
 
 // The picture waits for the last paint to dry, so stopping early doesn't save any guarding.
-pub type Stage = working | drying | over
+pub type Period = working | drying | over
 
 // The page can only read these fields, so each of its changes goes through a method.
 pub type Shift {
-  pub readonly order: WorkOrder,
+  pub readonly work_order: WorkOrder,
   pub readonly plan: Plan,
   pub readonly road: Pavement,
   pub readonly traffic: Traffic,
@@ -41,15 +41,15 @@ pub type Shift {
     }
   }
 
-pub fn Shift.new(order: WorkOrder, seed: Int) -> Shift {
-  wanted = Plan(order.repaved())
+pub fn Shift.new(work_order: WorkOrder, seed: Int) -> Shift {
+  wanted = Plan(work_order.repaved())
   var shift = Shift {
-    order,
+    work_order,
     crew: Crew(wanted.markings.size),
     plan: wanted,
-    road: plan.road_before_work(order.repaved()),
-    traffic: Traffic(order.vehicles_a_minute, seed),
-    ends_at: u32(order.minutes * 60 * ticks.per_second),
+    road: plan.road_before_work(work_order.repaved()),
+    traffic: Traffic(work_order.vehicles_a_minute, seed),
+    ends_at: u32(work_order.minutes * 60 * ticks.per_second),
   }
 
   for _ in 0..head_start { shift.idle() }
@@ -65,7 +65,7 @@ pub fn Shift.idle(edit self) {
 
 pub fn Shift.ticks_left(self) -> Int { max(Int(@ends_at) - Int(@now), 0) }
 
-pub fn Shift.stage(self) -> Stage {
+pub fn Shift.period(self) -> Period {
   if @now < @ends_at { :working } else if @crew.has_wet_paint(@now) { :drying } else { :over }
 }
 
@@ -107,11 +107,11 @@ pub fn Shift.knock_off(edit self) {
 }
 
 pub fn Shift.send(edit self, name: Name, marking: Int) {
-  if @stage() == :working { @crew.send(name, marking) }
+  if @period() == :working { @crew.send(name, marking) }
 }
 
 pub fn Shift.send_to_scrub(edit self, name: Name, square: Square) {
-  if @stage() != :working { fail ScrubRefusal.tools_down }
+  if @period() != :working { fail ScrubRefusal.tools_down }
   if not score.has_stray_paint(square, @road, @plan) { fail ScrubRefusal.nothing_to_scrub }
   @crew.send_to_scrub(name, square)
 }

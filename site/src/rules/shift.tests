@@ -8,8 +8,8 @@ import ./score { Score }
 import ./vehicle { Steering, Vehicle }
 
 // Orders every marking at once, and leaves the cones on the truck.
-fn play_carelessly(order: WorkOrder, seed: Int) -> Shift {
-  var shift = with_everything_ordered(order, seed)
+fn play_carelessly(work_order: WorkOrder, seed: Int) -> Shift {
+  var shift = with_everything_ordered(work_order, seed)
   play_until(edit shift, is_over)
   shift
 }
@@ -67,7 +67,7 @@ fn play_carefully(seed: Int) -> Shift {
 test "guarding the paint pays" {
   set_time_limit(3m)
   careful = play_carefully(each(1..=20))
-  expect careful.stage() == :working and careful.painted_count() == 12
+  expect careful.period() == :working and careful.painted_count() == 12
   expect resemblance(careful) >= 90
 }
 
@@ -80,12 +80,12 @@ test "careless work fails, and its tracks mislead drivers" {
 
 test "with seed 12, each work order that's played carelessly ends with the same figures every time" {
   set_time_limit(3m)
-  (order, coverage, points, smeared, misled) = each(
+  (work_order, coverage, points, smeared, misled) = each(
     (WorkOrder.sunday, 97, 71, 9, 59),
     (WorkOrder.lunch, 97, 56, 25, 161),
     (WorkOrder.rush, 95, 49, 65, 355),
   )
-  shift = play_carelessly(order, 12)
+  shift = play_carelessly(work_order, 12)
   expect score.survey(shift.road, shift.plan) == Score { coverage, resemblance: points }
   expect (shift.smeared.size, shift.misled.size) == (smeared, misled)
 }
@@ -95,7 +95,7 @@ test "if nothing is painted, the traffic leaves the road as it was and nobody is
   var shift = Shift(:sunday, 1)
   expect shift.ticks_left() == 4 * 60 * 30
   play_until(edit shift, is_over)
-  expect shift.road == plan.road_before_work(shift.order.repaved())
+  expect shift.road == plan.road_before_work(shift.work_order.repaved())
   expect shift.smeared.size == 0 and shift.misled.size == 0
 }
 
@@ -104,7 +104,7 @@ test "a cyclist whom a green track draws into the traffic has been led astray" {
   add_band(edit shift.road, :green, 74, 78)
   loop {
     _ = shift.advance()
-    expect shift.stage() == :working
+    expect shift.period() == :working
     for index, own in shift.traffic.street.vehicles {
       if own.kind == :bicycle and shift.traffic.drivers[index].course.steering.aim == 76.0 {
         expect shift.misled.has(own.id)
@@ -142,7 +142,7 @@ test "knocking off stops the painters, but the picture waits until the paint is 
   painted_at = shift.now - 1
   shift.knock_off()
   shift.send(:otis, 1)
-  expect shift.stage() == :drying and shift.crew.orders.is_empty()
+  expect shift.period() == :drying and shift.crew.orders.is_empty()
   play_until(edit shift, is_over)
   expect shift.now == painted_at + 14 * 30
 }
@@ -163,9 +163,9 @@ test "even in the rush hour, the painters can get to every marking in time" {
 // `unhindered` is how many would get through the shift if they could drive through each other.
 test "no two vehicles overlap when tracks have muddled the lanes, and traffic still flows" {
   set_time_limit(3m)
-  (order, unhindered) = each((WorkOrder.sunday, 221), (WorkOrder.rush, 534))
-  var shift = with_everything_ordered(order, 10)
-  while shift.stage() != :over {
+  (work_order, unhindered) = each((WorkOrder.sunday, 221), (WorkOrder.rush, 534))
+  var shift = with_everything_ordered(work_order, 10)
+  while shift.period() != :over {
     _ = shift.advance()
     expect traffic.are_all_apart(shift.traffic)
   }
@@ -176,7 +176,7 @@ test "no two vehicles overlap when tracks have muddled the lanes, and traffic st
 test "wherever cones are moved in a shift, no two vehicles overlap, and the road empties after it" {
   set_time_limit(4m)
   var shift = with_everything_ordered(each(WorkOrder.all), 1), rng = random.new(1)
-  while shift.stage() != :over {
+  while shift.period() != :over {
     if shift.now % 45 == 0 { move_a_cone(edit shift, edit rng) }
     _ = shift.advance()
     expect traffic.are_all_apart(shift.traffic)

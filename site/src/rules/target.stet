@@ -53,7 +53,7 @@ pub fn at(spot: Vector, current: Shift, tool: Tool) -> Target {
     tool is :scrub(_) and Square.at(spot) == square
   }
 
-  claim if tool is :scrub(_) and current.stage() == :working and roads.is_on_road(spot) {
+  claim if tool is :scrub(_) and current.period() == :working and roads.is_on_road(spot) {
     result is :job(_, _) | :order(_) | :cone(_)
   }
 
@@ -66,7 +66,7 @@ pub fn at(spot: Vector, current: Shift, tool: Tool) -> Target {
 
 // A square counts beyond the curb too, since a tire can cut a corner.
 fn square_at(spot: Vector, current: Shift, picked: Name?) -> Target? {
-  if current.stage() != :working { return none }
+  if current.period() != :working { return none }
   job = Job.scrub(try Square.at(spot))
   if current.crew.painter_of(job) is not none { return :order(job) }
   :job(job, picked else current.crew.best_for(spot))
@@ -74,7 +74,7 @@ fn square_at(spot: Vector, current: Shift, picked: Name?) -> Target? {
 
 // A finished marking is just road to stand a cone on, unless a painter is picked to touch it up.
 fn work_at(spot: Vector, current: Shift, tool: Tool) -> Target? {
-  if tool == :cones or current.stage() != :working { return none }
+  if tool == :cones or current.period() != :working { return none }
   marking = try current.marking_near(spot, marking_reach)
   if tool is :painter(name) { return :job(:paint(marking), name) }
   match current.status(marking) {
