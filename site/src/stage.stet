@@ -2,7 +2,7 @@
 import browser
 import ./game
 import ./hand
-import ./picture/markings
+import ./picture/jobs
 import ./picture/pointer
 import ./picture/scene { Scene }
 import ./picture/shapes { Pen }
@@ -44,7 +44,7 @@ fn draw_hand(pen: Pen) {
 
   match hand.pointed_at {
     :cone(cone) => pointer.halo(pen, cone)
-    :job(job, _) | :order(job) => markings.outline_job(pen, game.current, job, "#ffffff")
+    :job(job, _) | :order(job) => jobs.outline(pen, game.current, job, "#ffffff")
     :road => pointer.ghost_cone(pen, spot, street.refusal(spot, none) is none)
     :truck | :nothing => if game.is_on_shift { pointer.dot(pen, spot) }
   }

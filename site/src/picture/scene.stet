@@ -8,9 +8,11 @@ import ../rules/squares { Square }
 import ./effects { Flight }
 import ./equipment
 import ./ground
+import ./jobs
 import ./markings
 import ./paint { Sheet }
 import ./people
+import ./scrub_squares
 import ./shapes { Pen }
 import ./vehicles
 
@@ -47,6 +49,7 @@ pub fn Scene.draw(
   pen.draw_image(@backdrop.canvas, 0, 0, grid.width, grid.height)
   pen.draw_image(@paint.pen.canvas, 0, 0)
   markings.outlines(pen, shown)
+  scrub_squares.outlines(pen, shown)
   draw_traffic(pen, shown, share)
   draw_crew(pen, shown, share)
   draw_cones(pen, shown, flights, share)
@@ -56,7 +59,7 @@ pub fn Scene.draw(
 
 // The numbers are over everything but the cones, which are small enough to be lost under one.
 fn draw_gains(pen: Pen, shown: Shift, gains: Map<Square, F64>) {
-  markings.gains(pen, shown, gains)
+  scrub_squares.gains(pen, shown, gains)
   for spot in shown.traffic.street.cones.on_road { equipment.cone(pen, spot) }
 }
 
@@ -82,6 +85,7 @@ fn draw_cones(pen: Pen, shown: Shift, flights: [Flight], share: F64) {
 }
 
 fn draw_crew(pen: Pen, shown: Shift, share: F64) {
-  markings.badges(pen, shown)
+  jobs.badges(pen, shown)
+  markings.countdowns(pen, shown)
   for worker in shown.crew.painters { people.draw(pen, worker, F64(shown.now) + share) }
 }

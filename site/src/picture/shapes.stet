@@ -1,6 +1,7 @@
 // The few shapes that everything is drawn from.
 import browser
 import math { tau }
+import ../rules/stencil { Bounds }
 import ../rules/vector { Vector }
 
 pub type Pen = CanvasRenderingContext2D
@@ -61,4 +62,14 @@ pub fn placed(pen: Pen, at: Vector, heading: Vector, draw: fn()) {
   pen.rotate(heading.angle())
   draw()
   pen.restore()
+}
+
+// `margin` is how far outside the bounds it goes.
+pub fn outline(pen: Pen, bounds: Bounds, color: Str, margin: F64 = 3.0) {
+  (corner, size) = (bounds.low - Vector(margin, margin), bounds.size())
+  pen.stroke_style = color
+  pen.line_width = 1.5
+  pen.begin_path()
+  pen.round_rect(corner.x, corner.y, size.x + 2.0 * margin, size.y + 2.0 * margin, 4.0)
+  pen.stroke()
 }
