@@ -6,6 +6,7 @@ import widgets/toasts
 import ./briefing { Briefing }
 import ./game { RandomSeeds, Seeds }
 import ./hand
+import ./hint
 import ./keys { Help }
 import ./notice { Notices }
 import ./panel { Panel }
@@ -18,6 +19,7 @@ import ./rules/spraying
 import ./rules/tire
 import ./sound
 import ./stage { Stage }
+import ./tools
 
 // Nothing on the page puts paint on a road but a painter, a tire, or laying out a new shift. Only a
 // painter's is wet. Scrubbing only takes paint away.
@@ -114,15 +116,15 @@ view Site() {
         id="place-cones"
         label="Place cones"
         icon={icons.traffic_cone}
-        is_on={hand.tool == :cones}
-        on.click={hand.toggle_cones()}
+        is_on={tools.chosen == :cones}
+        on.click={tools.toggle_cones()}
       />
       <Toggle
         id="scrub"
         label="Scrub"
         icon={icons.brush_cleaning}
-        is_on={hand.is_scrubbing}
-        on.click={hand.toggle_scrub()}
+        is_on={tools.is_scrubbing}
+        on.click={tools.toggle_scrub()}
       />
       <button disabled={not game.can_undo} on.click={hand.undo()}>
         <Icon name={icons.undo_2}/>
@@ -130,7 +132,7 @@ view Site() {
       </button>
     }
     <div class="hint-line">
-      <p id="hint" role="status">{hand.hint}</p>
+      <p id="hint" role="status">{hint.line}</p>
       <Notices area={:hint}/>
     </div>
   </div>

@@ -7,14 +7,13 @@ import ./rules/crew { Job }
 import ./rules/history { Undone }
 import ./rules/painter { Name }
 import ./rules/score { Score }
-import ./rules/scrubbing { ScrubRefusal }
 import ./rules/shift { Shift }
 import ./rules/squares { Square }
-import ./rules/street { Refusal }
 import ./rules/ticks
 import ./rules/vector { Vector }
 import ./rules/work_order { WorkOrder }
 import ./sound
+import ./wording
 
 // A hidden tab gets no frames, so a longer gap between two only counts as this many milliseconds.
 const longest_frame = 250.0
@@ -113,7 +112,7 @@ pub action call_drone() {
   @phase = :paused
   is_sure = @current.is_all_done()
     or await dialog.confirm(
-      "Finish with {work_left()}?",
+      "Finish with {wording.work_left(@current)}?",
       detail: "The painters will stop, and the drone takes its picture once the paint is dry.",
       accept: "Finish",
       decline: "Keep working",
@@ -123,81 +122,15 @@ pub action call_drone() {
   @phase = if is_sure { :playing } else { earlier }
 }
 
-fn work_left() -> Text {
-  unpainted = @current.plan.markings.size - @current.painted_count()
-  squares = @current.crew.orders.count(order => order.job is :scrub(_))
-  var parts = List<Text>()
-  if unpainted > 0 {
-    parts.push("{unpainted.with_noun("marking", "markings")} still to paint")
-  }
-
-  if squares > 0 {
-    parts.push("{squares.with_noun("square", "squares")} still to scrub")
-  }
-
-  parts.join(" and ")
-}
-
-table excuse(refusal: Refusal) -> Str {
-  :truck_is_empty  => "The truck is out of cones. Drag one over from somewhere that's dry."
-  :off_the_road    => "Cones go on the road."
-  :under_a_vehicle => "There's a vehicle in the way."
-  :on_a_cone       => "There's a cone there already."
-}
-
-pub fn put_cone(spot: Vector, from: Vector?) {
-  @current.put_cone(spot, from) catch refusal {
-    notice.show(excuse(refusal))
-    return
-  }
-
-  sound.cone()
-}
-
-pub fn put_back_cone(cone: Vector) { @current.put_back_cone(cone) }
-pub fn collect_cones() { @current.collect_cones() }
-
 pub live can_undo = not @current.history.changes.is_empty()
 
-fn account_of(undone: Undone) -> Text {
-  match undone {
-    :put_back => "Cone put back on the truck."
-    :already_thrown => "A driver had already thrown that cone back."
-    :moved_back => "Cone moved back."
-    :set_out_again(count, 0) => "{count.with_noun("cone", "cones")} set out again."
-    :set_out_again(count, blocked) =>
-      "{count} of {count + blocked} cones set out again. Undo again once the traffic has passed."
-    :blocked => "There's a vehicle in the way. Undo again once it has passed."
-  }
-}
-
-pub fn undo() {
-  undone = @current.undo() else return
-  notice.show(account_of(undone))
-  if undone is :moved_back | :set_out_again(_, _) { sound.cone() }
-}
-
-pub fn send(name: Name, marking: Int) {
-  @current.send(name, marking)
-  sound.order()
-}
-
-table scrub_excuse(refusal: ScrubRefusal) -> Str {
-  :tools_down       => "The painters have put their tools down."
-  :nothing_to_scrub => "There's nothing to scrub. That square has no stray paint."
-  :out_of_water     => "There's no water left for another square."
-}
-
-// Returns false if the order is refused.
-pub fn send_to_scrub(name: Name, square: Square) -> Bool {
-  @current.send_to_scrub(name, square) catch refusal {
-    notice.show(scrub_excuse(refusal))
-    return false
-  }
-
-  sound.order()
-  true
-}
-
-pub fn call_off(job: Job) { @current.call_off(job) }
 pub fn label_of(marking: Int) -> Text { @current.plan.markings[marking].label() }
+
+// Only this file can change the shift, so the player's moves come through here.
+pub fn put_cone(spot: Vector, from: Vector?) { @current.put_cone(spot, from) }
+pub fn put_back_cone(cone: Vector) { @current.put_back_cone(cone) }
+pub fn collect_cones() { @current.collect_cones() }
+pub fn undo() -> Undone? { @current.undo() }
+pub fn send(name: Name, marking: Int) { @current.send(name, marking) }
+pub fn send_to_scrub(name: Name, square: Square) { @current.send_to_scrub(name, square) }
+pub fn call_off(job: Job) { @current.call_off(job) }

@@ -4,9 +4,11 @@ import widgets/shortcuts { Command }
 import ./briefing { Steps }
 import ./game
 import ./hand
+import ./moves
 import ./rules/painter { Name }
 import ./rules/vector { Vector }
 import ./rules/water
+import ./tools
 
 const nudge_distance = 12.0
 
@@ -40,9 +42,9 @@ pub fn press(event: KeyEvent) {
       hand.nudge(direction * nudge_distance)
       Window.scroll_into_view("pointer")
     }
-    :cone => if hand.spot is some(spot) { game.put_cone(spot, none) }
-    :scrub => hand.toggle_scrub()
-    :choose(name) => hand.pick(name)
+    :cone => if hand.spot is some(spot) { moves.put_cone(spot, none) }
+    :scrub => tools.toggle_scrub()
+    :choose(name) => tools.pick(name)
     :collect => game.collect_cones()
     :undo => hand.undo()
     :pause => game.toggle_pause()

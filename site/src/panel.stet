@@ -1,12 +1,12 @@
 // The figures and controls beside the road.
 import icons { Icon }
 import ./game
-import ./hand
 import ./picture/people
 import ./rules/cones
 import ./rules/crew { Job }
 import ./rules/painter { Activity, Name }
 import ./rules/ticks
+import ./tools
 
 pub view Panel() {
   <aside class="panel">
@@ -65,9 +65,9 @@ view PainterCard(name: Name) {
   <button
     class="plain painter"
     aria-label={name.label}
-    aria-pressed={hand.tool.picked() == name}
+    aria-pressed={tools.chosen.picked() == name}
     style.color={people.color_of(name)}
-    on.click={hand.pick(name)}
+    on.click={tools.pick(name)}
   >
     <Icon name={icons.hard_hat}/>
     <strong>{name.label}</strong>

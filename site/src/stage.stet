@@ -1,5 +1,6 @@
 // The canvas on which the game is played.
 import browser
+import ./gains
 import ./game
 import ./hand
 import ./picture/jobs
@@ -24,7 +25,7 @@ fn animate(canvas: HTMLCanvasElement) {
     canvas.height = scene.height_for(kept.width)
     shown = game.shift_number
     while kept.width == sharp_width(canvas) and shown == game.shift_number {
-      kept.draw(pen, game.current, game.flights, hand.gains, game.tick_share)
+      kept.draw(pen, game.current, game.flights, gains.by_square, game.tick_share)
       draw_hand(pen)
       _ = await Window.next_frame()
     }

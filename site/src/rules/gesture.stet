@@ -18,7 +18,7 @@ pub data Place { on_map: Vector, on_screen: Vector }
 pub type Gesture = click(Target, Vector) | drag(Target, Vector) | swipe
 
 // A cone that's being dragged stays where it was until it's dropped, so a drag that's interrupted
-// changes nothing. Scrub makes no difference to a drag, so `held` leaves it out.
+// changes nothing.
 pub data Grip {
   pointer: Pointer,
   pointer_id: Int,
@@ -49,6 +49,24 @@ pub fn Grip.move(edit self, to: Place) {
 
   if is_far { @has_strayed = true }
 }
+
+// The rest of this file says what a press stands for. A toggle can change while one is held, and
+// the two toggles differ:
+// - Place cones counts as the press begins, as a picked painter does for a marking. Turning it on
+//   ends the press, even a drag, since one that began on chalk would still send a painter.
+// - Scrub counts as the press is let go, and never ends one. It makes no difference to a drag or to
+//   a click on a cone, so `held` leaves it out.
+pub fn Grip.new(
+  pointer: Pointer,
+  pointer_id: Int,
+  from: Place,
+  current: Shift,
+  tool: Tool,
+) -> Grip {
+  Grip { pointer, pointer_id, from, held: target.at(from.on_map, current, tool.without_scrub()) }
+}
+
+pub fn is_ended_by_switch_to(tool: Tool) -> Bool { tool == :cones }
 
 pub fn Grip.release(self, at: Place, current: Shift, tool: Tool) -> Gesture {
   // A finger that stayed near is a tap on its first spot. On a phone, any other is a swipe.
